@@ -1,0 +1,66 @@
+// Exact fractions of any size. A row's height has a denominator that grows with each photo, so it
+// soon outgrows an Int.
+import big { Integer }
+
+// It isn't kept in lowest terms, so use `compare` and not `==`.
+pub type Fraction { pub readonly numerator: Integer, pub readonly denominator: Integer }
+
+pub fn Fraction.zero() -> Fraction {
+  Fraction { numerator: Integer.from_int(0), denominator: Integer.from_int(1) }
+}
+
+// Returns this fraction plus `above / below`.
+pub fn Fraction.plus_ratio(self, above: Int, below: Int) -> Fraction {
+  require below > 0
+
+  // A gallery has few different sizes, so reusing the denominator keeps long rows' numbers small.
+  division = @denominator.div_rem_floor(Integer.from_int(below)) else panic("below isn't 0")
+  if division.remainder.is_zero() {
+    return Fraction { ..self, numerator: @numerator.add(division.quotient.mul_int(above)) }
+  }
+
+  Fraction {
+    numerator: @numerator.mul_int(below).add(@denominator.mul_int(above)),
+    denominator: @denominator.mul_int(below),
+  }
+}
+
+// Returns `dividend / divisor`.
+pub fn Fraction.quotient(dividend: Integer, divisor: Fraction) -> Fraction {
+  require divisor.numerator.sign() > 0
+
+  Fraction { numerator: dividend.mul(divisor.denominator), denominator: divisor.numerator }
+}
+
+pub fn Fraction.minus(self, other: Fraction) -> Fraction {
+  Fraction {
+    numerator: @numerator.mul(other.denominator).sub(other.numerator.mul(@denominator)),
+    denominator: @denominator.mul(other.denominator),
+  }
+}
+
+// Returns -1, 0 or 1, as this fraction is less than, equal to or greater than `other`.
+pub fn Fraction.compare(self, other: Fraction) -> Int {
+  @numerator.mul(other.denominator).compare(other.numerator.mul(@denominator))
+}
+
+pub fn Fraction.is_below(self, limit: Int) -> Bool {
+  @numerator.compare(@denominator.mul_int(limit)) < 0
+}
+
+pub fn Fraction.is_above(self, limit: Int) -> Bool {
+  @numerator.compare(@denominator.mul_int(limit)) > 0
+}
+
+// Writes a whole number as it is, and any other with two decimal places. So "200" is exact, and
+// "200.00" is only close.
+pub fn Fraction.decimal(self, rounding: Round) -> Text {
+  require not @numerator.negative
+
+  whole = @numerator.div_rem_floor(@denominator) else panic("a denominator isn't 0")
+  if whole.remainder.is_zero() { return whole.quotient.decimal() }
+  hundredths =
+    @numerator.mul_int(100).div_rounded(@denominator, rounding) else panic("a denominator isn't 0")
+  digits = hundredths.decimal().pad_start(3, '0')
+  "{digits.first_bytes(digits.size - 2)}.{digits.last_bytes(2)}"
+}
