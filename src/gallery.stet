@@ -1,0 +1,18 @@
+// What the photographer supplies.
+
+pub type Pixels = Int where it >= 1
+pub type Gap = Int where it >= 0
+
+pub data Photo {
+  name: Text,
+  width: Pixels,
+  height: Pixels,
+  is_alone: Bool = false,  // It needs a row to itself.
+  is_paired_with_next: Bool = false,
+}
+
+// A row's height may be anywhere from `min_height` to `max_height`, and may equal either. The gap
+// goes between neighbors in a row, and isn't scaled.
+pub data Screen { width: Pixels, min_height: Pixels, max_height: Pixels, gap: Gap = 0 }
+
+pub data Gallery { photos: List<Photo>, screens: List<Screen> }

@@ -1,0 +1,77 @@
+const three_photos = "screen 600 rows 100-300\nphoto a 3x2\nphoto b 2x3\nphoto c 1x1\n"
+
+const every_feature = """
+  # A comment, and then a rule about photos that come later.
+  pair "old pier" dunes
+
+  screen 1200 rows 180-320 gap 8  # Ann's laptop
+  screen 390 rows 200-200
+  photo dunes 6000x4000
+  photo "old pier" 4000x6000
+  photo bay 3x1
+  alone bay
+  """
+
+test "reads every kind of line" {
+  gallery = parse(every_feature)
+  expect gallery.photos == [
+    Photo { name: "dunes", width: 6000, height: 4000, is_paired_with_next: true },
+    Photo { name: "old pier", width: 4000, height: 6000 },
+    Photo { name: "bay", width: 3, height: 1, is_alone: true },
+  ]
+  expect gallery.screens == [
+    Screen { width: 1200, min_height: 180, max_height: 320, gap: 8 },
+    Screen { width: 390, min_height: 200, max_height: 200 },
+  ]
+}
+
+test "reads a file from Windows" {
+  expect parse("\u{FEFF}" + three_photos.replace("\n", "\r\n")) == parse(three_photos)
+}
+
+fn mistake_in(line: Str) -> Text {
+  _ = parse(three_photos + line) catch e { return "{e.line_number else 0}: {e.message}" }
+  "accepted"
+}
+
+test mistake_in {
+  "picture d 3x2"                 => `5: expected photo, screen, pair or alone, and not "picture"`
+  "photo d"                       => "5: expected photo NAME WIDTHxHEIGHT"
+  "photo d 3:2"                   => `5: expected a size such as 6000x4000, and not "3:2"`
+  "photo d 3x0"                   => "5: a width or a height can't be 0"
+  "photo d 3x"                    => `5: expected a whole number of pixels, and not ""`
+  "photo d 1.5x1"                 => `5: expected a whole number of pixels, and not "1.5"`
+  "photo d 9223372036854775807x1" => "accepted"
+  "photo d 9223372036854775808x1" => "5: 9223372036854775808 is too large"
+  "photo a 3x2"                   => `5: there's already a photo named "a"`
+  "photo '' 3x2"                  => "5: a photo's name can't be blank"
+  "photo Ann's 3x2"               => "5: a quote is left open, or the line ends with a backslash"
+  "screen 600"                    => "5: expected screen WIDTH rows MIN-MAX, and perhaps gap PIXELS"
+  "screen 600 rows 200"           => `5: expected row heights such as 180-320, and not "200"`
+  "screen 600 rows 300-200"       => `5: expected the lower row height first, and not "300-200"`
+  "screen 600 rows 1-2 gap -1"    => `5: expected a whole number of pixels, and not "-1"`
+  "pair a b c"                    => "5: expected pair NAME NAME"
+  "pair a c"                      => `5: "a" and "c" aren't next to each other`
+  "pair a a"                      => `5: "a" and "a" aren't next to each other`
+  "pair a z"                      => `5: there's no photo named "z"`
+  "alone"                         => "5: expected alone NAME"
+  "alone z"                       => `5: there's no photo named "z"`
+}
+
+expect parse("screen 6 rows 1-3") fails Mistake {
+  line_number: none,
+  message: "the gallery has no photos",
+}
+
+expect parse("photo a 3x2") fails Mistake {
+  line_number: none,
+  message: "the gallery has no screens",
+}
+
+test "a damaged file is read or refused, without a panic" (position: u16, new_byte: u8?) {
+  var input = copy every_feature.bytes
+  index = Int(position) % input.size
+  if new_byte is some(byte) { input[index] = byte } else { input.truncate(index) }
+  gallery = parse(input.utf8_lossy()) catch _ { return }
+  expect not gallery.photos.is_empty() and not gallery.screens.is_empty()
+}
