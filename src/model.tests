@@ -1,0 +1,66 @@
+// A slow model of the spec, which tries every way of cutting a gallery into rows. It shares nothing
+// with the program but the types of its input.
+import random
+import ./gallery { Photo, Screen }
+
+// Every sample photo's height divides this, so each has a whole width when it's scaled to it.
+const common_height = 60
+
+pub data Sample { photos: List<Photo>, screen: Screen }
+pub data Ratio { above: Int, below: Int }
+
+// Small galleries with round numbers, so that rows often tie or fall right on a limit.
+pub fn samples(seed: u64) -> List<Sample> {
+  var rng = random.new(seed), found = List<Sample>()
+  for _ in 0..12 {
+    variety = 1 + rng.below(4)
+    rule_odds = 4 + rng.below(30)
+    var photos = List<Photo>()
+    for index in 0..1 + rng.below(10) {
+      photos.push(Photo {
+        name: "p{index}",
+        width: 2 + rng.below(variety),
+        height: 2 + rng.below(variety),
+        is_alone: rng.below(2 * rule_odds) == 0,
+        is_paired_with_next: rng.below(rule_odds) == 0,
+      })
+    }
+
+    min_height = 50 * (1 + rng.below(5))
+    max_height = min_height + 50 * rng.below(14)
+    gap = [0, 0, 10, 200][rng.below(4)]
+    found.push(Sample { photos, screen: Screen { width: 600, min_height, max_height, gap } })
+  }
+
+  found
+}
+
+pub fn photos_sized(sizes: [(Int, Int)]) -> List<Photo> {
+  List.filled_by(sizes.size, at => Photo { name: "p{at}", width: sizes[at].0, height: sizes[at].1 })
+}
+
+pub fn squares(count: Size) -> List<Photo> { photos_sized(List.filled(count, (1, 1))) }
+
+// A screen on which one square is 600 high, two are 300 and three are 200.
+pub fn screen_600(min_height: Int, max_height: Int) -> Screen {
+  Screen { width: 600, min_height, max_height }
+}
+
+pub fn Sample.height(self, start: Int, end: Int) -> Ratio {
+  Ratio {
+    above: (@screen.width - @screen.gap * (end - start - 1)) * common_height,
+    below: @photos[start..end].sum(photo => photo.width * common_height / photo.height),
+  }
+}
+
+pub fn Sample.splits_pair(self, position: Int) -> Bool {
+  0 < position < @photos.size and @photos[position - 1].is_paired_with_next
+}
+
+pub fn Sample.accepts(self, start: Int, end: Int) -> Bool {
+  height = @height(start, end)
+  @screen.min_height * height.below <= height.above <= @screen.max_height * height.below
+    and not @splits_pair(start)
+    and not @splits_pair(end)
+    and (end == start + 1 or not @photos[start..end].any(photo => photo.is_alone))
+}

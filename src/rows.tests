@@ -1,0 +1,62 @@
+import ./model { photos_sized, samples, screen_600, squares }
+
+fn spans(photos: [Photo], screen: Screen) -> Text {
+  found = Rows(photos, screen)
+  found.starting_at.flat_map(list => list.map(row => "{row.start}..{row.end}")).join(" ")
+}
+
+test "a row right on either limit is accepted" {
+  expect spans(squares(3), screen_600(200, 300)) == "0..2 0..3 1..3"
+  expect spans(squares(3), screen_600(201, 300)) == "0..2 1..3"
+  expect spans(squares(3), screen_600(200, 299)) == "0..3"
+}
+
+test "a row on the limit is accepted where floats would miss it" {
+  expect 600.0 / (0.1 + 0.2) != 2000.0
+  expect spans(photos_sized([(1, 10), (2, 10)]), screen_600(2000, 2000)) == "0..2"
+}
+
+test "a row that's a hair past a limit is refused" {
+  huge = Int.max_value()
+  expect spans(photos_sized([(huge, huge - 1)]), screen_600(600, 700)) == ""
+  expect spans(photos_sized([(huge - 1, huge)]), screen_600(500, 600)) == ""
+}
+
+test "the largest numbers don't overflow" {
+  huge = Int.max_value()
+  screen = Screen { width: huge, min_height: 1, max_height: huge, gap: huge }
+  expect spans(photos_sized([(huge, huge), (huge, 1), (1, huge)]), screen) == "0..1 1..2"
+}
+
+test "gaps go between photos, and aren't scaled" {
+  screen = Screen { width: 620, min_height: 200, max_height: 200, gap: 10 }
+  expect spans(squares(3), screen) == "0..3"
+}
+
+test "no row starts or ends inside a pair" {
+  var photos = squares(3)
+  photos[0].is_paired_with_next = true
+  expect spans(photos, screen_600(1, 600)) == "0..2 0..3 2..3"
+}
+
+test "a photo that needs a row alone has one, and still has to fit the limits" {
+  var photos = squares(3)
+  photos[1].is_alone = true
+  expect spans(photos, screen_600(1, 600)) == "0..1 1..2 2..3"
+  expect spans(photos, screen_600(1, 599)) == ""
+}
+
+test "the rows and their heights are the model's" (seed: u64) {
+  for sample in samples(seed) {
+    for start, list in Rows(sample.photos, sample.screen).starting_at {
+      for end in start + 1..=sample.photos.size {
+        expect list.any(row => row.end == end) == sample.accepts(start, end)
+      }
+
+      for row in list {
+        height = sample.height(row.start, row.end)
+        expect row.height.compare(Fraction.zero().plus_ratio(height.above, height.below)) == 0
+      }
+    }
+  }
+}
