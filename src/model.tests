@@ -64,3 +64,21 @@ pub fn Sample.accepts(self, start: Int, end: Int) -> Bool {
     and not @splits_pair(end)
     and (end == start + 1 or not @photos[start..end].any(photo => photo.is_alone))
 }
+
+// Every way to cut `from..to` into accepted rows, as a list of positions with both ends in it.
+pub fn Sample.cuttings(self, from: Int, to: Int) -> List<List<Int>> {
+  var found = List<List<Int>>()
+  for choice in 0..1 << (to - from - 1) {
+    var cuts: List<Int> = [from]
+    for position in from + 1..to {
+      if (choice >> (position - from - 1)) & 1 == 1 { cuts.push(position) }
+    }
+
+    cuts.push(to)
+    if every i in 1..cuts.size { @accepts(cuts[i - 1], cuts[i]) } { found.push(cuts) }
+  }
+
+  found
+}
+
+pub fn Sample.layouts(self) -> List<List<Int>> { @cuttings(0, @photos.size) }
