@@ -13,3 +13,44 @@ pub fn count(rows: Rows) -> Nat {
 
   ways[0]
 }
+
+// Returns the positions between photos at which every valid layout has a break, in order. It's
+// empty if there's no layout.
+pub fn unavoidable_breaks(rows: Rows) -> List<Size> {
+  is_reached = reached_positions(rows)
+  can_finish = finishing_positions(rows)
+
+  // `furthest` is the latest end of any layout's row that starts before `position`. A break can be
+  // avoided just when that's past it.
+  var breaks = List<Size>(), furthest: Size = 0
+  for position in 0..rows.photos.size {
+    if position > 0 and furthest == position { breaks.push(position) }
+    for row in rows.starting_at[position] {
+      if is_reached[position] and can_finish[row.end] { furthest = max(furthest, row.end) }
+    }
+  }
+
+  breaks
+}
+
+// For each position, whether the photos before it can be laid out.
+fn reached_positions(rows: Rows) -> List<Bool> {
+  var is_reached = List.filled(rows.photos.size + 1, false)
+  is_reached[0] = true
+  for start in 0..rows.photos.size {
+    if not is_reached[start] { continue }
+    for row in rows.starting_at[start] { is_reached[row.end] = true }
+  }
+
+  is_reached
+}
+
+// For each position, whether the photos after it can be laid out.
+fn finishing_positions(rows: Rows) -> List<Bool> {
+  var can_finish = List.filled(rows.photos.size + 1, true)
+  for start in reverse 0..rows.photos.size {
+    can_finish[start] = rows.starting_at[start].any(row => can_finish[row.end])
+  }
+
+  can_finish
+}

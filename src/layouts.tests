@@ -25,3 +25,30 @@ test "the samples often have no layout, one, and many" {
   expect counts.count(n => n == 1) >= 20
   expect counts.count(n => n >= 10) >= 20
 }
+
+test "both sides of a photo that's alone are unavoidable" {
+  var photos = squares(5)
+  photos[2].is_alone = true
+  expect unavoidable_breaks(Rows(photos, screen_600(1, 600))) == [2, 3]
+}
+
+test "a valid row that no layout can use doesn't make a break avoidable" {
+  // The middle two make a row, but would leave one photo on each side.
+  expect unavoidable_breaks(Rows(squares(4), screen_600(300, 300))) == [2]
+}
+
+test "with no layout, no break is called unavoidable" {
+  expect unavoidable_breaks(Rows(squares(5), screen_600(300, 300))).is_empty()
+}
+
+test "the unavoidable breaks are those in all of the model's layouts" (seed: u64) {
+  for sample in samples(seed) {
+    all = sample.layouts()
+    var expected = List<Size>()
+    for position in 1..sample.photos.size {
+      if not all.is_empty() and all.all(cuts => cuts.has(position)) { expected.push(position) }
+    }
+
+    expect unavoidable_breaks(Rows(sample.photos, sample.screen)) == expected
+  }
+}
