@@ -10,7 +10,7 @@ pub fn Fraction.zero() -> Fraction {
 }
 
 // Returns this fraction plus `above / below`.
-pub fn Fraction.plus_ratio(self, above: Int, below: Int) -> Fraction {
+pub fn Fraction.plus_ratio(take self, above: Int, below: Int) -> Fraction {
   require below > 0
 
   // A gallery has few different sizes, so reusing the denominator keeps long rows' numbers small.
