@@ -82,3 +82,27 @@ pub fn Sample.cuttings(self, from: Int, to: Int) -> List<List<Int>> {
 }
 
 pub fn Sample.layouts(self) -> List<List<Int>> { @cuttings(0, @photos.size) }
+
+fn Ratio.is_less(self, other: Ratio) -> Bool { @above * other.below < other.above * @below }
+
+// A layout's row heights, from the least.
+fn Sample.heights(self, cuts: [Int]) -> List<Ratio> {
+  var heights = List.filled_by(cuts.size - 1, i => @height(cuts[i], cuts[i + 1]))
+  heights.sort_with((a, b) => a.is_less(b))
+  heights
+}
+
+pub fn Sample.spread(self, cuts: [Int]) -> Ratio {
+  heights = @heights(cuts)
+  low = heights[0]
+  high = heights[heights.size - 1]
+  Ratio { above: high.above * low.below - low.above * high.below, below: high.below * low.below }
+}
+
+// The sorts are stable, so each earlier one breaks the ties of the next.
+pub fn Sample.layouts_by_evenness(self) -> List<List<Int>> {
+  var all = @layouts().sorted()
+  all.sort_with((a, b) => @heights(b)[0].is_less(@heights(a)[0]))
+  all.sort_with((a, b) => @spread(a).is_less(@spread(b)))
+  all
+}

@@ -1,0 +1,149 @@
+// Finds the most even layouts, out of far too many to look at one by one.
+//
+// A layout's *spread* is its tallest row's height minus its shortest row's. The search is a branch
+// and bound. It keeps the layouts that it hasn't listed in disjoint groups, each with a lower bound
+// on their spreads, and always takes the group whose bound is least. If that group's layouts may
+// differ in their shortest height, it's halved. Otherwise the bound is exact, so the layouts that
+// meet it are the next most even.
+import ./fraction { Fraction }
+import ./rows { Row, Rows }
+
+pub data Layout { rows: List<Row>, spread: Fraction }
+
+// Returns the `wanted` layouts of least spread, or all of them if there are fewer. A tie goes to
+// the layout with taller rows, and then to the one that breaks earlier.
+pub fn most_even(rows: Rows, wanted: Int) -> List<Layout> {
+  if wanted <= 0 { return [] }
+  ranking = Ranking(rows)
+  var found = List<Layout>(), queue = Heap<Bounded>()
+  everything = Group { shortest_from: 0, shortest_to: ranking.heights.size - 1, tallest_from: 0 }
+  ranking.enqueue(everything, edit queue)
+  while found.size < wanted {
+    best = queue.pop(comes_first) else break
+    group = best.group
+    if group.shortest_from < group.shortest_to {
+      middle = (group.shortest_from + group.shortest_to) / 2
+      ranking.enqueue(Group { ..group, shortest_to: middle }, edit queue)
+      ranking.enqueue(Group { ..group, shortest_from: middle + 1 }, edit queue)
+    } else {
+      found.append(layouts_at_bound(rows, ranking, best, wanted - found.size))
+      ranking.enqueue(Group { ..group, tallest_from: best.tallest + 1 }, edit queue)
+    }
+  }
+
+  found
+}
+
+// A height's index in `Ranking.heights`. Ranks compare just as their heights do, and much faster.
+type Rank = Int
+
+type RankedRow { end: Size, rank: Rank }
+
+type Ranking {
+  heights: List<Fraction>,             // The rows' distinct heights, from the least.
+  starting_at: List<List<RankedRow>>,  // These match `Rows.starting_at`, item for item.
+}
+
+fn Ranking.new(rows: Rows) -> Ranking {
+  var heights = rows.starting_at.flat_map(list => list.map(row => row.height))
+  heights.sort_with((a, b) => a.compare(b) < 0)
+  var distinct = List<Fraction>()
+  for height in take heights {
+    if distinct.last()?.compare(height) != 0 { distinct.push(height) }
+  }
+
+  starting_at = rows.starting_at.map(list => list.map(row => {
+    RankedRow { end: row.end, rank: distinct.partition_point(each => each.compare(row.height) < 0) }
+  }))
+
+  Ranking { heights: distinct, starting_at }
+}
+
+// The layouts whose shortest row is in `shortest_from..=shortest_to`, and whose tallest is at least
+// `tallest_from`.
+type Group { shortest_from: Rank, shortest_to: Rank, tallest_from: Rank }
+
+// What an unfinished layout still needs to be in a group, as a set of the bits below.
+type Needs = Int where 0 <= it <= 3
+
+const needs_short_row = 1
+const needs_tall_row = 2
+const needs_both = needs_short_row | needs_tall_row
+
+fn Group.needs_after(self, needs: Needs, row: RankedRow) -> Needs {
+  short = if row.rank > @shortest_to { needs_short_row } else { 0 }
+  tall = if row.rank < @tallest_from { needs_tall_row } else { 0 }
+  needs & (short | tall)
+}
+
+// For each position and each `Needs`, the lowest that the tallest of the remaining rows can be.
+// It's none if no remaining rows finish a layout in the group.
+type Ceilings = List<[Rank?; 4]>
+
+fn Ranking.ceilings(self, group: Group) -> Ceilings {
+  var ceilings: Ceilings = List.filled(@starting_at.size + 1, [none; 4])
+  ceilings[@starting_at.size][0] = 0
+  for start, list in reverse @starting_at {
+    for row in list {
+      for needs in 0..=needs_both {
+        ceiling = group.ceiling_through(row, needs, ceilings) else continue
+        ceilings[start][needs] = min(ceiling, ceilings[start][needs] else ceiling)
+      }
+    }
+  }
+
+  ceilings
+}
+
+// The ceiling at a row's start, if that row is the next one.
+fn Group.ceiling_through(self, row: RankedRow, needs: Needs, ceilings: Ceilings) -> Rank? {
+  if row.rank < @shortest_from { return none }
+  max(row.rank, try ceilings[row.end][@needs_after(needs, row)])
+}
+
+// A group that isn't empty. `tallest` is the lowest that its layouts' tallest row can be, and none
+// of them has less than `spread`.
+type Bounded { group: Group, tallest: Rank, spread: Fraction }
+
+fn Ranking.enqueue(self, group: Group, edit queue: Heap<Bounded>) {
+  tallest = @ceilings(group)[0][needs_both] else return
+  spread = @heights[tallest].minus(@heights[min(group.shortest_to, tallest)])
+  queue.push(Bounded { group, tallest, spread }, comes_first)
+}
+
+fn comes_first(a: Bounded, b: Bounded) -> Bool {
+  order = a.spread.compare(b.spread)
+  order < 0 or (order == 0 and a.group.shortest_to > b.group.shortest_to)
+}
+
+// A position in the layout that's being built, and how many of the rows from there have been tried.
+type Choice { position: Size, needs: Needs, tried: Size = 0 }
+
+// Returns up to `wanted` of a group's layouts that meet its bound, with earlier breaks first. It
+// backtracks, but the ceilings keep it out of every dead end.
+fn layouts_at_bound(rows: Rows, ranking: Ranking, best: Bounded, wanted: Int) -> List<Layout> {
+  ceilings = ranking.ceilings(best.group)
+  var found = List<Layout>(), chosen = List<Row>(), earlier = List<Choice>()
+  var choice = Choice { position: 0, needs: needs_both }
+  while found.size < wanted {
+    is_finished = choice.position == rows.photos.size
+    if is_finished { found.push(Layout { rows: chosen, spread: best.spread }) }
+    if is_finished or choice.tried == rows.starting_at[choice.position].size {
+      choice = earlier.pop() else break
+      chosen.pop()
+      continue
+    }
+
+    row = rows.starting_at[choice.position][choice.tried]
+    ranked = ranking.starting_at[choice.position][choice.tried]
+    choice.tried += 1
+    ceiling = best.group.ceiling_through(ranked, choice.needs, ceilings) else continue
+    if ceiling <= best.tallest {
+      earlier.push(choice)
+      chosen.push(row)
+      choice = Choice { position: row.end, needs: best.group.needs_after(choice.needs, ranked) }
+    }
+  }
+
+  found
+}

@@ -1,0 +1,42 @@
+import ./model { photos_sized, samples, screen_600, squares }
+
+fn Layout.cuts(self) -> List<Int> { [0] + @rows.map(row => Int(row.end)) }
+
+test "a tie goes to taller rows, and then to earlier breaks" {
+  found = most_even(Rows(squares(4), screen_600(200, 600)), 100)
+  expect found.map(layout => "{layout.spread.decimal(:down)} {layout.cuts()}") == [
+    "0 [0, 1, 2, 3, 4]",
+    "0 [0, 2, 4]",
+    "300 [0, 1, 2, 4]",
+    "300 [0, 1, 3, 4]",
+    "300 [0, 2, 3, 4]",
+    "400 [0, 1, 4]",
+    "400 [0, 3, 4]",
+  ]
+}
+
+test "a spread that's too small for a float still counts" {
+  huge = Int.max_value()
+  found = most_even(Rows(photos_sized([(1, 1), (huge, huge - 1)]), screen_600(1, 600)), 2)
+  expect found.map(layout => layout.rows.size) == [1, 2]
+}
+
+test "finds the few even layouts among an astronomical number" {
+  found = most_even(Rows(squares(600), screen_600(150, 600)), 5)
+  expect found.map(layout => layout.spread.decimal(:down)) == ["0", "0", "0", "0", "50"]
+  expect found.map(layout => layout.rows.size) == [600, 300, 200, 150, 199]
+}
+
+test "the layouts, their order and their spreads are the model's" (seed: u64, few: u8) {
+  for sample in samples(seed) {
+    rows = Rows(sample.photos, sample.screen)
+    expected = sample.layouts_by_evenness()
+    expect most_even(rows, few).map(layout => layout.cuts()) == expected.first_items(few)
+    all = most_even(rows, Int.max_value())
+    expect all.map(layout => layout.cuts()) == expected
+    for layout in all {
+      spread = sample.spread(layout.cuts())
+      expect layout.spread.compare(Fraction.zero().plus_ratio(spread.above, spread.below)) == 0
+    }
+  }
+}
