@@ -1,4 +1,4 @@
-// rowbreaks GALLERY
+// rowbreaks [--top N] GALLERY
 //
 // Reads a gallery file, and prints a report for each of its screens.
 import cli
@@ -18,9 +18,12 @@ import ./report
 // Exits with 1 if some screen has no layout, and with 2 if the gallery can't be read.
 data Options {
   gallery: cli.FileOrDash,  // the gallery file, or - for standard input
+  top: Count = 3,           // list the N most even layouts for each screen
 }
 
-Options is cli.Cli { gallery as "GALLERY" }
+Options is cli.Cli { gallery as "GALLERY", top as "-n --top N" }
+
+type Count = Int where it >= 0
 
 table Exit    | code: u8 {
   success     | 0
@@ -38,7 +41,7 @@ fn main() -> u8 {
     }
   }
 
-  exit = print_reports(gallery) catch e {
+  exit = print_reports(gallery, options.top) catch e {
     return complain(:lost_output, "the output is incomplete: {e}")
   }
 
@@ -52,11 +55,11 @@ fn read_gallery(file: cli.FileOrDash) -> Gallery {
   parser.parse(text)
 }
 
-fn print_reports(gallery: Gallery) -> Exit {
+fn print_reports(gallery: Gallery, top: Count) -> Exit {
   var exit = Exit.success
   io.with_stdout(print => {
     for index, screen in gallery.screens {
-      found = report.for_screen(gallery.photos, screen)
+      found = report.for_screen(gallery.photos, screen, top)
       if index > 0 { print("\n") }
       print(found.text)
       if not found.has_layout { exit = :no_layout }

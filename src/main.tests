@@ -21,6 +21,28 @@ test "reads a file, or standard input" with scenarios {
   })
 }
 
+test "--top says how many layouts to list" with scenarios {
+  with_tool(() => {
+    summary = "Screen 600 px (rows 200-600 px): 7 layouts\n  Unavoidable breaks: none\n"
+    expect run_command("squares --top 0") == CommandResult { stdout: summary }
+    expect run_command("squares -n 2").stdout == summary + """
+        Most even layouts:
+          1. 4 rows, spread 0 px
+                600 px  a
+                600 px  b
+                600 px  c
+                600 px  d
+          2. 2 rows, spread 0 px
+                300 px  a b
+                300 px  c d
+
+      """
+    expect run_command("squares").stdout.count("spread") == 3
+    expect run_command("squares -n 9223372036854775807").stdout.count("spread") == 7
+    expect run_command("squares -n -1").exit_code == 2
+  })
+}
+
 test "a screen with no layout makes the exit code 1, and the rest are still shown" with scenarios {
   with_tool(() => {
     screens = "screen 300 rows 100-100\nscreen 608 rows 300-300 gap 8\n"
