@@ -106,3 +106,21 @@ pub fn Sample.layouts_by_evenness(self) -> List<List<Int>> {
   all.sort_with((a, b) => @spread(a).is_less(@spread(b)))
   all
 }
+
+// The stretches that no run of accepted rows covers, and that have no other such stretch inside.
+pub fn Sample.blocked_stretches(self) -> List<(Int, Int)> {
+  var spans = List<(Int, Int)>()
+  for start in 0..@photos.size {
+    for end in start + 1..=@photos.size {
+      if not @splits_pair(start) and not @splits_pair(end) { spans.push((start, end)) }
+    }
+  }
+
+  runs = spans.filter(span => not @cuttings(span.0, span.1).is_empty())
+  blocked = spans.filter(span => not runs.any(run => is_inside(span, run)))
+  blocked.filter(span => not blocked.any(other => other != span and is_inside(other, span)))
+}
+
+fn is_inside(inner: (Int, Int), outer: (Int, Int)) -> Bool {
+  outer.0 <= inner.0 and inner.1 <= outer.1
+}
