@@ -1,10 +1,11 @@
 // Puts what's found about a screen into words.
 import printf
 import shlex
+import ./blocked { Stretch }
 import ./evenness { Layout }
 import ./gallery { Photo, Screen }
 import ./layouts
-import ./rows { Rows }
+import ./rows { Fault, Row, Rows, candidates, fault }
 
 pub data Report { text: Text, has_layout: Bool }
 
@@ -13,7 +14,8 @@ pub fn for_screen(photos: [Photo], screen: Screen, top: Int) -> Report {
   rows = Rows(photos, screen)
   count = layouts.count(rows)
   if count.is_zero() {
-    return Report { text: heading(screen, "no layout"), has_layout: false }
+    sections = blocked.stretches(rows).map(stretch => stretch_section(rows, stretch))
+    return Report { text: heading(screen, "no layout") + sections.join(""), has_layout: false }
   }
 
   noun = if count.to_u64() == 1 { "layout" } else { "layouts" }
@@ -59,6 +61,64 @@ fn row_lines(photos: [Photo], layout: Layout) -> Text {
   }
 
   text
+}
+
+fn stretch_section(rows: Rows, stretch: Stretch) -> Text {
+  Stretch { start, dead_end, end } = stretch
+  numbers = if end == start + 1 { "photo {end}" } else { "photos {start + 1}-{end}" }
+  var text = "  No valid rows can cover {span(rows.photos, start, end)} ({numbers})\n"
+  rules = rules_near(rows.photos, stretch)
+  if not rules.is_empty() { text.add("    Rules in or beside it: {rules.join("; ")}\n") }
+  text.add("    No row can start at {name(rows.photos[dead_end])}:\n")
+  text + dead_end_lines(rows, dead_end)
+}
+
+// The rules that name a photo of the stretch, or the one on either side of it.
+fn rules_near(photos: [Photo], stretch: Stretch) -> List<Text> {
+  var rules = List<Text>()
+  for at in max(stretch.start - 2, 0)..min(stretch.end + 1, photos.size) {
+    if photos[at].is_alone and at >= stretch.start - 1 { rules.push("alone {name(photos[at])}") }
+    if photos[at].is_paired_with_next and at + 1 < photos.size { rules.push(pair(photos, at)) }
+  }
+
+  rules
+}
+
+// Says what's wrong with the rows that start at a dead end. Of a run with the same fault, it shows
+// only the one that comes closest to being valid.
+fn dead_end_lines(rows: Rows, dead_end: Size) -> Text {
+  tried = candidates(rows.photos, rows.screen, dead_end)
+  var text = ""
+  for run in tried.chunks_by(row => fault(rows.photos, rows.screen, row)) {
+    reason = fault(rows.photos, rows.screen, run[0]) else panic("a valid row starts at a dead end")
+    row = if reason is :too_tall { run[run.size - 1] } else { run[0] }
+    text.add("      {span(rows.photos, row.start, row.end)} {explain(rows.photos, row, reason)}\n")
+  }
+
+  text
+}
+
+// Heights are rounded away from the limit, so that a near miss never looks like a fit.
+fn explain(photos: [Photo], row: Row, reason: Fault) -> Text {
+  match reason {
+    :splits_pair(first) => "would split the {pair(photos, first)}"
+    :crowds(loner) => "wouldn't leave {name(photos[loner])} alone"
+    :too_tall => {
+      ending = if row.end == photos.size { ", and no photos are left to add" } else { "" }
+      "would be too tall, at {row.height.decimal(:up)} px{ending}"
+    }
+    :too_short if row.height.is_above(0) => "would be too short, at {row.height.decimal(:down)} px"
+    :too_short => "would have no room beside the gaps"
+  }
+}
+
+fn pair(photos: [Photo], first: Size) -> Text {
+  "pair {name(photos[first])} {name(photos[first + 1])}"
+}
+
+fn span(photos: [Photo], start: Size, end: Size) -> Text {
+  if end == start + 1 { return name(photos[start]) }
+  "{name(photos[start])} to {name(photos[end - 1])}"
 }
 
 // Quotes a name as the gallery file would have to, so that it's clear where each one ends.

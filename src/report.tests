@@ -1,9 +1,69 @@
-import ./model { screen_600, squares }
+import ./model { photos_sized, samples, screen_600, squares }
 
 test "names the photos on each side of an unavoidable break" {
   expect breaks_section(Rows(squares(6), screen_600(300, 300)))
     == "  Unavoidable breaks:\n    between p1 and p2\n    between p3 and p4\n"
   expect breaks_section(Rows(squares(6), screen_600(200, 300))) == "  Unavoidable breaks: none\n"
+}
+
+test "explains a pair that doesn't fit" {
+  var photos = squares(4)
+  photos[1].is_paired_with_next = true
+  expect for_screen(photos, screen_600(400, 600), 3).text == """
+    Screen 600 px (rows 400-600 px): no layout
+      No valid rows can cover p1 to p2 (photos 2-3)
+        Rules in or beside it: pair p1 p2
+        No row can start at p1:
+          p1 would split the pair p1 p2
+          p1 to p2 would be too short, at 300 px
+
+    """
+}
+
+test "explains photos that are stranded on each side of one that's alone" {
+  var photos = photos_sized([(1, 1), (3, 1), (1, 1), (1, 1)])
+  photos[1].is_alone = true
+  expect for_screen(photos, screen_600(50, 200), 3).text == """
+    Screen 600 px (rows 50-200 px): no layout
+      No valid rows can cover p0 (photo 1)
+        Rules in or beside it: alone p1
+        No row can start at p0:
+          p0 would be too tall, at 600 px
+          p0 to p1 wouldn't leave p1 alone
+      No valid rows can cover p2 (photo 3)
+        Rules in or beside it: alone p1
+        No row can start at p2:
+          p2 to p3 would be too tall, at 300 px, and no photos are left to add
+      No valid rows can cover p3 (photo 4)
+        No row can start at p3:
+          p3 would be too tall, at 600 px, and no photos are left to add
+
+    """
+}
+
+test "a near miss is never printed as if it were on the limit" {
+  text =
+    for_screen(photos_sized([(999_999, 1_000_000), (2, 1_000_000)]), screen_600(600, 600), 3).text
+  expect text.contains("p0 would be too tall, at 600.01 px")
+  expect text.contains("p0 to p1 would be too short, at 599.99 px")
+}
+
+test "gaps that fill the screen don't show as a negative height" {
+  screen = Screen { width: 600, min_height: 1, max_height: 300, gap: each(600, 700) }
+  expect for_screen(squares(2), screen, 3).text
+    .contains("p0 to p1 would have no room beside the gaps")
+}
+
+test "each printed layout names every photo once, in order" (seed: u64) {
+  for sample in samples(seed) {
+    report = for_screen(sample.photos, sample.screen, 3)
+    count = sample.layouts().size
+    printed = report.text.lines().filter_map(line => line.cut_text(" px  ").1).join(" ")
+    one_layout = sample.photos.map(photo => photo.name).join(" ")
+    expect printed == List.filled(min(count, 3), one_layout).join(" ")
+    expect report.has_layout == (count > 0)
+    expect report.text.contains("No valid rows can cover") == (count == 0)
+  }
 }
 
 fn shown(written: Str) -> Text { name(Photo { name: written, width: 1, height: 1 }) }
