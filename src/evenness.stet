@@ -5,6 +5,7 @@
 // on their spreads, and always takes the group whose bound is least. If that group's layouts may
 // differ in their shortest height, it's halved. Otherwise the bound is exact, so the layouts that
 // meet it are the next most even.
+import big { Integer }
 import ./fraction { Fraction }
 import ./rows { Row, Rows }
 
@@ -44,19 +45,39 @@ type Ranking {
   starting_at: List<List<RankedRow>>,  // These match `Rows.starting_at`, item for item.
 }
 
+// Where a row is in `Rows.starting_at`, and its height to 64 binary places.
+type Entry { start: Size, index: Size, rough_height: Integer }
+
 fn Ranking.new(rows: Rows) -> Ranking {
-  var heights = rows.starting_at.flat_map(list => list.map(row => row.height))
-  heights.sort_with((a, b) => a.compare(b) < 0)
-  var distinct = List<Fraction>()
-  for height in take heights {
-    if distinct.last()?.compare(height) != 0 { distinct.push(height) }
+  var entries = List<Entry>()
+  for start, list in rows.starting_at {
+    for index, row in list {
+      entries.push(Entry { start, index, rough_height: row.height.fixed_point(64) })
+    }
   }
 
-  starting_at = rows.starting_at.map(list => list.map(row => {
-    RankedRow { end: row.end, rank: distinct.partition_point(each => each.compare(row.height) < 0) }
-  }))
+  entries.sort_with((a, b) => is_shorter(rows, a, b))
 
-  Ranking { heights: distinct, starting_at }
+  var heights = List<Fraction>()
+  var starting_at =
+    rows.starting_at.map(list => list.map(row => RankedRow { end: row.end, rank: 0 }))
+  for at, entry in entries {
+    if at == 0 or is_shorter(rows, entries[at - 1], entry) {
+      heights.push(rows.starting_at[entry.start][entry.index].height)
+    }
+
+    starting_at[entry.start][entry.index].rank = heights.size - 1
+  }
+
+  Ranking { heights, starting_at }
+}
+
+// Comparing long rows' fractions is slow. Rounding down never reverses an order, so they're only
+// needed when the rough heights tie.
+fn is_shorter(rows: Rows, a: Entry, b: Entry) -> Bool {
+  order = a.rough_height.compare(b.rough_height)
+  if order != 0 { return order < 0 }
+  rows.starting_at[a.start][a.index].height.compare(rows.starting_at[b.start][b.index].height) < 0
 }
 
 // The layouts whose shortest row is in `shortest_from..=shortest_to`, and whose tallest is at least

@@ -21,6 +21,14 @@ test "a spread that's too small for a float still counts" {
   expect found.map(layout => layout.rows.size) == [1, 2]
 }
 
+test "heights that agree to 64 binary places are still told apart" {
+  huge = Int.max_value()
+  photos = photos_sized([(huge - 1, huge - 2), (huge, huge - 1)])
+  found = most_even(Rows(photos, screen_600(1, 600)), 2)
+  expect found.map(layout => layout.rows.size) == [1, 2]
+  expect found[1].rows[0].height.fixed_point(64) == found[1].rows[1].height.fixed_point(64)
+}
+
 test "finds the few even layouts among an astronomical number" {
   found = most_even(Rows(squares(600), screen_600(150, 600)), 5)
   expect found.map(layout => layout.spread.decimal(:down)) == ["0", "0", "0", "0", "50"]

@@ -52,6 +52,11 @@ pub fn Fraction.is_above(self, limit: Int) -> Bool {
   @numerator.compare(@denominator.mul_int(limit)) > 0
 }
 
+// Returns this fraction times 2^bits, rounded down.
+pub fn Fraction.fixed_point(self, bits: Size) -> Integer {
+  @numerator.shl(bits).div_rounded(@denominator, :floor) else panic("a denominator isn't 0")
+}
+
 // Writes a whole number as it is, and any other with two decimal places. So "200" is exact, and
 // "200.00" is only close.
 pub fn Fraction.decimal(self, rounding: Round) -> Text {
