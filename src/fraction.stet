@@ -4,14 +4,26 @@ import big { Integer }
 
 // It isn't kept in lowest terms, so use `compare` and not `==`.
 pub type Fraction { pub readonly numerator: Integer, pub readonly denominator: Integer }
+  claim @denominator.value() > 0
+
+// Whether this fraction is `above / below`.
+pub spec fn Fraction.equals(self, above: Int, below: Int) -> Bool {
+  below > 0 and @numerator.value() * below == above * @denominator.value()
+}
 
 pub fn Fraction.zero() -> Fraction {
+  claim result.equals(0, 1)
+
   Fraction { numerator: Integer.from_int(0), denominator: Integer.from_int(1) }
 }
 
 // Returns this fraction plus `above / below`.
 pub fn Fraction.plus_ratio(take self, above: Int, below: Int) -> Fraction {
   require below > 0
+  claim result.equals(
+    old @numerator.value() * below + old @denominator.value() * above,
+    old @denominator.value() * below,
+  )
 
   // A gallery has few different sizes, so reusing the denominator keeps long rows' numbers small.
   division = @denominator.div_rem_floor(Integer.from_int(below)) else panic("below isn't 0")
@@ -28,6 +40,8 @@ pub fn Fraction.plus_ratio(take self, above: Int, below: Int) -> Fraction {
 // Returns `dividend / divisor`.
 pub fn Fraction.quotient(dividend: Integer, divisor: Fraction) -> Fraction {
   require divisor.numerator.sign() > 0
+  claim result.numerator.value() == dividend.value() * divisor.denominator.value()
+  claim result.denominator == divisor.numerator
 
   Fraction { numerator: dividend.mul(divisor.denominator), denominator: divisor.numerator }
 }
@@ -45,10 +59,14 @@ pub fn Fraction.compare(self, other: Fraction) -> Int {
 }
 
 pub fn Fraction.is_below(self, limit: Int) -> Bool {
+  claim result == (@numerator.value() < limit * @denominator.value())
+
   @numerator.compare(@denominator.mul_int(limit)) < 0
 }
 
 pub fn Fraction.is_above(self, limit: Int) -> Bool {
+  claim result == (@numerator.value() > limit * @denominator.value())
+
   @numerator.compare(@denominator.mul_int(limit)) > 0
 }
 

@@ -5,6 +5,11 @@
 import big { Integer }
 import ./fraction { Fraction }
 import ./gallery { Photo, Screen }
+import ./validity {
+  common_height, height_numerator, is_too_short, is_too_tall, is_valid_row, joint_width,
+}
+
+part proofs/rows
 
 // The photos `start..end`, and their height once they're scaled to fill the screen's width.
 pub data Row { start: Size, end: Size, height: Fraction }
@@ -18,28 +23,124 @@ pub type Rows {
   pub readonly screen: Screen,
   pub readonly starting_at: List<List<Row>>,  // Each list has the row with fewest photos first.
 }
+  claim @starting_at.size == @photos.size
+  claim every start in 0..@photos.size {
+    lists_valid_rows(@starting_at[start], @photos, @screen, start)
+  }
+
+// Whether the list has every valid row from `start` just once, in order, and nothing else.
+pub spec fn lists_valid_rows(list: [Row], photos: [Photo], screen: Screen, start: Int) -> Bool {
+  (every row in list {
+    row.start == start and is_valid_row(photos, screen, start, row.end)
+  })
+    and (every row in list { row.has_true_height(photos, screen) })
+    and (every j in 0..list.size {
+      every i in 0..j { list[i].end < list[j].end }
+    })
+    and every end in 0..=photos.size {
+      if is_valid_row(photos, screen, start, end) {
+        any row in list { row.end == end }
+      }
+    }
+}
+
+pub spec fn Row.has_true_height(self, photos: [Photo], screen: Screen) -> Bool {
+  opaque
+  @height.equals(height_numerator(photos, screen, @start, @end), joint_width(photos, @start, @end))
+}
 
 pub fn Rows.new(photos: [Photo], screen: Screen) -> Rows {
+  claim result.photos == photos and result.screen == screen
+
   var starting_at = List<List<Row>>()
   for start in 0..photos.size { starting_at.push(valid_rows(photos, screen, start)) }
   Rows { photos, screen, starting_at }
 }
 
 fn valid_rows(photos: [Photo], screen: Screen, start: Size) -> List<Row> {
-  candidates(photos, screen, start).filter(row => fault(photos, screen, row) is none)
+  require start < photos.size
+  claim lists_valid_rows(result, photos, screen, start)
+
+  tried = candidates(photos, screen, start)
+  var valid = List<Row>()
+  for at, row in tried {
+    invariant every each in valid {
+      each.start == start
+        and each.end <= start + at
+        and is_valid_row(photos, screen, start, each.end)
+        and each.has_true_height(photos, screen)
+    }
+
+    invariant every j in 0..valid.size {
+      every i in 0..j { valid[i].end < valid[j].end }
+    }
+
+    invariant every end in 0..=start + at {
+      if is_valid_row(photos, screen, start, end) {
+        any each in valid { each.end == end }
+      }
+    }
+
+    if fault(photos, screen, row) is none { valid.push(row) }
+  }
+
+  valid
 }
 
 // Returns the rows of one photo, two photos and so on from `start`, up to and including the first
 // that's too short. More photos would only make it shorter.
 pub fn candidates(photos: [Photo], screen: Screen, start: Size) -> List<Row> {
+  require start < photos.size
+  claim start + result.size <= photos.size
+  claim every i, row in result {
+    row.start == start and row.end == start + i + 1 and row.has_true_height(photos, screen)
+  }
+
+  claim every end in start + result.size + 1..=photos.size {
+    is_too_short(photos, screen, start, end)
+  }
+
   var found = List<Row>(), aspect_ratio = Fraction.zero()
   for last in start..photos.size {
+    invariant found.size == last - start
+    invariant aspect_ratio.equals(
+      joint_width(photos, start, last),
+      common_height(photos, start, last),
+    )
+    invariant every i, row in found {
+      row.start == start and row.end == start + i + 1 and row.has_true_height(photos, screen)
+    }
+
+    spec before = aspect_ratio
     aspect_ratio = aspect_ratio.plus_ratio(photos[last].width, photos[last].height)
+    proof aspect_ratios_add(
+      before,
+      aspect_ratio,
+      joint_width(photos, start, last),
+      common_height(photos, start, last),
+      photos[last],
+    )
     room = Integer.from_int(screen.width).sub(Integer.from_int(screen.gap).mul_int(last - start))
-    height = Fraction.quotient(room, aspect_ratio)
-    is_too_short = height.is_below(screen.min_height)
-    found.push(Row { start, end: last + 1, height })
-    if is_too_short { break }
+    row = Row { start, end: last + 1, height: Fraction.quotient(room, aspect_ratio) }
+    prove row.has_true_height(photos, screen) by {
+      dividing_inverts(
+        room.value(),
+        aspect_ratio,
+        joint_width(photos, start, last + 1),
+        common_height(photos, start, last + 1),
+      )
+    }
+
+    proof limits_compare_truly(row, photos, screen)
+    is_last = row.height.is_below(screen.min_height)
+    found.push(row)
+    if is_last {
+      prove every end in last + 1..=photos.size { is_too_short(photos, screen, start, end) } by {
+        stays_too_short(photos, screen, start, last + 1, end)
+      }
+
+      break
+    }
   }
 
   found
@@ -47,6 +148,11 @@ pub fn candidates(photos: [Photo], screen: Screen, start: Size) -> List<Row> {
 
 pub fn fault(photos: [Photo], screen: Screen, row: Row) -> Fault? {
   require row.start < row.end <= photos.size
+  claim if row.has_true_height(photos, screen) {
+    (result is none) == is_valid_row(photos, screen, row.start, row.end)
+  } by {
+    limits_compare_truly(row, photos, screen)
+  }
 
   if not may_break(photos, row.start) { return :splits_pair(row.start - 1) }
   if not may_break(photos, row.end) { return :splits_pair(row.end - 1) }

@@ -1,0 +1,51 @@
+part of rows
+
+proof fn aspect_ratios_add(
+  before: Fraction,
+  after: Fraction,
+  width: Int,
+  height: Int,
+  photo: Photo,
+) {
+  require before.equals(width, height)
+  require after.equals(
+    before.numerator.value() * photo.height + before.denominator.value() * photo.width,
+    before.denominator.value() * photo.height,
+  )
+  claim after.equals(width * photo.height + height * photo.width, height * photo.height)
+}
+
+proof fn equal_fractions_compare_alike(fraction: Fraction, above: Int, below: Int, limit: Int) {
+  require fraction.equals(above, below)
+  claim (fraction.numerator.value() < limit * fraction.denominator.value())
+    == (above < limit * below)
+  claim (fraction.numerator.value() > limit * fraction.denominator.value())
+    == (above > limit * below)
+}
+
+proof fn limits_compare_truly(row: Row, photos: [Photo], screen: Screen) {
+  require row.has_true_height(photos, screen)
+  claim is_too_short(photos, screen, row.start, row.end)
+    == (row.height.numerator.value() < screen.min_height * row.height.denominator.value())
+  claim is_too_tall(photos, screen, row.start, row.end)
+    == (row.height.numerator.value() > screen.max_height * row.height.denominator.value())
+
+  above = height_numerator(photos, screen, row.start, row.end)
+  below = joint_width(photos, row.start, row.end)
+  equal_fractions_compare_alike(row.height, above, below, screen.min_height)
+  equal_fractions_compare_alike(row.height, above, below, screen.max_height)
+}
+
+proof fn stays_too_short(photos: [Photo], screen: Screen, start: Int, end: Int, later: Int) {
+  require 0 <= start < end <= later <= photos.size, is_too_short(photos, screen, start, end)
+  decreases later - end
+  claim is_too_short(photos, screen, start, later)
+
+  if later > end { stays_too_short(photos, screen, start, end, later - 1) }
+}
+
+proof fn dividing_inverts(dividend: Int, divisor: Fraction, above: Int, below: Int) {
+  require divisor.equals(above, below)
+  claim dividend * divisor.denominator.value() * above
+    == dividend * below * divisor.numerator.value()
+}
