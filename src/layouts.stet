@@ -1,13 +1,38 @@
 // Questions about all of a screen's valid layouts at once, answered without listing them.
 import big { Nat }
 import ./rows { Rows }
+import ./validity { all_layouts, is_valid_row, layouts_from }
 
 pub fn count(rows: Rows) -> Nat {
+  claim result.value() == all_layouts(rows.photos, rows.screen).size
+
   // The number of ways to lay out the photos from each position on.
   var ways = List.filled(rows.photos.size + 1, Nat.from_u64(1))
   for start in reverse 0..rows.photos.size {
+    invariant every later in start..=rows.photos.size {
+      ways[later].value() == layouts_from(rows.photos, rows.screen, later, rows.photos.size).size
+    }
+
     var total = Nat.zero()
-    for row in rows.starting_at[start] { total = total.add(ways[row.end]) }
+    spec var counted_to: Int = start
+    for at, row in rows.starting_at[start] {
+      invariant counted_to == if at == 0 { start } else { rows.starting_at[start][at - 1].end }
+      invariant total.value() == layouts_from(rows.photos, rows.screen, start, counted_to).size
+
+      proof validity.invalid_rows_add_nothing(
+        rows.photos,
+        rows.screen,
+        start,
+        counted_to,
+        row.end - 1,
+      )
+      total = total.add(ways[row.end])
+      spec counted_to = row.end
+    }
+
+    proof validity.invalid_rows_add_nothing(
+      rows.photos, rows.screen, start, counted_to, rows.photos.size,
+    )
     ways[start] = total
   }
 

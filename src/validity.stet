@@ -1,5 +1,8 @@
-// What a valid row is, in the terms that the claims use. None of this runs, and it calls no code.
+// What valid rows and layouts are, in the terms that the claims use. None of this runs, and it
+// calls no code.
 import ./gallery { Photo, Screen }
+
+part proofs/validity
 
 // A height at which each of the photos `start..end` has a whole width: the product of their
 // heights.
@@ -50,4 +53,29 @@ pub spec fn is_valid_row(photos: [Photo], screen: Screen, start: Int, end: Int) 
     and not is_inside_pair(photos, start)
     and not is_inside_pair(photos, end)
     and (end == start + 1 or every at in start..end { not photos[at].is_alone })
+}
+
+// Whether `cuts` goes from one position to the other, with a valid row between each cut and the
+// next.
+pub spec fn is_run(photos: [Photo], screen: Screen, cuts: [Int], from: Int, to: Int) -> Bool {
+  cuts.size >= 1
+    and cuts[0] == from
+    and cuts[cuts.size - 1] == to
+    and every i in 1..cuts.size { is_valid_row(photos, screen, cuts[i - 1], cuts[i]) }
+}
+
+pub spec fn is_layout(photos: [Photo], screen: Screen, cuts: [Int]) -> Bool {
+  is_run(photos, screen, cuts, 0, photos.size)
+}
+
+pub spec fn all_layouts(photos: [Photo], screen: Screen) -> List<List<Int>> {
+  layouts_from(photos, screen, 0, photos.size)
+}
+
+// `all_layouts` has every valid layout and nothing else, and has none of them twice.
+pub proof fn all_layouts_is_exact(photos: [Photo], screen: Screen, cuts: List<Int>) {
+  claim all_layouts(photos, screen).count_of(cuts)
+    == if is_layout(photos, screen, cuts) { 1 } else { 0 }
+
+  listed_once(photos, screen, 0, photos.size, cuts)
 }
