@@ -1,7 +1,9 @@
 // Questions about all of a screen's valid layouts at once, answered without listing them.
 import big { Nat }
 import ./rows { Rows }
-import ./validity { all_layouts, is_valid_row, layouts_from }
+import ./validity {
+  all_layouts, connects, has_layout, is_in_every_layout, is_used, is_valid_row, layouts_from,
+}
 
 pub fn count(rows: Rows) -> Nat {
   claim result.value() == all_layouts(rows.photos, rows.screen).size
@@ -42,15 +44,50 @@ pub fn count(rows: Rows) -> Nat {
 // Returns the positions between photos at which every valid layout has a break, in order. It's
 // empty if there's no layout.
 pub fn unavoidable_breaks(rows: Rows) -> List<Size> {
+  claim every position: Size {
+    result.has(position)
+      == (0 < position < rows.photos.size
+        and has_layout(rows.photos, rows.screen)
+        and is_in_every_layout(rows.photos, rows.screen, position))
+  }
+
+  proof validity.layout_connects_the_ends(rows.photos, rows.screen)
   is_reached = reached_positions(rows)
   can_finish = finishing_positions(rows)
+  if not can_finish[0] { return [] }
 
   // `furthest` is the latest end of any layout's row that starts before `position`. A break can be
   // avoided just when that's past it.
   var breaks = List<Size>(), furthest: Size = 0
   for position in 0..rows.photos.size {
-    if position > 0 and furthest == position { breaks.push(position) }
-    for row in rows.starting_at[position] {
+    invariant every earlier: Size {
+      breaks.has(earlier)
+        == (0 < earlier < position and is_in_every_layout(rows.photos, rows.screen, earlier))
+    }
+
+    invariant furthest == 0
+      or any start in 0..position { is_used(rows.photos, rows.screen, start, furthest) }
+    invariant every start in 0..position {
+      every end in furthest + 1..=rows.photos.size {
+        not is_used(rows.photos, rows.screen, start, end)
+      }
+    }
+
+    prove if position > 0 {
+      is_in_every_layout(rows.photos, rows.screen, position) == (furthest <= position)
+    } by {
+      validity.unavoidable_unless_straddled(rows.photos, rows.screen, position)
+    }
+
+    if position > 0 and furthest <= position { breaks.push(position) }
+    spec before = furthest
+    for at, row in rows.starting_at[position] {
+      invariant furthest >= before
+      invariant furthest == before or is_used(rows.photos, rows.screen, position, furthest)
+      invariant every done in rows.starting_at[position][..at] {
+        if is_used(rows.photos, rows.screen, position, done.end) { done.end <= furthest }
+      }
+
       if is_reached[position] and can_finish[row.end] { furthest = max(furthest, row.end) }
     }
   }
@@ -60,11 +97,38 @@ pub fn unavoidable_breaks(rows: Rows) -> List<Size> {
 
 // For each position, whether the photos before it can be laid out.
 fn reached_positions(rows: Rows) -> List<Bool> {
+  claim result.size == rows.photos.size + 1
+  claim every position in 0..result.size {
+    result[position] == connects(rows.photos, rows.screen, 0, position)
+  }
+
   var is_reached = List.filled(rows.photos.size + 1, false)
   is_reached[0] = true
   for start in 0..rows.photos.size {
+    invariant every end in 0..=rows.photos.size {
+      is_reached[end]
+        == (end == 0 or any last in 0..start {
+          connects(rows.photos, rows.screen, 0, last)
+            and is_valid_row(rows.photos, rows.screen, last, end)
+        })
+    }
+
+    proof validity.connects_by_last_row(rows.photos, rows.screen, 0, start)
     if not is_reached[start] { continue }
-    for row in rows.starting_at[start] { is_reached[row.end] = true }
+    spec before = is_reached
+    for at, row in rows.starting_at[start] {
+      invariant every end in 0..=rows.photos.size {
+        is_reached[end] == (before[end] or any i in 0..at { rows.starting_at[start][i].end == end })
+      }
+
+      is_reached[row.end] = true
+    }
+  }
+
+  prove every end in 0..=rows.photos.size {
+    is_reached[end] == connects(rows.photos, rows.screen, 0, end)
+  } by {
+    validity.connects_by_last_row(rows.photos, rows.screen, 0, end)
   }
 
   is_reached
@@ -72,8 +136,17 @@ fn reached_positions(rows: Rows) -> List<Bool> {
 
 // For each position, whether the photos after it can be laid out.
 fn finishing_positions(rows: Rows) -> List<Bool> {
+  claim result.size == rows.photos.size + 1
+  claim every position in 0..result.size {
+    result[position] == connects(rows.photos, rows.screen, position, rows.photos.size)
+  }
+
   var can_finish = List.filled(rows.photos.size + 1, true)
   for start in reverse 0..rows.photos.size {
+    invariant every later in start..=rows.photos.size {
+      can_finish[later] == connects(rows.photos, rows.screen, later, rows.photos.size)
+    }
+
     can_finish[start] = rows.starting_at[start].any(row => can_finish[row.end])
   }
 

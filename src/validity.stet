@@ -79,3 +79,13 @@ pub proof fn all_layouts_is_exact(photos: [Photo], screen: Screen, cuts: List<In
 
   listed_once(photos, screen, 0, photos.size, cuts)
 }
+
+pub spec fn is_in_every_layout(photos: [Photo], screen: Screen, position: Int) -> Bool {
+  every cuts: List<Int> {
+    if is_layout(photos, screen, cuts) { cuts.has(position) }
+  }
+}
+
+pub spec fn has_layout(photos: [Photo], screen: Screen) -> Bool {
+  all_layouts(photos, screen).size > 0
+}
