@@ -89,3 +89,12 @@ pub spec fn is_in_every_layout(photos: [Photo], screen: Screen, position: Int) -
 pub spec fn has_layout(photos: [Photo], screen: Screen) -> Bool {
   all_layouts(photos, screen).size > 0
 }
+
+// Whether no run of valid rows covers the photos `start..end`, with or without their neighbors.
+pub spec fn is_blocked(photos: [Photo], screen: Screen, start: Int, end: Int) -> Bool {
+  every cuts: List<Int> {
+    if cuts.size > 0 and cuts[0] <= start and end <= cuts[cuts.size - 1] {
+      not is_run(photos, screen, cuts, cuts[0], cuts[cuts.size - 1])
+    }
+  }
+}

@@ -212,3 +212,25 @@ pub proof fn layout_connects_the_ends(photos: [Photo], screen: Screen) {
     run_connects(photos, screen, cuts, 0, cuts.size - 1)
   }
 }
+
+// Whether no run of valid rows from `from` gets past `reach`.
+pub spec fn stops_by(photos: [Photo], screen: Screen, from: Int, reach: Int) -> Bool {
+  every to in reach + 1..=photos.size { not connects(photos, screen, from, to) }
+}
+
+pub proof fn blocked_past_reach(photos: [Photo], screen: Screen, start: Int, reach: Int, end: Int) {
+  require start <= reach < end, every from in 0..=start { stops_by(photos, screen, from, reach) }
+  claim is_blocked(photos, screen, start, end)
+
+  prove every cuts: List<Int> {
+    if cuts.size > 1
+        and cuts[0] <= start
+        and is_run(photos, screen, cuts, cuts[0], cuts[cuts.size - 1]) {
+      cuts[cuts.size - 1] <= reach
+    }
+  } by {
+    run_connects(photos, screen, cuts, 0, cuts.size - 1)
+    prove is_valid_row(photos, screen, cuts[0], cuts[1])
+    prove stops_by(photos, screen, cuts[0], reach)
+  }
+}
