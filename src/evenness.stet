@@ -8,18 +8,53 @@
 import big { Integer }
 import ./fraction { Fraction }
 import ./rows { Row, Rows }
+import ./validity { is_valid_row }
 
 pub data Layout { rows: List<Row>, spread: Fraction }
+
+// Whether these are valid rows that follow one another from the gallery's start to `end`.
+pub spec fn lays_out(chosen: [Row], rows: Rows, end: Int) -> Bool {
+  decreases chosen.size
+
+  last = chosen.last() else return end == 0
+  last.end == end
+    and is_valid_row(rows.photos, rows.screen, last.start, last.end)
+    and last.has_true_height(rows.photos, rows.screen)
+    and lays_out(chosen[..chosen.size - 1], rows, last.start)
+}
+
+// The indexes of the photos that a visitor sees, reading the rows from the top.
+pub spec fn photos_shown(chosen: [Row]) -> List<Int> {
+  chosen.flat_map(row => range_list(row.start, row.end))
+}
+
+proof fn shows_each_photo_in_order(chosen: [Row], rows: Rows, end: Int) {
+  require lays_out(chosen, rows, end)
+  decreases chosen.size
+  claim photos_shown(chosen) == range_list(0, end)
+
+  if chosen.last() is some(last) {
+    shows_each_photo_in_order(chosen[..chosen.size - 1], rows, last.start)
+    prove chosen == chosen[..chosen.size - 1] + [last]
+  }
+}
 
 // Returns the `wanted` layouts of least spread, or all of them if there are fewer. A tie goes to
 // the layout with taller rows, and then to the one that breaks earlier.
 pub fn most_even(rows: Rows, wanted: Int) -> List<Layout> {
+  claim every layout in result { lays_out(layout.rows, rows, rows.photos.size) }
+  claim every layout in result { photos_shown(layout.rows) == range_list(0, rows.photos.size) } by {
+    shows_each_photo_in_order(layout.rows, rows, rows.photos.size)
+  }
+
   if wanted <= 0 { return [] }
   ranking = Ranking(rows)
   var found = List<Layout>(), queue = Heap<Bounded>()
   everything = Group { shortest_from: 0, shortest_to: ranking.heights.size - 1, tallest_from: 0 }
   ranking.enqueue(everything, edit queue)
   while found.size < wanted {
+    invariant every layout in found { lays_out(layout.rows, rows, rows.photos.size) }
+
     best = queue.pop(comes_first) else break
     group = best.group
     if group.shortest_from < group.shortest_to {
@@ -143,10 +178,16 @@ type Choice { position: Size, needs: Needs, tried: Size = 0 }
 // Returns up to `wanted` of a group's layouts that meet its bound, with earlier breaks first. It
 // backtracks, but the ceilings keep it out of every dead end.
 fn layouts_at_bound(rows: Rows, ranking: Ranking, best: Bounded, wanted: Int) -> List<Layout> {
+  claim every layout in result { lays_out(layout.rows, rows, rows.photos.size) }
+
   ceilings = ranking.ceilings(best.group)
   var found = List<Layout>(), chosen = List<Row>(), earlier = List<Choice>()
   var choice = Choice { position: 0, needs: needs_both }
   while found.size < wanted {
+    invariant every layout in found { lays_out(layout.rows, rows, rows.photos.size) }
+    invariant lays_out(chosen, rows, choice.position) and earlier.size == chosen.size
+    invariant every i in 0..earlier.size { earlier[i].position == chosen[i].start }
+
     is_finished = choice.position == rows.photos.size
     if is_finished { found.push(Layout { rows: chosen, spread: best.spread }) }
     if is_finished or choice.tried == rows.starting_at[choice.position].size {

@@ -6,11 +6,14 @@ import ./evenness { Layout }
 import ./gallery { Photo, Screen }
 import ./layouts
 import ./rows { Fault, Row, Rows, candidates, fault }
+import ./validity
 
 pub data Report { text: Text, has_layout: Bool }
 
 // `top` is how many layouts to list.
 pub fn for_screen(photos: [Photo], screen: Screen, top: Int) -> Report {
+  claim result.has_layout == validity.has_layout(photos, screen)
+
   rows = Rows(photos, screen)
   count = layouts.count(rows)
   if count.is_zero() {
