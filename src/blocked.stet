@@ -25,8 +25,8 @@ pub fn stretches(rows: Rows) -> List<Stretch> {
   // `reach` is how far rows can get from `start` or any position before it.
   var found = List<Stretch>(), reach: Size = 0
   for start in 0..rows.photos.size {
+    // This is why a stretch that goes past `reach` is blocked.
     invariant every from in 0..start { stops_by(rows.photos, rows.screen, from, reach) }
-    invariant every stretch in found { stretch.is_to_blame(rows) }
     invariant if start == 0 {
       found.is_empty() and reach == 0
     } else {

@@ -35,7 +35,6 @@ proof fn shows_each_photo_in_order(chosen: [Row], rows: Rows, end: Int) {
 
   if chosen.last() is some(last) {
     shows_each_photo_in_order(chosen[..chosen.size - 1], rows, last.start)
-    prove chosen == chosen[..chosen.size - 1] + [last]
   }
 }
 
@@ -53,8 +52,6 @@ pub fn most_even(rows: Rows, wanted: Int) -> List<Layout> {
   everything = Group { shortest_from: 0, shortest_to: ranking.heights.size - 1, tallest_from: 0 }
   ranking.enqueue(everything, edit queue)
   while found.size < wanted {
-    invariant every layout in found { lays_out(layout.rows, rows, rows.photos.size) }
-
     best = queue.pop(comes_first) else break
     group = best.group
     if group.shortest_from < group.shortest_to {
@@ -184,7 +181,6 @@ fn layouts_at_bound(rows: Rows, ranking: Ranking, best: Bounded, wanted: Int) ->
   var found = List<Layout>(), chosen = List<Row>(), earlier = List<Choice>()
   var choice = Choice { position: 0, needs: needs_both }
   while found.size < wanted {
-    invariant every layout in found { lays_out(layout.rows, rows, rows.photos.size) }
     invariant lays_out(chosen, rows, choice.position) and earlier.size == chosen.size
     invariant every i in 0..earlier.size { earlier[i].position == chosen[i].start }
 

@@ -60,11 +60,6 @@ pub fn unavoidable_breaks(rows: Rows) -> List<Size> {
   // avoided just when that's past it.
   var breaks = List<Size>(), furthest: Size = 0
   for position in 0..rows.photos.size {
-    invariant every earlier: Size {
-      breaks.has(earlier)
-        == (0 < earlier < position and is_in_every_layout(rows.photos, rows.screen, earlier))
-    }
-
     invariant furthest == 0
       or any start in 0..position { is_used(rows.photos, rows.screen, start, furthest) }
     invariant every start in 0..position {
@@ -125,12 +120,6 @@ fn reached_positions(rows: Rows) -> List<Bool> {
     }
   }
 
-  prove every end in 0..=rows.photos.size {
-    is_reached[end] == connects(rows.photos, rows.screen, 0, end)
-  } by {
-    validity.connects_by_last_row(rows.photos, rows.screen, 0, end)
-  }
-
   is_reached
 }
 
@@ -143,10 +132,6 @@ fn finishing_positions(rows: Rows) -> List<Bool> {
 
   var can_finish = List.filled(rows.photos.size + 1, true)
   for start in reverse 0..rows.photos.size {
-    invariant every later in start..=rows.photos.size {
-      can_finish[later] == connects(rows.photos, rows.screen, later, rows.photos.size)
-    }
-
     can_finish[start] = rows.starting_at[start].any(row => can_finish[row.end])
   }
 

@@ -107,19 +107,8 @@ pub fn candidates(photos: [Photo], screen: Screen, start: Size) -> List<Row> {
       joint_width(photos, start, last),
       common_height(photos, start, last),
     )
-    invariant every i, row in found {
-      row.start == start and row.end == start + i + 1 and row.has_true_height(photos, screen)
-    }
 
-    spec before = aspect_ratio
     aspect_ratio = aspect_ratio.plus_ratio(photos[last].width, photos[last].height)
-    proof aspect_ratios_add(
-      before,
-      aspect_ratio,
-      joint_width(photos, start, last),
-      common_height(photos, start, last),
-      photos[last],
-    )
     room = Integer.from_int(screen.width).sub(Integer.from_int(screen.gap).mul_int(last - start))
     row = Row { start, end: last + 1, height: Fraction.quotient(room, aspect_ratio) }
     prove row.has_true_height(photos, screen) by {

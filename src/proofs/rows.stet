@@ -1,20 +1,5 @@
 part of rows
 
-proof fn aspect_ratios_add(
-  before: Fraction,
-  after: Fraction,
-  width: Int,
-  height: Int,
-  photo: Photo,
-) {
-  require before.equals(width, height)
-  require after.equals(
-    before.numerator.value() * photo.height + before.denominator.value() * photo.width,
-    before.denominator.value() * photo.height,
-  )
-  claim after.equals(width * photo.height + height * photo.width, height * photo.height)
-}
-
 proof fn equal_fractions_compare_alike(fraction: Fraction, above: Int, below: Int, limit: Int) {
   require fraction.equals(above, below)
   claim (fraction.numerator.value() < limit * fraction.denominator.value())

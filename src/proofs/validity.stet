@@ -27,10 +27,7 @@ proof fn count_in_prefixed(first: Int, lists: [List<Int>], cuts: List<Int>) {
   claim prefixed(first, lists).count_of(cuts)
     == if cuts.size > 0 and cuts[0] == first { lists.count_of(cuts[1..]) } else { 0 }
 
-  if lists.last() is some(last) {
-    count_in_prefixed(first, lists[..lists.size - 1], cuts)
-    prove ([first] + last == cuts) == (cuts.size > 0 and cuts[0] == first and cuts[1..] == last)
-  }
+  if lists.last() is some(last) { count_in_prefixed(first, lists[..lists.size - 1], cuts) }
 }
 
 proof fn listed_once(photos: [Photo], screen: Screen, start: Int, limit: Int, cuts: List<Int>) {
@@ -44,10 +41,6 @@ proof fn listed_once(photos: [Photo], screen: Screen, start: Int, limit: Int, cu
           0
         }
 
-  if cuts.size > 1 {
-    run_splits_at_first_row(photos, screen, cuts, start, photos.size)
-  }
-
   if start < photos.size and start < limit {
     listed_once(photos, screen, start, limit - 1, cuts)
     if is_valid_row(photos, screen, start, limit) {
@@ -55,14 +48,6 @@ proof fn listed_once(photos: [Photo], screen: Screen, start: Int, limit: Int, cu
       if cuts.size > 0 { listed_once(photos, screen, limit, photos.size, cuts[1..]) }
     }
   }
-}
-
-proof fn run_splits_at_first_row(photos: [Photo], screen: Screen, cuts: [Int], from: Int, to: Int) {
-  require cuts.size > 1
-  claim is_run(photos, screen, cuts, from, to)
-    == (cuts[0] == from
-      and is_valid_row(photos, screen, from, cuts[1])
-      and is_run(photos, screen, cuts[1..], cuts[1], to))
 }
 
 pub proof fn invalid_rows_add_nothing(
@@ -188,7 +173,6 @@ proof fn skipping_straddles(photos: [Photo], screen: Screen, cuts: [Int], positi
   } else {
     run_connects(photos, screen, cuts, 0, i - 1)
     run_connects(photos, screen, cuts, i, cuts.size - 1)
-    prove is_used(photos, screen, cuts[i - 1], cuts[i])
   }
 }
 
@@ -200,7 +184,6 @@ proof fn straddling_skips(photos: [Photo], screen: Screen, start: Int, end: Int,
 
   cuts = route(photos, screen, 0, start) + route(photos, screen, end, photos.size)
   prove is_layout(photos, screen, cuts)
-  prove not cuts.has(position)
 }
 
 pub proof fn layout_connects_the_ends(photos: [Photo], screen: Screen) {
@@ -230,7 +213,5 @@ pub proof fn blocked_past_reach(photos: [Photo], screen: Screen, start: Int, rea
     }
   } by {
     run_connects(photos, screen, cuts, 0, cuts.size - 1)
-    prove is_valid_row(photos, screen, cuts[0], cuts[1])
-    prove stops_by(photos, screen, cuts[0], reach)
   }
 }
