@@ -1,0 +1,36 @@
+#!/bin/sh
+# Runs the built program, $PROGRAM, on galleries far larger than a photographer's.
+set -eu
+
+# Prints this many photos, nearly all with different crops, so that the fractions get large.
+cropped_photos() {
+  awk -v count="$1" 'BEGIN {
+    for (i = 1; i <= count; i++) printf "photo p%d %dx%d\n", i, 3000 + i * 7919 % 3001, 3200 + i * 613 % 997
+  }'
+}
+
+# Checks that the most even layout of the file gallery names each of its photos once, in order.
+expect_whole_layout() {
+  "$PROGRAM" --top 1 gallery > out
+  sed -n 's/.* px  //p' out | tr ' ' '\n' > shown
+  awk '$1 == "photo" { print $2 }' gallery | cmp - shown
+}
+
+echo "many photos"
+{ echo "screen 1920 rows 150-400 gap 8"; cropped_photos 100000; } > gallery
+expect_whole_layout
+
+echo "rows of any length"
+{ echo "screen 3840 rows 1-10000"; cropped_photos 500; } > gallery
+expect_whole_layout
+grep -q ': 1,636,695,303,948,070,935,.*,794,688 layouts$' out  # 2^499
+
+echo "one photo to blame among many"
+{
+  echo "screen 1920 rows 100-400"
+  cropped_photos 20000 | sed 's/^photo p12345 .*/photo p12345 50x1/'
+} > gallery
+code=0
+"$PROGRAM" gallery > out || code=$?
+[ "$code" = 1 ]
+[ "$(grep 'No valid rows' out)" = "  No valid rows can cover p12345 (photo 12345)" ]
