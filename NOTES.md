@@ -18,3 +18,18 @@
 5. The layouts that I'm shown are valid and different, and none that's left out is more even.
 6. When there's no layout I'm shown a stretch that really can't be laid out, and is no longer than
    it has to be. When there is a layout, nothing is blamed.
+
+## Other rules that a user would notice
+- Of two layouts with the same spread, the one with taller rows comes first, and then the one that
+  breaks earlier.
+- A photo that needs a row alone still has to meet the height limits.
+- A pair can be named in either order, and pairs that share a photo all go in one row.
+- A photo that's both in a pair and alone isn't a mistake in the file. It's reported as a stretch
+  with no layout.
+- A stretch is blamed if no run of valid rows covers it, even with photos from either side. Every
+  such stretch that has no shorter one inside it is shown, so two may overlap. None splits a pair.
+- A screen with no layout has no unavoidable breaks, and the gallery's two ends aren't breaks.
+- A printed height without decimal places is exact. Others are rounded to two places: to the
+  nearest, or away from the limit that they miss.
+- Photos' names have to differ. A rule may come before the photos that it names, and may be repeated.
+- A gallery needs a photo and a screen. Only a gap may be 0, and a number has to be below 2^63.
