@@ -1,4 +1,5 @@
-import ./model { photos_sized, samples, screen_600, squares }
+import random
+import ./model { photos_sized, samples, screen_600, squares, varied_sample }
 
 fn Layout.cuts(self) -> List<Int> { [0] + @rows.map(row => Int(row.end)) }
 
@@ -39,12 +40,20 @@ test "the layouts, their order and their spreads are the model's" (seed: u64, fe
   for sample in samples(seed) {
     rows = Rows(sample.photos, sample.screen)
     expected = sample.layouts_by_evenness()
-    expect most_even(rows, few).map(layout => layout.cuts()) == expected.first_items(few)
-    all = most_even(rows, Int.max_value())
-    expect all.map(layout => layout.cuts()) == expected
-    for layout in all {
-      spread = sample.spread(layout.cuts())
-      expect layout.spread.compare(Fraction.zero().plus_ratio(spread.above, spread.below)) == 0
+    for wanted in [Int(few), Int.max_value()] {
+      found = most_even(rows, wanted)
+      expect found.map(layout => layout.cuts())
+        == expected.first_items(wanted).map(layout => layout.cuts)
+      for at, layout in found {
+        expect expected[at].spread.equals(layout.spread.numerator, layout.spread.denominator)
+      }
     }
   }
+}
+
+test "the varied samples are often long, with a choice of layouts or with none" {
+  var rng = random.new(1)
+  long = List.filled_by(100, _ => varied_sample(edit rng)).filter(each => each.photos.size > 12)
+  expect long.count(sample => sample.layouts().size >= 20) >= 10
+  expect long.count(sample => sample.layouts().is_empty()) >= 10
 }

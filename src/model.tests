@@ -1,38 +1,105 @@
 // A slow model of the spec, which tries every way of cutting a gallery into rows. It shares nothing
 // with the program but the types of its input.
-import random
+import big { Integer }
+import random { Rng }
 import ./gallery { Photo, Screen }
 
-// Every sample photo's height divides this, so each has a whole width when it's scaled to it.
-const common_height = 60
+pub type Sample {
+  pub readonly photos: List<Photo>,
+  pub readonly screen: Screen,
+  accepted: Map<(Int, Int), Ratio>,  // The start and end of each valid row, and its height.
+}
 
-pub data Sample { photos: List<Photo>, screen: Screen }
-pub data Ratio { above: Int, below: Int }
+pub data Ratio { above: Integer, below: Integer }
 
-// Small galleries with round numbers, so that rows often tie or fall right on a limit.
 pub fn samples(seed: u64) -> List<Sample> {
   var rng = random.new(seed), found = List<Sample>()
-  for _ in 0..12 {
-    variety = 1 + rng.below(4)
-    rule_odds = 4 + rng.below(30)
-    var photos = List<Photo>()
-    for index in 0..1 + rng.below(10) {
-      photos.push(Photo {
-        name: "p{index}",
-        width: 2 + rng.below(variety),
-        height: 2 + rng.below(variety),
-        is_alone: rng.below(2 * rule_odds) == 0,
-        is_paired_with_next: rng.below(rule_odds) == 0,
-      })
-    }
+  for _ in 0..12 { found.push(round_sample(edit rng)) }
+  for _ in 0..4 { found.push(varied_sample(edit rng)) }
+  found
+}
 
-    min_height = 50 * (1 + rng.below(5))
-    max_height = min_height + 50 * rng.below(14)
-    gap = [0, 0, 10, 200][rng.below(4)]
-    found.push(Sample { photos, screen: Screen { width: 600, min_height, max_height, gap } })
+// A small gallery with round numbers, so that rows often tie or fall right on a limit.
+fn round_sample(edit rng: Rng) -> Sample {
+  variety = 1 + rng.below(4)
+  rule_odds = 4 + rng.below(30)
+  var photos = List<Photo>()
+  for index in 0..1 + rng.below(10) {
+    photos.push(Photo {
+      name: "p{index}",
+      width: 2 + rng.below(variety),
+      height: 2 + rng.below(variety),
+      is_alone: rng.below(2 * rule_odds) == 0,
+      is_paired_with_next: rng.below(rule_odds) == 0,
+    })
   }
 
-  found
+  min_height = 50 * (1 + rng.below(5))
+  max_height = min_height + 50 * rng.below(14)
+  gap = [0, 0, 10, 200][rng.below(4)]
+  Sample(photos, Screen { width: 600, min_height, max_height, gap })
+}
+
+// Up to 30 photos of any size, on a screen of any width.
+pub fn varied_sample(edit rng: Rng) -> Sample {
+  photos = varied_photos(edit rng, 30)
+  screen = varied_screen(edit rng)
+  Sample(photos.first_items(Sample(photos, screen).affordable_size()), screen)
+}
+
+// How many of the photos can be kept before there are too many runs of rows to try them all.
+fn Sample.affordable_size(self) -> Int {
+  var runs_ending_at: List<Int> = [0]
+  for end in 1..=@photos.size {
+    runs = List.filled_by(end, start => Int(@accepts(start, end)) * (1 + runs_ending_at[start]))
+    runs_ending_at.push(runs.sum())
+    if runs_ending_at.sum() > 2000 { return end - 1 }
+  }
+
+  @photos.size
+}
+
+// Rows of `near_squares` have heights that differ only after 64 binary places.
+type Shapes = small | cameras | crops | near_squares
+
+const camera_sizes = [(6000, 4000), (4000, 6000), (4032, 3024), (3000, 3000), (9000, 3000), (3, 2)]
+
+pub fn varied_photos(edit rng: Rng, max_count: Int) -> List<Photo> {
+  shapes = Shapes.all[rng.below(Shapes.all.size)]
+  rule_odds = rng.between(2, 30)
+  var photos = List<Photo>()
+  for index in 0..rng.between(1, max_count) {
+    (width, height) = match shapes {
+      :small => (rng.between(1, 4), rng.between(1, 4))
+      :cameras => camera_sizes[rng.below(camera_sizes.size)]
+      :crops => (rng.between(2000, 7000), rng.between(2000, 7000))
+      :near_squares => {
+        side = Int.max_value() - rng.below(4)
+        (side, side - rng.below(2))
+      }
+    }
+
+    photos.push(Photo {
+      name: "p{index}",
+      width,
+      height,
+      is_alone: rng.below(3 * rule_odds) == 0,
+      is_paired_with_next: rng.below(rule_odds) == 0,
+    })
+  }
+
+  photos
+}
+
+// Its limits are the heights of rows of a few squares, so that there's often a layout.
+pub fn varied_screen(edit rng: Rng) -> Screen {
+  widths = [390, 1200, 3840, rng.between(12, 5000), Int.max_value()]
+  width = widths[rng.below(widths.size)]
+  gaps = [0, 0, 0, 1, 8, rng.below(40), width / 3]
+  fewest = [1, 1, 2, 3, 5][rng.below(5)]
+  most = fewest + rng.between(1, 5)
+  gap = gaps[rng.below(gaps.size)]
+  Screen { width, min_height: width / most, max_height: width / fewest, gap }
 }
 
 pub fn photos_sized(sizes: [(Int, Int)]) -> List<Photo> {
@@ -46,36 +113,54 @@ pub fn screen_600(min_height: Int, max_height: Int) -> Screen {
   Screen { width: 600, min_height, max_height }
 }
 
-pub fn Sample.height(self, start: Int, end: Int) -> Ratio {
-  Ratio {
-    above: (@screen.width - @screen.gap * (end - start - 1)) * common_height,
-    below: @photos[start..end].sum(photo => photo.width * common_height / photo.height),
+pub fn Sample.new(photos: [Photo], screen: Screen) -> Sample {
+  var sample = Sample { photos, screen, accepted: Map() }
+  for start in 0..photos.size {
+    for extra, height in sample.heights_from(start) {
+      end = start + 1 + extra
+      is_accepted = not height.is_less(whole(screen.min_height))
+        and not whole(screen.max_height).is_less(height)
+        and not sample.splits_pair(start)
+        and not sample.splits_pair(end)
+        and (end == start + 1 or not photos[start..end].any(photo => photo.is_alone))
+      if is_accepted { sample.accepted[(start, end)] = height }
+    }
   }
+
+  sample
+}
+
+// The heights of the rows of one photo, two photos and so on from `start`, whether valid or not.
+pub fn Sample.heights_from(self, start: Int) -> List<Ratio> {
+  var heights = List<Ratio>(), shape = whole(0), room = Integer.from_int(@screen.width)
+  for photo in @photos[start..] {
+    shape = Ratio {
+      above: shape.above.mul_int(photo.height).add(shape.below.mul_int(photo.width)),
+      below: shape.below.mul_int(photo.height),
+    }
+
+    heights.push(Ratio { above: room.mul(shape.below), below: shape.above })
+    room = room.sub_int(@screen.gap)
+  }
+
+  heights
 }
 
 pub fn Sample.splits_pair(self, position: Int) -> Bool {
   0 < position < @photos.size and @photos[position - 1].is_paired_with_next
 }
 
-pub fn Sample.accepts(self, start: Int, end: Int) -> Bool {
-  height = @height(start, end)
-  @screen.min_height * height.below <= height.above <= @screen.max_height * height.below
-    and not @splits_pair(start)
-    and not @splits_pair(end)
-    and (end == start + 1 or not @photos[start..end].any(photo => photo.is_alone))
-}
+pub fn Sample.accepts(self, start: Int, end: Int) -> Bool { @accepted.has((start, end)) }
+
+// The row has to be an accepted one.
+pub fn Sample.height(self, start: Int, end: Int) -> Ratio { @accepted[(start, end)] }
 
 // Every way to cut `from..to` into accepted rows, as a list of positions with both ends in it.
 pub fn Sample.cuttings(self, from: Int, to: Int) -> List<List<Int>> {
+  if from == to { return [[from]] }
   var found = List<List<Int>>()
-  for choice in 0..1 << (to - from - 1) {
-    var cuts: List<Int> = [from]
-    for position in from + 1..to {
-      if (choice >> (position - from - 1)) & 1 == 1 { cuts.push(position) }
-    }
-
-    cuts.push(to)
-    if every i in 1..cuts.size { @accepts(cuts[i - 1], cuts[i]) } { found.push(cuts) }
+  for last in from..to {
+    if @accepts(last, to) { found.append(@cuttings(from, last).map(cuts => cuts + [to])) }
   }
 
   found
@@ -83,27 +168,35 @@ pub fn Sample.cuttings(self, from: Int, to: Int) -> List<List<Int>> {
 
 pub fn Sample.layouts(self) -> List<List<Int>> { @cuttings(0, @photos.size) }
 
-fn Ratio.is_less(self, other: Ratio) -> Bool { @above * other.below < other.above * @below }
-
-// A layout's row heights, from the least.
-fn Sample.heights(self, cuts: [Int]) -> List<Ratio> {
-  var heights = List.filled_by(cuts.size - 1, i => @height(cuts[i], cuts[i + 1]))
-  heights.sort_with((a, b) => a.is_less(b))
-  heights
+pub fn whole(number: Int) -> Ratio {
+  Ratio { above: Integer.from_int(number), below: Integer.from_int(1) }
 }
 
-pub fn Sample.spread(self, cuts: [Int]) -> Ratio {
-  heights = @heights(cuts)
+pub fn Ratio.is_less(self, other: Ratio) -> Bool {
+  @above.mul(other.below).compare(other.above.mul(@below)) < 0
+}
+
+pub fn Ratio.equals(self, above: Integer, below: Integer) -> Bool {
+  @above.mul(below) == above.mul(@below)
+}
+
+// A layout, with its shortest row's height and its spread.
+pub data Measured { cuts: List<Int>, shortest: Ratio, spread: Ratio }
+
+fn Sample.measure(self, cuts: [Int]) -> Measured {
+  var heights = List.filled_by(cuts.size - 1, i => @height(cuts[i], cuts[i + 1]))
+  heights.sort_with((a, b) => a.is_less(b))
   low = heights[0]
   high = heights[heights.size - 1]
-  Ratio { above: high.above * low.below - low.above * high.below, below: high.below * low.below }
+  above = high.above.mul(low.below).sub(low.above.mul(high.below))
+  Measured { cuts, shortest: low, spread: Ratio { above, below: high.below.mul(low.below) } }
 }
 
 // The sorts are stable, so each earlier one breaks the ties of the next.
-pub fn Sample.layouts_by_evenness(self) -> List<List<Int>> {
-  var all = @layouts().sorted()
-  all.sort_with((a, b) => @heights(b)[0].is_less(@heights(a)[0]))
-  all.sort_with((a, b) => @spread(a).is_less(@spread(b)))
+pub fn Sample.layouts_by_evenness(self) -> List<Measured> {
+  var all = @layouts().sorted().map(cuts => @measure(cuts))
+  all.sort_with((a, b) => b.shortest.is_less(a.shortest))
+  all.sort_with((a, b) => a.spread.is_less(b.spread))
   all
 }
 

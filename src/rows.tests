@@ -55,7 +55,7 @@ test "the rows and their heights are the model's" (seed: u64) {
 
       for row in list {
         height = sample.height(row.start, row.end)
-        expect row.height.compare(Fraction.zero().plus_ratio(height.above, height.below)) == 0
+        expect height.equals(row.height.numerator, row.height.denominator)
       }
     }
   }
