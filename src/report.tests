@@ -1,4 +1,5 @@
 import ./model { photos_sized, samples, screen_600, squares }
+import ./model_report { expected_report }
 
 test "names the photos on each side of an unavoidable break" {
   expect breaks_section(Rows(squares(6), screen_600(300, 300)))
@@ -64,6 +65,18 @@ test "each printed layout names every photo once, in order" (seed: u64) {
     expect report.has_layout == (count > 0)
     expect report.text.contains("No valid rows can cover") == (count == 0)
   }
+}
+
+test "the whole report is the model's" (seed: u64, top: u8) {
+  for sample in samples(seed) {
+    expect for_screen(sample.photos, sample.screen, top).text
+      == expected_report(sample, sample.photos.map(photo => photo.name), top)
+  }
+}
+
+test "a count that's too large for 64 bits is printed in full" {
+  expect for_screen(squares(65), screen_600(1, 600), 0).text.lines()[0]
+    == "Screen 600 px (rows 1-600 px): 18,446,744,073,709,551,616 layouts"
 }
 
 fn shown(written: Str) -> Text { name(Photo { name: written, width: 1, height: 1 }) }
