@@ -1,5 +1,8 @@
 // These tests run the real main on a simulated machine.
 import server/scenarios { CommandResult, run_command, start_command, write_file }
+import ./drawn_files { drawn_files }
+import ./model { Sample }
+import ./model_report { expected_report }
 
 const squares = "photo a 1x1\nphoto b 1x1\nphoto c 1x1\nphoto d 1x1\n"
 
@@ -52,6 +55,24 @@ test "a screen with no layout makes the exit code 1, and the rest are still show
       "Screen 300 px (rows 100-100 px): no layout",
       "Screen 608 px (rows 300-300 px, gap 8 px): 1 layout",
     ]
+  })
+}
+
+test "a drawn file gets the model's reports and exit code" (seed: u64, top: u8?) with scenarios {
+  with_tool(() => {
+    for file in drawn_files(seed) {
+      samples = file.gallery.screens.map(screen => Sample(file.gallery.photos, screen))
+      reports = samples.map(sample => expected_report(sample, file.printed_names, top else 3))
+      expected = CommandResult {
+        exit_code: if samples.any(sample => sample.layouts().is_empty()) { 1 } else { 0 },
+        stdout: reports.join("\n"),
+      }
+
+      option = if top is some(count) { "--top {count}" } else { "" }
+      write_file("drawn", file.text)
+      expect run_command("{option} drawn") == expected
+      expect run_command("- {option}", input: file.text) == expected
+    }
   })
 }
 

@@ -1,3 +1,5 @@
+import ./drawn_files { drawn_files }
+
 const three_photos = "screen 600 rows 100-300\nphoto a 3x2\nphoto b 2x3\nphoto c 1x1\n"
 
 const every_feature = """
@@ -27,6 +29,26 @@ test "reads every kind of line" {
 
 test "reads a file from Windows" {
   expect parse("\u{FEFF}" + three_photos.replace("\n", "\r\n")) == parse(three_photos)
+}
+
+test "each size, rule and screen ends up where the file put it" (seed: u64) {
+  for file in drawn_files(seed) { expect parse(file.text) == file.gallery }
+}
+
+test "the drawn files often have chained pairs, a photo with both rules, and several screens" {
+  galleries = List
+    .filled_by(50, seed => drawn_files(u64(seed)))
+    .flat_map(files => files.map(file => file.gallery))
+  expect galleries.count(each => {
+    any at in 1..each.photos.size {
+      each.photos[at - 1].is_paired_with_next and each.photos[at].is_paired_with_next
+    }
+  }) >= 10
+
+  expect galleries.count(
+    each => each.photos.any(photo => photo.is_alone and photo.is_paired_with_next)
+  ) >= 5
+  expect galleries.count(each => each.screens.size >= 3) >= 50
 }
 
 fn mistake_in(line: Str) -> Text {
