@@ -6,7 +6,8 @@ import big { Integer }
 import ./fraction { Fraction }
 import ./gallery { Photo, Screen }
 import ./validity {
-  common_height, height_numerator, is_too_short, is_too_tall, is_valid_row, joint_width,
+  common_height, height_numerator, is_inside_pair, is_too_short, is_too_tall, is_valid_row,
+  joint_width,
 }
 
 part proofs/rows
@@ -16,6 +17,18 @@ pub data Row { start: Size, end: Size, height: Fraction }
 
 // Why a row isn't valid. Each number is a photo's index.
 pub type Fault = splits_pair(first: Size) | crowds(loner: Size) | too_tall | too_short
+
+// Whether the row `start..end` really has this fault.
+pub spec fn Fault.is_true_of(self, photos: [Photo], screen: Screen, start: Int, end: Int) -> Bool {
+  match self {
+    :splits_pair(first) =>
+      (first + 1 == start or first + 1 == end) and is_inside_pair(photos, first + 1)
+    :crowds(loner) =>
+      end - start > 1 and start <= loner < end <= photos.size and photos[loner].is_alone
+    :too_tall => is_too_tall(photos, screen, start, end)
+    :too_short => is_too_short(photos, screen, start, end)
+  }
+}
 
 // The valid rows of a gallery on one screen.
 pub type Rows {
@@ -139,6 +152,7 @@ pub fn fault(photos: [Photo], screen: Screen, row: Row) -> Fault? {
   require row.start < row.end <= photos.size
   claim if row.has_true_height(photos, screen) {
     (result is none) == is_valid_row(photos, screen, row.start, row.end)
+      and if result is some(found) { found.is_true_of(photos, screen, row.start, row.end) }
   } by {
     limits_compare_truly(row, photos, screen)
   }

@@ -98,3 +98,30 @@ pub spec fn is_blocked(photos: [Photo], screen: Screen, start: Int, end: Int) ->
     }
   }
 }
+
+// Whether `start..end` is one or more of the photos, and splits no pair.
+pub spec fn is_stretch(photos: [Photo], start: Int, end: Int) -> Bool {
+  0 <= start < end <= photos.size
+    and not is_inside_pair(photos, start)
+    and not is_inside_pair(photos, end)
+}
+
+// Whether this stretch is blocked, and no shorter one inside it is.
+pub spec fn is_to_blame(photos: [Photo], screen: Screen, start: Int, end: Int) -> Bool {
+  opaque
+
+  is_stretch(photos, start, end)
+    and is_blocked(photos, screen, start, end)
+    and every from in start..end {
+      every to in from + 1..=end {
+        if is_stretch(photos, from, to) and is_blocked(photos, screen, from, to) {
+          from == start and to == end
+        }
+      }
+    }
+}
+
+// Whether no valid row starts here.
+pub spec fn is_dead_end(photos: [Photo], screen: Screen, position: Int) -> Bool {
+  every end in 0..=photos.size { not is_valid_row(photos, screen, position, end) }
+}

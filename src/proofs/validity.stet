@@ -215,3 +215,18 @@ pub proof fn blocked_past_reach(photos: [Photo], screen: Screen, start: Int, rea
     run_connects(photos, screen, cuts, 0, cuts.size - 1)
   }
 }
+
+pub proof fn covered_by_run(
+  photos: [Photo],
+  screen: Screen,
+  from: Int,
+  to: Int,
+  start: Int,
+  end: Int,
+) {
+  require 0 <= from <= start, end <= to < Size.max_items(), connects(photos, screen, from, to)
+  claim not is_blocked(photos, screen, start, end)
+
+  cuts = route(photos, screen, from, to)
+  prove is_run(photos, screen, cuts, cuts[0], cuts[cuts.size - 1])
+}
