@@ -1,10 +1,20 @@
 // Exact fractions of any size. A row's height has a denominator that grows with each photo, so it
 // soon outgrows an Int.
 import big { Integer }
+import ./ratio { Ratio }
+
+// No machine could hold a number that's past this limit, at 8 TB. It tells proofs that the product
+// of two always fits in a list, so that a comparison has an answer, as a sort needs.
+pub type Term = Integer where it.magnitude.limbs.size < 1 << 40
 
 // It isn't kept in lowest terms, so use `compare` and not `==`.
-pub type Fraction { pub readonly numerator: Integer, pub readonly denominator: Integer }
+pub type Fraction { pub readonly numerator: Term, pub readonly denominator: Term }
   claim @denominator.value() > 0
+
+pub spec fn Fraction.exact(self) -> Ratio {
+  opaque
+  Ratio { above: @numerator.value(), below: @denominator.value() }
+}
 
 // Whether this fraction is `above / below`.
 pub spec fn Fraction.equals(self, above: Int, below: Int) -> Bool {
@@ -47,6 +57,8 @@ pub fn Fraction.quotient(dividend: Integer, divisor: Fraction) -> Fraction {
 }
 
 pub fn Fraction.minus(self, other: Fraction) -> Fraction {
+  claim result.exact() == @exact().minus(other.exact())
+
   Fraction {
     numerator: @numerator.mul(other.denominator).sub(other.numerator.mul(@denominator)),
     denominator: @denominator.mul(other.denominator),
@@ -55,6 +67,9 @@ pub fn Fraction.minus(self, other: Fraction) -> Fraction {
 
 // Returns -1, 0 or 1, as this fraction is less than, equal to or greater than `other`.
 pub fn Fraction.compare(self, other: Fraction) -> Int {
+  claim (result <= 0) == @exact().is_at_most(other.exact())
+  claim (result >= 0) == other.exact().is_at_most(@exact())
+
   @numerator.mul(other.denominator).compare(other.numerator.mul(@denominator))
 }
 
@@ -72,6 +87,11 @@ pub fn Fraction.is_above(self, limit: Int) -> Bool {
 
 // Returns this fraction times 2^bits, rounded down.
 pub fn Fraction.fixed_point(self, bits: Size) -> Integer {
+  claim @exact().has_floor(big.power(2, bits), result.value()) by {
+    unfold @exact()
+    unfold @exact().has_floor(big.power(2, bits), result.value())
+  }
+
   @numerator.shl(bits).div_rounded(@denominator, :floor) else panic("a denominator isn't 0")
 }
 

@@ -1,6 +1,7 @@
 // What valid rows and layouts are, in the terms that the claims use. None of this runs, and it
 // calls no code.
 import ./gallery { Photo, Screen }
+import ./ratio { Ratio }
 
 part proofs/validity
 
@@ -28,6 +29,14 @@ pub spec fn joint_width(photos: [Photo], start: Int, end: Int) -> Int {
 // A row's height is this divided by its `joint_width`.
 pub spec fn height_numerator(photos: [Photo], screen: Screen, start: Int, end: Int) -> Int {
   (screen.width - screen.gap * (end - start - 1)) * common_height(photos, start, end)
+}
+
+pub spec fn row_height(photos: [Photo], screen: Screen, start: Int, end: Int) -> Ratio {
+  opaque
+  Ratio {
+    above: height_numerator(photos, screen, start, end),
+    below: max(joint_width(photos, start, end), 1),  // Only a row with no photos has no width.
+  }
 }
 
 pub spec fn is_too_short(photos: [Photo], screen: Screen, start: Int, end: Int) -> Bool {

@@ -34,3 +34,8 @@ proof fn dividing_inverts(dividend: Int, divisor: Fraction, above: Int, below: I
   claim dividend * divisor.denominator.value() * above
     == dividend * below * divisor.numerator.value()
 }
+
+pub proof fn true_height_is_exact(row: Row, photos: [Photo], screen: Screen) {
+  require row.has_true_height(photos, screen)
+  claim row.height.exact().is_same(validity.row_height(photos, screen, row.start, row.end))
+}

@@ -1,0 +1,58 @@
+// Why ranks can stand in for heights.
+part of evenness
+
+spec fn height_at(rows: Rows, start: Int, index: Int) -> Ratio {
+  list = rows.starting_at.get(start) else return Ratio { above: 0, below: 1 }
+  row = list.get(index) else return Ratio { above: 0, below: 1 }
+  row.height.exact()
+}
+
+spec fn Entry.height(self, rows: Rows) -> Ratio { height_at(rows, @start, @index) }
+
+spec fn Entry.is_of(self, rows: Rows) -> Bool {
+  @start < rows.starting_at.size
+    and @index < rows.starting_at[@start].size
+    and @height(rows).has_floor(big.power(2, 64), @rough_height.value())
+}
+
+spec fn has_entry(entries: [Entry], start: Int, index: Int) -> Bool {
+  any entry in entries { entry.start == start and entry.index == index }
+}
+
+spec fn is_rising(heights: [Fraction]) -> Bool {
+  every j in 0..heights.size {
+    every i in 0..j { heights[i].exact().is_less(heights[j].exact()) }
+  }
+}
+
+spec fn has_same_rows(ranked: [List<RankedRow>], rows: Rows) -> Bool {
+  ranked.size == rows.starting_at.size and every start in 0..ranked.size {
+    ranked[start].size == rows.starting_at[start].size and every i in 0..ranked[start].size {
+      ranked[start][i].end == rows.starting_at[start][i].end
+    }
+  }
+}
+
+spec fn has_true_rank(
+  heights: [Fraction],
+  ranked: [List<RankedRow>],
+  rows: Rows,
+  start: Int,
+  index: Int,
+) -> Bool {
+  0 <= start < ranked.size
+    and 0 <= index < ranked[start].size
+    and 0 <= ranked[start][index].rank < heights.size
+    and heights[ranked[start][index].rank].exact().is_same(height_at(rows, start, index))
+}
+
+// Whether this has each of the rows, with the rank of its height.
+spec fn Ranking.ranks(self, rows: Rows) -> Bool {
+  opaque
+
+  has_same_rows(@starting_at, rows)
+    and is_rising(@heights)
+    and every start, list in rows.starting_at {
+      every index in 0..list.size { has_true_rank(@heights, @starting_at, rows, start, index) }
+    }
+}
