@@ -9,9 +9,9 @@ import big { Integer }
 import ./fraction { Fraction }
 import ./rows { Row, Rows }
 import ./ratio { Ratio }
-import ./validity { is_valid_row }
+import ./validity { all_layouts, is_layout, is_valid_row }
 
-part proofs/ranking
+part proofs/ceilings, proofs/ranking
 
 pub data Layout { rows: List<Row>, spread: Fraction }
 
@@ -53,17 +53,17 @@ pub fn most_even(rows: Rows, wanted: Int) -> List<Layout> {
   ranking = Ranking(rows)
   var found = List<Layout>(), queue = Heap<Bounded>()
   everything = Group { shortest_from: 0, shortest_to: ranking.heights.size - 1, tallest_from: 0 }
-  ranking.enqueue(everything, edit queue)
+  ranking.enqueue(rows, everything, edit queue)
   while found.size < wanted {
     best = queue.pop(comes_first) else break
     group = best.group
     if group.shortest_from < group.shortest_to {
       middle = (group.shortest_from + group.shortest_to) / 2
-      ranking.enqueue(Group { ..group, shortest_to: middle }, edit queue)
-      ranking.enqueue(Group { ..group, shortest_from: middle + 1 }, edit queue)
+      ranking.enqueue(rows, Group { ..group, shortest_to: middle }, edit queue)
+      ranking.enqueue(rows, Group { ..group, shortest_from: middle + 1 }, edit queue)
     } else {
       found.append(layouts_at_bound(rows, ranking, best, wanted - found.size))
-      ranking.enqueue(Group { ..group, tallest_from: best.tallest + 1 }, edit queue)
+      ranking.enqueue(rows, Group { ..group, tallest_from: best.tallest + 1 }, edit queue)
     }
   }
 
@@ -166,6 +166,8 @@ const needs_tall_row = 2
 const needs_both = needs_short_row | needs_tall_row
 
 fn Group.needs_after(self, needs: Needs, row: RankedRow) -> Needs {
+  claim result == @needs_after_rank(needs, row.rank)
+
   short = if row.rank > @shortest_to { needs_short_row } else { 0 }
   tall = if row.rank < @tallest_from { needs_tall_row } else { 0 }
   needs & (short | tall)
@@ -176,11 +178,35 @@ fn Group.needs_after(self, needs: Needs, row: RankedRow) -> Needs {
 type Ceilings = List<[Rank?; 4]>
 
 fn Ranking.ceilings(self, group: Group) -> Ceilings {
+  proved require @goes_forward()
+  claim @has_ceilings(group, result)
+
   var ceilings: Ceilings = List.filled(@starting_at.size + 1, [none; 4])
   ceilings[@starting_at.size][0] = 0
   for start, list in reverse @starting_at {
-    for row in list {
+    invariant ceilings.size == @starting_at.size + 1 and ends_with_no_needs(ceilings)
+    invariant every later in start..@starting_at.size {
+      every row in @starting_at[later] {
+        every needs in 0..4 { group.allows_for(ceilings, later, row, needs) }
+      }
+    }
+
+    spec before = ceilings
+    for at, row in list {
+      invariant differ_only_at(ceilings, before, start)
+      invariant every i in 0..at {
+        every needs in 0..4 { group.allows_for(ceilings, start, list[i], needs) }
+      }
+
+      spec was = ceilings
       for needs in 0..=needs_both {
+        invariant differ_only_at(ceilings, before, start)
+        invariant every each in 0..4 {
+          if was[start][each] is some(rank) { is_at_most(ceilings, start, each, rank) }
+        }
+
+        invariant every done in 0..needs { group.allows_for(ceilings, start, row, done) }
+
         ceiling = group.ceiling_through(row, needs, ceilings) else continue
         ceilings[start][needs] = min(ceiling, ceilings[start][needs] else ceiling)
       }
@@ -200,10 +226,33 @@ fn Group.ceiling_through(self, row: RankedRow, needs: Needs, ceilings: Ceilings)
 // of them has less than `spread`.
 type Bounded { group: Group, tallest: Rank, spread: Fraction }
 
-fn Ranking.enqueue(self, group: Group, edit queue: Heap<Bounded>) {
-  tallest = @ceilings(group)[0][needs_both] else return
+// Returns none if the group is empty.
+fn Ranking.bound(self, rows: Rows, group: Group) -> Bounded? {
+  proved require @ranks(rows)
+  claim match result {
+    some(bounded) => bounded.group == group and bounded.is_sound(self, rows)
+    none => every cuts in all_layouts(rows.photos, rows.screen) { not group.has(self, cuts) }
+  }
+
+  proof ranked_rows_go_forward(self, rows)
+  ceilings = @ceilings(group)
+  prove every cuts in all_layouts(rows.photos, rows.screen) {
+    if group.has(self, cuts) { is_at_most(ceilings, 0, needs_both, @top(cuts)) }
+  } by {
+    validity.all_layouts_is_exact(rows.photos, rows.screen, cuts)
+    ceilings_admit(self, rows, group, ceilings, cuts, 1)
+  }
+
+  tallest = try ceilings[0][needs_both]
   spread = @heights[tallest].minus(@heights[min(group.shortest_to, tallest)])
-  queue.push(Bounded { group, tallest, spread }, comes_first)
+  Bounded { group, tallest, spread }
+}
+
+fn Ranking.enqueue(self, rows: Rows, group: Group, edit queue: Heap<Bounded>) {
+  proved require @ranks(rows)
+
+  bounded = @bound(rows, group) else return
+  queue.push(bounded, comes_first)
 }
 
 fn comes_first(a: Bounded, b: Bounded) -> Bool {
@@ -217,8 +266,10 @@ type Choice { position: Size, needs: Needs, tried: Size = 0 }
 // Returns up to `wanted` of a group's layouts that meet its bound, with earlier breaks first. It
 // backtracks, but the ceilings keep it out of every dead end.
 fn layouts_at_bound(rows: Rows, ranking: Ranking, best: Bounded, wanted: Int) -> List<Layout> {
+  proved require ranking.ranks(rows)
   claim every layout in result { lays_out(layout.rows, rows, rows.photos.size) }
 
+  proof ranked_rows_go_forward(ranking, rows)
   ceilings = ranking.ceilings(best.group)
   var found = List<Layout>(), chosen = List<Row>(), earlier = List<Choice>()
   var choice = Choice { position: 0, needs: needs_both }

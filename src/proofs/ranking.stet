@@ -56,3 +56,39 @@ spec fn Ranking.ranks(self, rows: Rows) -> Bool {
       every index in 0..list.size { has_true_rank(@heights, @starting_at, rows, start, index) }
     }
 }
+
+// The rank of the row `start..end`.
+spec fn Ranking.rank_of(self, start: Int, end: Int) -> Int {
+  opaque
+
+  list = @starting_at.get(start) else return 0
+  index = list.find_where(row => row.end == end) else return 0
+  list[index].rank
+}
+
+proof fn rank_is_stored(ranking: Ranking, rows: Rows, start: Int, index: Int) {
+  require ranking.ranks(rows),
+    0 <= start < rows.photos.size,
+    0 <= index < rows.starting_at[start].size
+  claim start < ranking.starting_at.size
+    and index < ranking.starting_at[start].size
+    and ranking.starting_at[start][index].rank >= 0
+    and ranking.starting_at[start][index].end == rows.starting_at[start][index].end
+    and ranking.starting_at[start][index].rank
+      == ranking.rank_of(start, rows.starting_at[start][index].end)
+
+  unfold ranking.ranks(rows)
+  unfold ranking.rank_of(start, rows.starting_at[start][index].end)
+}
+
+// Where the valid row `start..end` is in its list.
+spec fn index_of(rows: Rows, start: Int, end: Int) -> Int {
+  opaque
+
+  claim if is_valid_row(rows.photos, rows.screen, start, end) {
+    0 <= result < rows.starting_at[start].size and rows.starting_at[start][result].end == end
+  }
+
+  list = rows.starting_at.get(start) else return 0
+  list.find_where(row => row.end == end) else 0
+}
