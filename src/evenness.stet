@@ -9,9 +9,9 @@ import big { Integer }
 import ./fraction { Fraction }
 import ./rows { Row, Rows }
 import ./ratio { Ratio }
-import ./validity { all_layouts, is_layout, is_valid_row }
+import ./validity { all_layouts, breaks_earlier, is_layout, is_valid_row }
 
-part proofs/ceilings, proofs/ranking
+part proofs/backtracking, proofs/ceilings, proofs/ranking
 
 pub data Layout { rows: List<Row>, spread: Fraction }
 
@@ -24,6 +24,18 @@ pub spec fn lays_out(chosen: [Row], rows: Rows, end: Int) -> Bool {
     and is_valid_row(rows.photos, rows.screen, last.start, last.end)
     and last.has_true_height(rows.photos, rows.screen)
     and lays_out(chosen[..chosen.size - 1], rows, last.start)
+}
+
+// The positions at which these rows are cut, with both ends.
+pub spec fn cuts_of(chosen: [Row]) -> List<Int> {
+  claim result.size == chosen.size + 1
+
+  last = chosen.last() else return [0]
+  cuts_of(chosen[..chosen.size - 1]) + [Int(last.end)]
+}
+
+pub spec fn cuts_of_each(layouts: [Layout]) -> List<List<Int>> {
+  layouts.map(layout => cuts_of(layout.rows))
 }
 
 // The indexes of the photos that a visitor sees, reading the rows from the top.
@@ -44,6 +56,7 @@ proof fn shows_each_photo_in_order(chosen: [Row], rows: Rows, end: Int) {
 // Returns the `wanted` layouts of least spread, or all of them if there are fewer. A tie goes to
 // the layout with taller rows, and then to the one that breaks earlier.
 pub fn most_even(rows: Rows, wanted: Int) -> List<Layout> {
+  require not rows.photos.is_empty()
   claim every layout in result { lays_out(layout.rows, rows, rows.photos.size) }
   claim every layout in result { photos_shown(layout.rows) == range_list(0, rows.photos.size) } by {
     shows_each_photo_in_order(layout.rows, rows, rows.photos.size)
@@ -266,33 +279,53 @@ type Choice { position: Size, needs: Needs, tried: Size = 0 }
 // Returns up to `wanted` of a group's layouts that meet its bound, with earlier breaks first. It
 // backtracks, but the ceilings keep it out of every dead end.
 fn layouts_at_bound(rows: Rows, ranking: Ranking, best: Bounded, wanted: Int) -> List<Layout> {
-  proved require ranking.ranks(rows)
-  claim every layout in result { lays_out(layout.rows, rows, rows.photos.size) }
+  spec goal = Goal { rows, ranking, best }
+  proved require ranking.ranks(rows), rows.photos.size > 0, wanted > 0
+  claim every layout in result {
+    lays_out(layout.rows, rows, rows.photos.size) and layout.spread == best.spread
+  }
+
+  claim result.size <= wanted and goal.begins_with(cuts_of_each(result))
+  claim result.size == wanted or goal.is_all_in(cuts_of_each(result))
 
   proof ranked_rows_go_forward(ranking, rows)
   ceilings = ranking.ceilings(best.group)
   var found = List<Layout>(), chosen = List<Row>(), earlier = List<Choice>()
   var choice = Choice { position: 0, needs: needs_both }
+  proof walk_starts(goal, choice)
   while found.size < wanted {
     invariant lays_out(chosen, rows, choice.position) and earlier.size == chosen.size
     invariant every i in 0..earlier.size { earlier[i].position == chosen[i].start }
+    invariant goal.is_trail(earlier, choice, cuts_of(chosen))
+    invariant goal.is_walked_to(cuts_of_each(found), cuts_of(chosen), choice.tried_to(rows))
+    invariant found.size <= wanted and goal.begins_with(cuts_of_each(found))
 
+    spec path = cuts_of(chosen)
+    spec listed = cuts_of_each(found)
     is_finished = choice.position == rows.photos.size
     if is_finished { found.push(Layout { rows: chosen, spread: best.spread }) }
     if is_finished or choice.tried == rows.starting_at[choice.position].size {
+      proof rows_make_a_run(chosen, rows, choice.position)
+      proof walk_goes_back(goal, earlier, choice, path, listed, cuts_of_each(found))
       choice = earlier.pop() else break
       chosen.pop()
+      prove cuts_of(chosen) == path[..path.size - 1]
       continue
     }
 
     row = rows.starting_at[choice.position][choice.tried]
     ranked = ranking.starting_at[choice.position][choice.tried]
+    spec untried = choice
     choice.tried += 1
+    proof walk_tries_a_row(goal, ceilings, earlier, untried, choice, ranked, path, listed)
     ceiling = best.group.ceiling_through(ranked, choice.needs, ceilings) else continue
     if ceiling <= best.tallest {
+      next = Choice { position: row.end, needs: best.group.needs_after(choice.needs, ranked) }
+      proof walk_goes_on(goal, ceilings, earlier, choice, next, ranked, path)
       earlier.push(choice)
       chosen.push(row)
-      choice = Choice { position: row.end, needs: best.group.needs_after(choice.needs, ranked) }
+      choice = next
+      prove cuts_of(chosen) == path + [Int(ranked.end)]
     }
   }
 

@@ -134,3 +134,12 @@ pub spec fn is_to_blame(photos: [Photo], screen: Screen, start: Int, end: Int) -
 pub spec fn is_dead_end(photos: [Photo], screen: Screen, position: Int) -> Bool {
   every end in 0..=photos.size { not is_valid_row(photos, screen, position, end) }
 }
+
+// Whether `a` has the earlier cut at the first place where the two differ.
+pub spec fn breaks_earlier(a: [Int], b: [Int]) -> Bool {
+  claim if result { not b.is_prefix_of(a) }
+
+  last = b.last() else return false
+  rest = b[..b.size - 1]
+  breaks_earlier(a, rest) or (rest.is_prefix_of(a) and a.size >= b.size and a[rest.size] < last)
+}
