@@ -7,11 +7,14 @@
 // meet it are the next most even.
 import big { Integer }
 import ./fraction { Fraction }
-import ./rows { Row, Rows }
 import ./ratio { Ratio }
-import ./validity { all_layouts, breaks_earlier, is_layout, is_valid_row }
+import ./rows { Row, Rows, true_height_is_exact }
+import ./validity {
+  all_layouts, are_the_first, breaks_earlier, comes_before, is_better, is_layout, is_valid_row,
+  row_height, shortest_height, skips_none_more_even, spread_of, tallest_height,
+}
 
-part proofs/backtracking, proofs/ceilings, proofs/ranking
+part proofs/backtracking, proofs/ceilings, proofs/ranking, proofs/search
 
 pub data Layout { rows: List<Row>, spread: Fraction }
 
@@ -38,6 +41,11 @@ pub spec fn cuts_of_each(layouts: [Layout]) -> List<List<Int>> {
   layouts.map(layout => cuts_of(layout.rows))
 }
 
+pub spec fn Layout.has_true_spread(self, rows: Rows) -> Bool {
+  opaque
+  @spread.exact().is_same(spread_of(rows.photos, rows.screen, cuts_of(@rows)))
+}
+
 // The indexes of the photos that a visitor sees, reading the rows from the top.
 pub spec fn photos_shown(chosen: [Row]) -> List<Int> {
   chosen.flat_map(row => range_list(row.start, row.end))
@@ -62,22 +70,68 @@ pub fn most_even(rows: Rows, wanted: Int) -> List<Layout> {
     shows_each_photo_in_order(layout.rows, rows, rows.photos.size)
   }
 
+  // As many are listed as were asked for and exist, all different and with their true spreads.
+  claim result.size == min(max(wanted, 0), all_layouts(rows.photos, rows.screen).size)
+  claim cuts_of_each(result).all_distinct(cuts => cuts)
+  claim every layout in result { layout.has_true_spread(rows) }
+
+  // The most even come first, and ties go as this function's comment says.
+  claim skips_none_more_even(rows.photos, rows.screen, cuts_of_each(result))
+  claim are_the_first(rows.photos, rows.screen, cuts_of_each(result))
+
   if wanted <= 0 { return [] }
   ranking = Ranking(rows)
   var found = List<Layout>(), queue = Heap<Bounded>()
   everything = Group { shortest_from: 0, shortest_to: ranking.heights.size - 1, tallest_from: 0 }
   ranking.enqueue(rows, everything, edit queue)
+  proof search_starts(ranking, rows, everything, queue.items())
   while found.size < wanted {
-    best = queue.pop(comes_first) else break
+    invariant found.size <= wanted and ranking.is_queue(rows, queue.items())
+    invariant every layout in found {
+      lays_out(layout.rows, rows, rows.photos.size) and layout.has_true_spread(rows)
+    }
+
+    invariant are_the_first(rows.photos, rows.screen, cuts_of_each(found))
+    invariant found.size == wanted or ranking.has_the_rest(rows, queue.items(), cuts_of_each(found))
+
+    spec listed = cuts_of_each(found)
+    spec before = queue.items()
+    best = ranking.dequeue(rows, edit queue) else break
+    spec others = queue.items()
+    spec goal = Goal { rows, ranking, best }
     group = best.group
     if group.shortest_from < group.shortest_to {
       middle = (group.shortest_from + group.shortest_to) / 2
-      ranking.enqueue(rows, Group { ..group, shortest_to: middle }, edit queue)
-      ranking.enqueue(rows, Group { ..group, shortest_from: middle + 1 }, edit queue)
+      lower = Group { ..group, shortest_to: middle }
+      upper = Group { ..group, shortest_from: middle + 1 }
+      ranking.enqueue(rows, lower, edit queue)
+      spec with_lower = queue.items()
+      ranking.enqueue(rows, upper, edit queue)
+      prove ranking.has_the_rest(rows, queue.items(), listed) by {
+        unfold ranking.has_the_rest(rows, before, listed)
+        unfold ranking.has_the_rest(rows, queue.items(), listed)
+        unfold ranking.adds(rows, others, group, before)
+        unfold ranking.adds(rows, others, lower, with_lower)
+        unfold ranking.adds(rows, with_lower, upper, queue.items())
+      }
     } else {
-      found.append(layouts_at_bound(rows, ranking, best, wanted - found.size))
-      ranking.enqueue(rows, Group { ..group, tallest_from: best.tallest + 1 }, edit queue)
+      next = layouts_at_bound(rows, ranking, best, wanted - found.size)
+      spec added = cuts_of_each(next)
+      proof bound_is_their_spread(goal, next)
+      proof order_goes_on(goal, before, others, listed, added)
+      found.append(next)
+      prove cuts_of_each(found) == listed + added
+      taller = Group { ..group, tallest_from: best.tallest + 1 }
+      ranking.enqueue(rows, taller, edit queue)
+      proof if found.size < wanted {
+        rest_is_queued(goal, before, others, taller, queue.items(), listed, added)
+      }
     }
+  }
+
+  proof first_are_the_most_even(rows, cuts_of_each(found))
+  proof if found.size < wanted {
+    none_is_left(ranking, rows, queue.items(), cuts_of_each(found))
   }
 
   found
@@ -198,6 +252,7 @@ fn Ranking.ceilings(self, group: Group) -> Ceilings {
   ceilings[@starting_at.size][0] = 0
   for start, list in reverse @starting_at {
     invariant ceilings.size == @starting_at.size + 1 and ends_with_no_needs(ceilings)
+    invariant group.leaves_room(ceilings)
     invariant every later in start..@starting_at.size {
       every row in @starting_at[later] {
         every needs in 0..4 { group.allows_for(ceilings, later, row, needs) }
@@ -206,14 +261,14 @@ fn Ranking.ceilings(self, group: Group) -> Ceilings {
 
     spec before = ceilings
     for at, row in list {
-      invariant differ_only_at(ceilings, before, start)
+      invariant differ_only_at(ceilings, before, start) and group.leaves_room(ceilings)
       invariant every i in 0..at {
         every needs in 0..4 { group.allows_for(ceilings, start, list[i], needs) }
       }
 
       spec was = ceilings
       for needs in 0..=needs_both {
-        invariant differ_only_at(ceilings, before, start)
+        invariant differ_only_at(ceilings, before, start) and group.leaves_room(ceilings)
         invariant every each in 0..4 {
           if was[start][each] is some(rank) { is_at_most(ceilings, start, each, rank) }
         }
@@ -262,13 +317,32 @@ fn Ranking.bound(self, rows: Rows, group: Group) -> Bounded? {
 }
 
 fn Ranking.enqueue(self, rows: Rows, group: Group, edit queue: Heap<Bounded>) {
-  proved require @ranks(rows)
+  proved require @ranks(rows), @is_queue(rows, queue.items())
+  claim @is_queue(rows, queue.items()) and @adds(rows, (old queue).items(), group, queue.items())
 
   bounded = @bound(rows, group) else return
+  proof bounds_are_ordered(queue.items() + [bounded])
   queue.push(bounded, comes_first)
 }
 
+fn Ranking.dequeue(self, rows: Rows, edit queue: Heap<Bounded>) -> Bounded? {
+  proved require @is_queue(rows, queue.items())
+  claim @is_queue(rows, queue.items())
+  claim if result is some(best) {
+    best.is_sound(self, rows)
+      and best.leads(queue.items())
+      and @adds(rows, queue.items(), best.group, (old queue).items())
+  } else {
+    queue.items().size == 0 and identical(queue.items(), (old queue).items())
+  }
+
+  proof bounds_are_ordered(queue.items())
+  queue.pop(comes_first)
+}
+
 fn comes_first(a: Bounded, b: Bounded) -> Bool {
+  claim result == a.is_ahead_of(b)
+
   order = a.spread.compare(b.spread)
   order < 0 or (order == 0 and a.group.shortest_to > b.group.shortest_to)
 }

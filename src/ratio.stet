@@ -40,3 +40,24 @@ pub proof fn floors_keep_order(a: Ratio, b: Ratio, scale: Int, low: Int, high: I
     a.is_less(b)
   }
 }
+
+pub proof fn wider_apart(high: Ratio, low: Ratio, higher: Ratio, lower: Ratio) {
+  claim if high.is_at_most(higher) and lower.is_at_most(low) {
+    high.minus(low).is_at_most(higher.minus(lower))
+      and if high.is_less(higher) { high.minus(low).is_less(higher.minus(lower)) }
+  }
+
+  subtracting_keeps_order(higher, high, low)
+  subtracting_keeps_order(high, higher, low)
+  subtracting_keeps_order(lower, low, higher)
+}
+
+proof fn subtracting_keeps_order(a: Ratio, b: Ratio, c: Ratio) {
+  claim a.minus(c).is_at_most(b.minus(c)) == a.is_at_most(b)
+  claim c.minus(b).is_at_most(c.minus(a)) == a.is_at_most(b)
+}
+
+pub proof fn no_difference_is_least(same: Ratio, high: Ratio, low: Ratio) {
+  require low.is_at_most(high)
+  claim same.minus(same).is_at_most(high.minus(low))
+}

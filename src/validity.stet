@@ -135,6 +135,35 @@ pub spec fn is_dead_end(photos: [Photo], screen: Screen, position: Int) -> Bool 
   every end in 0..=photos.size { not is_valid_row(photos, screen, position, end) }
 }
 
+pub spec fn tallest_height(photos: [Photo], screen: Screen, cuts: [Int]) -> Ratio {
+  if cuts.size < 2 { return Ratio { above: 0, below: 1 } }
+  last = row_height(photos, screen, cuts[cuts.size - 2], cuts[cuts.size - 1])
+  others = tallest_height(photos, screen, cuts[..cuts.size - 1])
+  if cuts.size == 2 or others.is_less(last) { last } else { others }
+}
+
+pub spec fn shortest_height(photos: [Photo], screen: Screen, cuts: [Int]) -> Ratio {
+  if cuts.size < 2 { return Ratio { above: 0, below: 1 } }
+  last = row_height(photos, screen, cuts[cuts.size - 2], cuts[cuts.size - 1])
+  others = shortest_height(photos, screen, cuts[..cuts.size - 1])
+  if cuts.size == 2 or last.is_less(others) { last } else { others }
+}
+
+pub spec fn spread_of(photos: [Photo], screen: Screen, cuts: [Int]) -> Ratio {
+  tallest_height(photos, screen, cuts).minus(shortest_height(photos, screen, cuts))
+}
+
+// Whether `a` is more even than `b`, or is as even and has taller rows.
+pub spec fn is_better(photos: [Photo], screen: Screen, a: [Int], b: [Int]) -> Bool {
+  opaque
+
+  if spread_of(photos, screen, a).is_same(spread_of(photos, screen, b)) {
+    shortest_height(photos, screen, b).is_less(shortest_height(photos, screen, a))
+  } else {
+    spread_of(photos, screen, a).is_less(spread_of(photos, screen, b))
+  }
+}
+
 // Whether `a` has the earlier cut at the first place where the two differ.
 pub spec fn breaks_earlier(a: [Int], b: [Int]) -> Bool {
   claim if result { not b.is_prefix_of(a) }
@@ -142,4 +171,34 @@ pub spec fn breaks_earlier(a: [Int], b: [Int]) -> Bool {
   last = b.last() else return false
   rest = b[..b.size - 1]
   breaks_earlier(a, rest) or (rest.is_prefix_of(a) and a.size >= b.size and a[rest.size] < last)
+}
+
+pub spec fn comes_before(photos: [Photo], screen: Screen, a: [Int], b: [Int]) -> Bool {
+  is_better(photos, screen, a, b) or (not is_better(photos, screen, b, a) and breaks_earlier(a, b))
+}
+
+// Whether each of these is a valid layout, and is listed after just those that come before it.
+pub spec fn are_the_first(photos: [Photo], screen: Screen, listed: [List<Int>]) -> Bool {
+  opaque
+
+  last = listed.last() else return true
+  rest = listed[..listed.size - 1]
+  are_the_first(photos, screen, rest)
+    and all_layouts(photos, screen).has(last)
+    and every cuts in all_layouts(photos, screen) {
+      rest.has(cuts) == comes_before(photos, screen, cuts, last)
+    }
+}
+
+// Whether every valid layout that's more even than one of these is listed before it.
+pub spec fn skips_none_more_even(photos: [Photo], screen: Screen, listed: [List<Int>]) -> Bool {
+  opaque
+
+  every at, shown in listed {
+    every cuts in all_layouts(photos, screen) {
+      if spread_of(photos, screen, cuts).is_less(spread_of(photos, screen, shown)) {
+        listed[..at].has(cuts)
+      }
+    }
+  }
 }

@@ -63,6 +63,15 @@ spec fn ends_with_no_needs(ceilings: [[Rank?; 4]]) -> Bool {
     and every needs in 1..4 { ceiling_at(ceilings, ceilings.size - 1, needs) is none }
 }
 
+// Whether each ceiling is high enough for a tall row, if one is still needed.
+spec fn Group.leaves_room(self, ceilings: [[Rank?; 4]]) -> Bool {
+  every position in 0..ceilings.size {
+    every needs in needs_tall_row..4 {
+      if ceilings[position][needs] is some(ceiling) { @tallest_from <= ceiling }
+    }
+  }
+}
+
 spec fn differ_only_at(a: [[Rank?; 4]], b: [[Rank?; 4]], position: Int) -> Bool {
   a.size == b.size
     and every other in 0..a.size { other == position or identical(a[other], b[other]) }
@@ -73,6 +82,7 @@ spec fn Ranking.has_ceilings(self, group: Group, ceilings: [[Rank?; 4]]) -> Bool
 
   ceilings.size == @starting_at.size + 1
     and ends_with_no_needs(ceilings)
+    and group.leaves_room(ceilings)
     and every start in 0..@starting_at.size {
       every row in @starting_at[start] {
         every needs in 0..4 { group.allows_for(ceilings, start, row, needs) }
@@ -86,6 +96,7 @@ spec fn Bounded.is_sound(self, ranking: Ranking, rows: Rows) -> Bool {
 
   shortest = min(@group.shortest_to, @tallest)
   0 <= shortest <= @tallest < ranking.heights.size
+    and @group.tallest_from <= @tallest
     and @spread.exact()
       == ranking.heights[@tallest].exact().minus(ranking.heights[shortest].exact())
     and every cuts in all_layouts(rows.photos, rows.screen) {

@@ -92,3 +92,27 @@ spec fn index_of(rows: Rows, start: Int, end: Int) -> Int {
   list = rows.starting_at.get(start) else return 0
   list.find_where(row => row.end == end) else 0
 }
+
+spec fn Ranking.has_height(self, rank: Int, height: Ratio) -> Bool {
+  0 <= rank < @heights.size and @heights[rank].exact().is_same(height)
+}
+
+proof fn rank_is_true(ranking: Ranking, rows: Rows, start: Int, end: Int) {
+  require ranking.ranks(rows), is_valid_row(rows.photos, rows.screen, start, end)
+  claim ranking.has_height(
+    ranking.rank_of(start, end),
+    row_height(rows.photos, rows.screen, start, end),
+  )
+
+  index = index_of(rows, start, end)
+  rank_is_stored(ranking, rows, start, index)
+  true_height_is_exact(rows.starting_at[start][index], rows.photos, rows.screen)
+  unfold ranking.ranks(rows)
+}
+
+proof fn ranks_compare_as_heights(ranking: Ranking, rows: Rows, a: Int, b: Int) {
+  require ranking.ranks(rows), 0 <= a < ranking.heights.size, 0 <= b < ranking.heights.size
+  claim ranking.heights[a].exact().is_at_most(ranking.heights[b].exact()) == (a <= b)
+
+  unfold ranking.ranks(rows)
+}
