@@ -1,7 +1,9 @@
 // Exact fractions of any size. A row's height has a denominator that grows with each photo, so it
 // soon outgrows an Int.
 import big { Integer }
-import ./ratio { Ratio }
+import ./ratio { Ratio, with_two_places }
+
+part proofs/fraction
 
 // No machine could hold a number that's past this limit, at 8 TB. It tells proofs that the product
 // of two always fits in a list, so that a comparison has an answer, as a sort needs.
@@ -98,12 +100,16 @@ pub fn Fraction.fixed_point(self, bits: Size) -> Integer {
 // Writes a whole number as it is, and any other with two decimal places. So "200" is exact, and
 // "200.00" is only close.
 pub fn Fraction.decimal(self, rounding: Round) -> Text {
-  require not @numerator.negative
+  require not @numerator.negative, rounding is :down | :half_up | :up
+  claim result == @exact().written(rounding)
 
   whole = @numerator.div_rem_floor(@denominator) else panic("a denominator isn't 0")
+  proof whole_is_written(@exact(), whole.quotient.value(), whole.remainder.value(), rounding)
   if whole.remainder.is_zero() { return whole.quotient.decimal() }
   hundredths =
     @numerator.mul_int(100).div_rounded(@denominator, rounding) else panic("a denominator isn't 0")
+  proof rounds_to_hundredths(@exact(), hundredths.value(), rounding)
   digits = hundredths.decimal().pad_start(3, '0')
+  proof point_goes_before_last_two(hundredths.value(), digits)
   "{digits.first_bytes(digits.size - 2)}.{digits.last_bytes(2)}"
 }

@@ -24,6 +24,32 @@ pub spec fn Ratio.has_floor(self, scale: Int, floor: Int) -> Bool {
   floor * @below <= @above * scale < (floor + 1) * @below
 }
 
+// The number of hundredths in a ratio that isn't negative. Other roundings count as `:half_up`.
+pub spec fn Ratio.hundredths(self, rounding: Round) -> Int {
+  match rounding {
+    :down => (100 * @above).floor_div(@below)
+    :up => -(-100 * @above).floor_div(@below)
+    else => (200 * @above + @below).floor_div(2 * @below)
+  }
+}
+
+// A whole number as it is, and any other with two decimal places.
+pub spec fn Ratio.written(self, rounding: Round) -> List<u8> {
+  opaque
+
+  units = @above.floor_div(@below)
+  if units * @below == @above { return signed_decimal(units) }
+  with_two_places(@hundredths(rounding))
+}
+
+pub spec fn with_two_places(hundredths: Int) -> List<u8> {
+  opaque
+  signed_decimal(hundredths / 100)
+    + "."
+    + signed_decimal(hundredths / 10 % 10)
+    + signed_decimal(hundredths % 10)
+}
+
 pub proof fn order_is_total(a: Ratio, b: Ratio) {
   about a.is_at_most(b)
   claim a.is_at_most(b) or b.is_at_most(a)
@@ -60,4 +86,27 @@ proof fn subtracting_keeps_order(a: Ratio, b: Ratio, c: Ratio) {
 pub proof fn no_difference_is_least(same: Ratio, high: Ratio, low: Ratio) {
   require low.is_at_most(high)
   claim same.minus(same).is_at_most(high.minus(low))
+}
+
+pub proof fn same_ratios_are_written_alike(a: Ratio, b: Ratio, rounding: Round) {
+  require a.is_same(b)
+  claim a.written(rounding) == b.written(rounding)
+
+  prove a.above * b.below == b.above * a.below
+
+  same_floors(a.above, a.below, b.above, b.below)
+  same_floors(100 * a.above, a.below, 100 * b.above, b.below)
+  same_floors(-100 * a.above, a.below, -100 * b.above, b.below)
+  same_floors(200 * a.above + a.below, 2 * a.below, 200 * b.above + b.below, 2 * b.below)
+  prove a.hundredths(rounding) == b.hundredths(rounding)
+}
+
+proof fn same_floors(a: Int, b: Int, c: Int, d: Int) {
+  require b > 0, d > 0, a * d == c * b
+  claim a.floor_div(b) == c.floor_div(d)
+  claim (a.floor_div(b) * b == a) == (c.floor_div(d) * d == c)
+
+  floor = a.floor_div(b)
+  prove floor * b <= a < (floor + 1) * b
+  prove floor * d <= c < (floor + 1) * d
 }
