@@ -51,6 +51,10 @@ pub fn unavoidable_breaks(rows: Rows) -> List<Size> {
         and is_in_every_layout(rows.photos, rows.screen, position))
   }
 
+  claim if has_layout(rows.photos, rows.screen) {
+    result == validity.unavoidable_positions(rows.photos, rows.screen, rows.photos.size)
+  }
+
   proof validity.layout_connects_the_ends(rows.photos, rows.screen)
   is_reached = reached_positions(rows)
   can_finish = finishing_positions(rows)
@@ -60,6 +64,7 @@ pub fn unavoidable_breaks(rows: Rows) -> List<Size> {
   // avoided just when that's past it.
   var breaks = List<Size>(), furthest: Size = 0
   for position in 0..rows.photos.size {
+    invariant breaks == validity.unavoidable_positions(rows.photos, rows.screen, position)
     invariant furthest == 0
       or any start in 0..position { is_used(rows.photos, rows.screen, start, furthest) }
     invariant every start in 0..position {

@@ -2,17 +2,33 @@
 import printf
 import shlex
 import ./blocked { Stretch }
-import ./evenness { Layout }
+import ./evenness { Layout, cuts_of, cuts_of_each, lays_out }
 import ./gallery { Photo, Screen }
 import ./layouts
-import ./rows { Fault, Row, Rows, candidates, fault }
-import ./validity
+import ./rows { Fault, Row, Rows, candidates, fault, height_is_written_truly }
+import ./ratio
+import ./validity { all_layouts, row_height, spread_of }
+
+part wording
 
 pub data Report { text: Text, has_layout: Bool }
 
 // `top` is how many layouts to list.
 pub fn for_screen(photos: [Photo], screen: Screen, top: Int) -> Report {
   claim result.has_layout == validity.has_layout(photos, screen)
+
+  // The text has the true count and breaks, and the true heights and spreads of the most even
+  // layouts.
+  claim if result.has_layout {
+    result.text
+      == true_heading(photos, screen)
+        + true_breaks(photos, screen)
+        + if top == 0 {
+          []
+        } else {
+          true_layouts(photos, screen, cuts_of_each(evenness.most_even(Rows(photos, screen), top)))
+        }
+  }
 
   rows = Rows(photos, screen)
   count = layouts.count(rows)
@@ -29,38 +45,75 @@ pub fn for_screen(photos: [Photo], screen: Screen, top: Int) -> Report {
 }
 
 fn heading(screen: Screen, verdict: Str) -> Text {
+  claim result == heading_line(screen, verdict)
+
   gap = if screen.gap > 0 { ", gap {screen.gap} px" } else { "" }
   "Screen {screen.width} px (rows {screen.min_height}-{screen.max_height} px{gap}): {verdict}\n"
 }
 
 fn breaks_section(rows: Rows) -> Text {
+  claim if validity.has_layout(rows.photos, rows.screen) {
+    result == true_breaks(rows.photos, rows.screen)
+  }
+
   breaks = layouts.unavoidable_breaks(rows)
   if breaks.is_empty() { return "  Unavoidable breaks: none\n" }
   var text = "  Unavoidable breaks:\n"
-  for position in breaks {
-    text.add("    between {name(rows.photos[position - 1])} and {name(rows.photos[position])}\n")
+  for at, position in breaks {
+    invariant text
+      == "  Unavoidable breaks:\n".bytes
+        + breaks[..at].flat_map(each => break_line(rows.photos, each))
+
+    line = "    between {name(rows.photos[position - 1])} and {name(rows.photos[position])}\n"
+    prove line == break_line(rows.photos, position)
+    text.add(line)
   }
 
   text
 }
 
 fn layouts_section(rows: Rows, top: Int) -> Text {
+  claim result
+    == if top == 0 {
+      []
+    } else {
+      true_layouts(rows.photos, rows.screen, cuts_of_each(evenness.most_even(rows, top)))
+    }
+
   if top == 0 { return "" }
+  found = evenness.most_even(rows, top)
   var text = "  Most even layouts:\n"
-  for index, layout in evenness.most_even(rows, top) {
+  for index, layout in found {
+    invariant text == true_layouts(rows.photos, rows.screen, cuts_of_each(found)[..index])
+
+    spec true_spread = spread_of(rows.photos, rows.screen, cuts_of(layout.rows))
+    proof ratio.same_ratios_are_written_alike(layout.spread.exact(), true_spread, :half_up)
     spread = layout.spread.decimal(:half_up)
-    text.add("    {index + 1}. {layout.rows.size.with_noun("row", "rows")}, spread {spread} px\n")
-    text.add(row_lines(rows.photos, layout))
+    line = "    {index + 1}. {layout.rows.size.with_noun("row", "rows")}, spread {spread} px\n"
+    prove line == layout_line(index + 1, layout.rows.size, spread)
+    text.add(line)
+    text.add(row_lines(rows, layout))
+    prove cuts_of_each(found)[..index + 1][..index] == cuts_of_each(found)[..index]
+    proof unfold true_layouts(rows.photos, rows.screen, cuts_of_each(found)[..index + 1])
   }
 
   text
 }
 
-fn row_lines(photos: [Photo], layout: Layout) -> Text {
+fn row_lines(rows: Rows, layout: Layout) -> Text {
+  proved require lays_out(layout.rows, rows, rows.photos.size)
+  claim result == true_rows(rows.photos, rows.screen, cuts_of(layout.rows))
+
   var text = ""
-  for row in layout.rows {
-    names = photos[row.start..row.end].map(name).join(" ")
-    text.add("      {row.height.decimal(:half_up).pad_start(7)} px  {names}\n")
+  for at, row in layout.rows {
+    invariant text == true_rows(rows.photos, rows.screen, cuts_of(layout.rows[..at]))
+
+    proof evenness.row_follows_its_cuts(layout.rows, rows, rows.photos.size, at)
+    proof height_is_written_truly(row, rows.photos, rows.screen, :half_up)
+    names = rows.photos[row.start..row.end].map(name).join(" ")
+    line = "      {row.height.decimal(:half_up).pad_start(7)} px  {names}\n"
+    prove line == row_line(rows.photos, rows.screen, row.start, row.end)
+    text.add(line)
   }
 
   text

@@ -5,6 +5,7 @@
 import big { Integer }
 import ./fraction { Fraction }
 import ./gallery { Photo, Screen }
+import ./ratio
 import ./validity {
   common_height, height_numerator, is_inside_pair, is_too_short, is_too_tall, is_valid_row,
   joint_width,

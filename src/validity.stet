@@ -95,6 +95,12 @@ pub spec fn is_in_every_layout(photos: [Photo], screen: Screen, position: Int) -
   }
 }
 
+// The positions between photos, before `limit`, at which every layout has a break.
+pub spec fn unavoidable_positions(photos: [Photo], screen: Screen, limit: Int) -> List<Int> {
+  range_list(0, limit)
+    .filter(position => position > 0 and is_in_every_layout(photos, screen, position))
+}
+
 pub spec fn has_layout(photos: [Photo], screen: Screen) -> Bool {
   all_layouts(photos, screen).size > 0
 }

@@ -39,3 +39,14 @@ pub proof fn true_height_is_exact(row: Row, photos: [Photo], screen: Screen) {
   require row.has_true_height(photos, screen)
   claim row.height.exact().is_same(validity.row_height(photos, screen, row.start, row.end))
 }
+
+pub proof fn height_is_written_truly(row: Row, photos: [Photo], screen: Screen, rounding: Round) {
+  spec height = validity.row_height(photos, screen, row.start, row.end)
+
+  require row.has_true_height(photos, screen)
+
+  claim row.height.exact().written(rounding) == height.written(rounding)
+
+  true_height_is_exact(row, photos, screen)
+  ratio.same_ratios_are_written_alike(row.height.exact(), height, rounding)
+}

@@ -1,0 +1,77 @@
+// What a report has to say, in terms of the true count, breaks, heights and stretches. None of this
+// runs. It shares `name` with the code, so how a name is quoted is only tested.
+part of report
+
+spec fn true_heading(photos: [Photo], screen: Screen) -> List<u8> {
+  opaque
+
+  count = all_layouts(photos, screen).size
+  if count == 0 { return heading_line(screen, "no layout") }
+  heading_line(screen, decimal_with_commas(count) + if count == 1 { " layout" } else { " layouts" })
+}
+
+spec fn heading_line(screen: Screen, verdict: [u8]) -> List<u8> {
+  opaque
+
+  gap = if screen.gap == 0 { "" } else { ", gap {screen.gap} px" }
+  "Screen {screen.width} px (rows {screen.min_height}-{screen.max_height} px".bytes
+    + gap
+    + "): "
+    + verdict
+    + "\n"
+}
+
+spec fn true_breaks(photos: [Photo], screen: Screen) -> List<u8> {
+  opaque
+
+  breaks = validity.unavoidable_positions(photos, screen, photos.size)
+  if breaks.is_empty() { return "  Unavoidable breaks: none\n".bytes }
+  "  Unavoidable breaks:\n".bytes + breaks.flat_map(position => break_line(photos, position))
+}
+
+spec fn break_line(photos: [Photo], position: Int) -> List<u8> {
+  opaque
+  "    between ".bytes + name_at(photos, position - 1) + " and " + name_at(photos, position) + "\n"
+}
+
+spec fn true_layouts(photos: [Photo], screen: Screen, listed: [List<Int>]) -> List<u8> {
+  opaque
+
+  cuts = listed.last() else return "  Most even layouts:\n".bytes
+  true_layouts(photos, screen, listed[..listed.size - 1])
+    + layout_line(listed.size, cuts.size - 1, spread_of(photos, screen, cuts).written(:half_up))
+    + true_rows(photos, screen, cuts)
+}
+
+spec fn layout_line(number: Int, row_count: Int, spread: [u8]) -> List<u8> {
+  opaque
+
+  noun = if row_count == 1 { " row" } else { " rows" }
+  "    ".bytes
+    + signed_decimal(number)
+    + ". "
+    + decimal_with_commas(row_count)
+    + noun
+    + ", spread "
+    + spread
+    + " px\n"
+}
+
+spec fn true_rows(photos: [Photo], screen: Screen, cuts: [Int]) -> List<u8> {
+  if cuts.size < 2 { return [] }
+  true_rows(photos, screen, cuts[..cuts.size - 1])
+    + row_line(photos, screen, cuts[cuts.size - 2], cuts[cuts.size - 1])
+}
+
+spec fn row_line(photos: [Photo], screen: Screen, start: Int, end: Int) -> List<u8> {
+  opaque
+
+  in_row = photos.slice(start, end) else return []
+  height = row_height(photos, screen, start, end).written(:half_up)
+  "      ".bytes + height.pad_start(7, ' ') + " px  " + in_row.map(name).join(" ") + "\n"
+}
+
+spec fn name_at(photos: [Photo], index: Int) -> List<u8> {
+  photo = photos.get(index) else return []
+  name(photo).bytes
+}
