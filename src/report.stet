@@ -5,7 +5,7 @@ import ./blocked { Stretch }
 import ./evenness { Layout, cuts_of, cuts_of_each, lays_out }
 import ./gallery { Photo, Screen }
 import ./layouts
-import ./rows { Fault, Row, Rows, candidates, fault, height_is_written_truly }
+import ./rows { Fault, Row, Rows, candidates, fault, height_has_true_sign, height_is_written_truly }
 import ./ratio
 import ./validity { all_layouts, row_height, spread_of }
 
@@ -30,11 +30,15 @@ pub fn for_screen(photos: [Photo], screen: Screen, top: Int) -> Report {
         }
   }
 
+  // Or else it has a section for each stretch that's to blame.
+  claim if not result.has_layout {
+    result.text == true_heading(photos, screen) + blame_section(Rows(photos, screen))
+  }
+
   rows = Rows(photos, screen)
   count = layouts.count(rows)
   if count.is_zero() {
-    sections = blocked.stretches(rows).map(stretch => stretch_section(rows, stretch))
-    return Report { text: heading(screen, "no layout") + sections.join(""), has_layout: false }
+    return Report { text: heading(screen, "no layout") + blame_section(rows), has_layout: false }
   }
 
   noun = if count.to_u64() == 1 { "layout" } else { "layouts" }
@@ -119,14 +123,30 @@ fn row_lines(rows: Rows, layout: Layout) -> Text {
   text
 }
 
+fn blame_section(rows: Rows) -> Text {
+  claim result == blocked.stretches(rows).flat_map(stretch => stretch_section(rows, stretch).bytes)
+
+  var text = ""
+  for stretch in blocked.stretches(rows) { text.add(stretch_section(rows, stretch)) }
+  text
+}
+
 fn stretch_section(rows: Rows, stretch: Stretch) -> Text {
+  claim result
+    == stretch_line(rows.photos, stretch.start, stretch.end)
+      + rules_line(rows.photos, stretch)
+      + true_dead_end(rows.photos, rows.screen, stretch.dead_end, refusals(rows, stretch.dead_end))
+
   Stretch { start, dead_end, end } = stretch
   numbers = if end == start + 1 { "photo {end}" } else { "photos {start + 1}-{end}" }
-  var text = "  No valid rows can cover {span(rows.photos, start, end)} ({numbers})\n"
-  rules = rules_near(rows.photos, stretch)
-  if not rules.is_empty() { text.add("    Rules in or beside it: {rules.join("; ")}\n") }
-  text.add("    No row can start at {name(rows.photos[dead_end])}:\n")
-  text + dead_end_lines(rows, dead_end)
+  line = "  No valid rows can cover {span(rows.photos, start, end)} ({numbers})\n"
+  prove line == stretch_line(rows.photos, start, end)
+  line + rules_line(rows.photos, stretch) + dead_end_lines(rows, dead_end)
+}
+
+fn rules_line(photos: [Photo], stretch: Stretch) -> Text {
+  rules = rules_near(photos, stretch)
+  if rules.is_empty() { "" } else { "    Rules in or beside it: {rules.join("; ")}\n" }
 }
 
 // The rules that name a photo of the stretch, or the one on either side of it.
@@ -140,22 +160,64 @@ fn rules_near(photos: [Photo], stretch: Stretch) -> List<Text> {
   rules
 }
 
-// Says what's wrong with the rows that start at a dead end. Of a run with the same fault, it shows
-// only the one that comes closest to being valid.
 fn dead_end_lines(rows: Rows, dead_end: Size) -> Text {
-  tried = candidates(rows.photos, rows.screen, dead_end)
-  var text = ""
-  for run in tried.chunks_by(row => fault(rows.photos, rows.screen, row)) {
-    reason = fault(rows.photos, rows.screen, run[0]) else panic("a valid row starts at a dead end")
-    row = if reason is :too_tall { run[run.size - 1] } else { run[0] }
-    text.add("      {span(rows.photos, row.start, row.end)} {explain(rows.photos, row, reason)}\n")
+  claim result == true_dead_end(rows.photos, rows.screen, dead_end, refusals(rows, dead_end))
+
+  shown = refusals(rows, dead_end)
+  var text = "    No row can start at {name(rows.photos[dead_end])}:\n"
+  for at, refusal in shown {
+    invariant text == true_dead_end(rows.photos, rows.screen, dead_end, shown[..at])
+
+    Refusal { row, reason } = refusal
+    line = "      {span(rows.photos, row.start, row.end)} {explain(rows, row, reason)}\n"
+    prove line == refusal_line(rows.photos, rows.screen, dead_end, row.end, reason)
+    prove shown[..at + 1][..at] == shown[..at]
+    text.add(line)
   }
 
   text
 }
 
+type Refusal { row: Row, reason: Fault }
+
+spec fn Refusal.is_true(self, rows: Rows, start: Int) -> Bool {
+  @row.start == start
+    and @row.start < @row.end <= rows.photos.size
+    and @row.has_true_height(rows.photos, rows.screen)
+    and @reason.is_true_of(rows.photos, rows.screen, start, @row.end)
+}
+
+// Returns what's wrong with the rows that start at a dead end. Of a run with the same fault, it has
+// only the one that comes closest to being valid.
+fn refusals(rows: Rows, dead_end: Size) -> List<Refusal> {
+  claim not result.is_empty()
+  claim every refusal in result { refusal.is_true(rows, dead_end) }
+
+  var found = List<Refusal>()
+  for at, row in candidates(rows.photos, rows.screen, dead_end) {
+    invariant (at == 0) == found.is_empty()
+    invariant every refusal in found { refusal.is_true(rows, dead_end) }
+
+    reason = fault(rows.photos, rows.screen, row) else panic("a valid row starts at a dead end")
+    if found.last()?.reason != reason {
+      found.push(Refusal { row, reason })
+    } else if reason is :too_tall {
+      found[found.size - 1].row = row
+    }
+  }
+
+  found
+}
+
 // Heights are rounded away from the limit, so that a near miss never looks like a fit.
-fn explain(photos: [Photo], row: Row, reason: Fault) -> Text {
+fn explain(rows: Rows, row: Row, reason: Fault) -> Text {
+  proved require row.has_true_height(rows.photos, rows.screen)
+  claim result == true_reason(rows.photos, rows.screen, row.start, row.end, reason)
+
+  photos = rows.photos
+  proof height_is_written_truly(row, photos, rows.screen, :up)
+  proof height_is_written_truly(row, photos, rows.screen, :down)
+  proof height_has_true_sign(row, photos, rows.screen)
   match reason {
     :splits_pair(first) => "would split the {pair(photos, first)}"
     :crowds(loner) => "wouldn't leave {name(photos[loner])} alone"
@@ -173,6 +235,8 @@ fn pair(photos: [Photo], first: Size) -> Text {
 }
 
 fn span(photos: [Photo], start: Size, end: Size) -> Text {
+  claim result == span_words(photos, start, end)
+
   if end == start + 1 { return name(photos[start]) }
   "{name(photos[start])} to {name(photos[end - 1])}"
 }

@@ -21,6 +21,8 @@ pub type Fault = splits_pair(first: Size) | crowds(loner: Size) | too_tall | too
 
 // Whether the row `start..end` really has this fault.
 pub spec fn Fault.is_true_of(self, photos: [Photo], screen: Screen, start: Int, end: Int) -> Bool {
+  opaque
+
   match self {
     :splits_pair(first) =>
       (first + 1 == start or first + 1 == end) and is_inside_pair(photos, first + 1)
@@ -105,7 +107,7 @@ fn valid_rows(photos: [Photo], screen: Screen, start: Size) -> List<Row> {
 // that's too short. More photos would only make it shorter.
 pub fn candidates(photos: [Photo], screen: Screen, start: Size) -> List<Row> {
   require start < photos.size
-  claim start + result.size <= photos.size
+  claim not result.is_empty() and start + result.size <= photos.size
   claim every i, row in result {
     row.start == start and row.end == start + i + 1 and row.has_true_height(photos, screen)
   }

@@ -71,6 +71,76 @@ spec fn row_line(photos: [Photo], screen: Screen, start: Int, end: Int) -> List<
   "      ".bytes + height.pad_start(7, ' ') + " px  " + in_row.map(name).join(" ") + "\n"
 }
 
+spec fn stretch_line(photos: [Photo], start: Int, end: Int) -> List<u8> {
+  opaque
+
+  first = signed_decimal(start + 1)
+  numbers = if end - start == 1 {
+    "photo ".bytes + first
+  } else {
+    "photos ".bytes + first + "-" + signed_decimal(end)
+  }
+
+  "  No valid rows can cover ".bytes + span_words(photos, start, end) + " (" + numbers + ")\n"
+}
+
+spec fn true_dead_end(
+  photos: [Photo],
+  screen: Screen,
+  position: Int,
+  shown: [Refusal],
+) -> List<u8> {
+  last =
+    shown.last() else return "    No row can start at ".bytes + name_at(photos, position) + ":\n"
+  true_dead_end(photos, screen, position, shown[..shown.size - 1])
+    + refusal_line(photos, screen, position, last.row.end, last.reason)
+}
+
+spec fn refusal_line(
+  photos: [Photo],
+  screen: Screen,
+  start: Int,
+  end: Int,
+  reason: Fault,
+) -> List<u8> {
+  opaque
+  "      ".bytes
+    + span_words(photos, start, end)
+    + " "
+    + true_reason(photos, screen, start, end, reason)
+    + "\n"
+}
+
+spec fn true_reason(
+  photos: [Photo],
+  screen: Screen,
+  start: Int,
+  end: Int,
+  reason: Fault,
+) -> List<u8> {
+  opaque
+
+  height = row_height(photos, screen, start, end)
+  match reason {
+    :splits_pair(first) =>
+      "would split the pair ".bytes + name_at(photos, first) + " " + name_at(photos, first + 1)
+    :crowds(loner) => "wouldn't leave ".bytes + name_at(photos, loner) + " alone"
+    :too_tall => {
+      ending = if end == photos.size { " px, and no photos are left to add" } else { " px" }
+      "would be too tall, at ".bytes + height.written(:up) + ending
+    }
+    :too_short if height.above <= 0 => "would have no room beside the gaps".bytes
+    :too_short => "would be too short, at ".bytes + height.written(:down) + " px"
+  }
+}
+
+spec fn span_words(photos: [Photo], start: Int, end: Int) -> List<u8> {
+  opaque
+
+  if end - start == 1 { return name_at(photos, start) }
+  name_at(photos, start) + " to " + name_at(photos, end - 1)
+}
+
 spec fn name_at(photos: [Photo], index: Int) -> List<u8> {
   photo = photos.get(index) else return []
   name(photo).bytes

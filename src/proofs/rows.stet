@@ -50,3 +50,13 @@ pub proof fn height_is_written_truly(row: Row, photos: [Photo], screen: Screen, 
   true_height_is_exact(row, photos, screen)
   ratio.same_ratios_are_written_alike(row.height.exact(), height, rounding)
 }
+
+pub proof fn height_has_true_sign(row: Row, photos: [Photo], screen: Screen) {
+  spec above = height_numerator(photos, screen, row.start, row.end)
+
+  require row.has_true_height(photos, screen)
+
+  claim (row.height.numerator.value() > 0) == (above > 0)
+
+  equal_fractions_compare_alike(row.height, above, joint_width(photos, row.start, row.end), 0)
+}
