@@ -1,6 +1,12 @@
 // Reads a gallery file. README.md describes the format.
 import shlex
+import ./file_meaning {
+  gives_photo, gives_photos, gives_rules, gives_screen, gives_screens, is_kind, says_alone,
+  says_pair, spells_both, words_of,
+}
 import ./gallery { Gallery, Gap, Photo, Pixels, Screen }
+
+part proofs/parser
 
 // What's wrong with a gallery file. There's no line number if it's about the file as a whole.
 pub data Mistake { line_number: Int?, message: Text }
@@ -12,11 +18,30 @@ type Rule = pair(Text, Text) | alone(Text)
 type Line = blank | photo(Photo) | screen(Screen) | rule(Rule)
 
 pub fn parse(text: Str) -> Gallery {
+  spec lines = text.trim_prefix("\u{FEFF}").lines().map(line => words_of(line))
+
+  // If the file is accepted, each size, screen, pair and lone photo is where the file put it.
+  claim if succeeds {
+    gives_photos(lines, result.photos)
+      and gives_screens(lines, result.screens)
+      and gives_rules(lines, result.photos)
+  }
+
+  claim if succeeds {
+    not result.photos.is_empty() and not result.screens.is_empty()
+  }
+
   var photos = List<Photo>(), screens = List<Screen>()
   var positions = Map<Text, Size>(), rules = List<(Int, Rule)>()
   for index, line in text.trim_prefix("\u{FEFF}").lines() {
+    invariant gives_photos(lines[..index], photos) and gives_screens(lines[..index], screens)
+    invariant lists_rules(lines[..index], rules) and indexes(positions, photos)
+    invariant every photo in photos { not (photo.is_alone or photo.is_paired_with_next) }
+
     line_number = index + 1
     parsed = parse_line(line) catch e { fail Mistake { line_number, message: e.message } }
+    proof one_more_line(lines[..index], lines[index], parsed, photos, screens, rules, line_number)
+    prove lines[..index + 1] == lines[..index] + [lines[index]]
     match take parsed {
       :blank => {}
       :screen(screen) => screens.push(screen)
@@ -33,7 +58,10 @@ pub fn parse(text: Str) -> Gallery {
   }
 
   // Rules are applied last, so that one can come before the photos that it names.
-  for (line_number, rule) in rules {
+  spec bare = photos
+  for at, (line_number, rule) in rules {
+    invariant differ_only_in_rules(photos, bare) and obey(photos, rules, at)
+
     apply(rule, positions, edit photos) catch e { fail Mistake { line_number, message: e.message } }
   }
 
@@ -45,10 +73,13 @@ pub fn parse(text: Str) -> Gallery {
     fail Mistake { line_number: none, message: "the gallery has no screens" }
   }
 
+  proof rules_are_given(lines, rules, bare, photos)
   Gallery { photos, screens }
 }
 
 fn parse_line(line: Str) -> Line {
+  claim if succeeds { result.is_given_by(words_of(line)) }
+
   words = shlex.split(line, skip_comments: true)
     else fail BadLine { message: "a quote is left open, or the line ends with a backslash" }
   match words {
@@ -69,6 +100,12 @@ fn parse_line(line: Str) -> Line {
 fn expected(what: Str) -> BadLine { BadLine { message: "expected {what}" } }
 
 fn parse_photo(name: Str, size: Str) -> Photo {
+  claim if succeeds {
+    result.name == name and spells_both(size, result.width, 'x', result.height)
+  }
+
+  claim if succeeds { not (result.is_alone or result.is_paired_with_next) }
+
   if name.is_blank() { fail BadLine { message: "a photo's name can't be blank" } }
   (width, some(height)) =
     size.cut('x') else fail expected("a size such as 6000x4000, and not \"{size}\"")
@@ -76,6 +113,14 @@ fn parse_photo(name: Str, size: Str) -> Photo {
 }
 
 fn parse_screen(width: Str, heights: Str, gap: Str) -> Screen {
+  claim if succeeds {
+    parsed_int(width) == result.width and parsed_int(gap) == result.gap
+  }
+
+  claim if succeeds {
+    spells_both(heights, result.min_height, '-', result.max_height)
+  }
+
   (low, some(high)) =
     heights.cut('-') else fail expected("row heights such as 180-320, and not \"{heights}\"")
   min_height = parse_pixels(low)
@@ -92,6 +137,8 @@ fn parse_pixels(text: Str) -> Pixels {
 }
 
 fn parse_number(text: Str) -> Gap {
+  claim if succeeds { parsed_int(text) == result }
+
   if text.is_empty() or not text.bytes.all(byte => byte.is_digit()) {
     fail expected("a whole number of pixels, and not \"{text}\"")
   }
@@ -100,6 +147,17 @@ fn parse_number(text: Str) -> Gap {
 }
 
 fn apply(rule: Rule, positions: Map<Text, Size>, edit photos: List<Photo>) {
+  proved require indexes(positions, photos)
+  claim differ_only_in_rules(photos, old photos)
+  claim if succeeds {
+    every at, was in old photos {
+      photos[at].is_alone == (was.is_alone or rule.isolates(was.name))
+        and photos[at].is_paired_with_next
+          == (was.is_paired_with_next
+            or (at + 1 < photos.size and rule.joins(was.name, photos[at + 1].name)))
+    }
+  }
+
   match rule {
     :alone(name) => photos[position_of(name, positions)].is_alone = true
     :pair(first, second) => {

@@ -1,0 +1,68 @@
+// What a gallery file means, in the terms that the parser's claims use. None of this runs. It
+// shares `shlex.split` with the code, so splitting a line into words is only tested.
+import shlex
+import ./gallery { Photo, Screen }
+
+pub spec fn words_of(line: Str) -> List<Text> { shlex.split(line, skip_comments: true) else [] }
+
+pub spec fn is_kind(words: [Text], kind: Str) -> Bool { words.size > 0 and words[0] == kind }
+
+// Whether the word is these two numbers with this between them, as in 6000x4000.
+pub spec fn spells_both(word: Str, first: Int, between: u8, second: Int) -> Bool {
+  (left, some(right)) = word.bytes.cut(between) else return false
+  parsed_int(left) == first and parsed_int(right) == second
+}
+
+pub spec fn gives_photo(words: [Text], name: Str, width: Int, height: Int) -> Bool {
+  opaque
+  words.size == 3 and words[1] == name and spells_both(words[2], width, 'x', height)
+}
+
+pub spec fn gives_screen(words: [Text], screen: Screen) -> Bool {
+  opaque
+
+  (words.size == 4 or words.size == 6)
+    and parsed_int(words[1]) == screen.width
+    and spells_both(words[3], screen.min_height, '-', screen.max_height)
+    and if words.size == 6 { parsed_int(words[5]) == screen.gap } else { screen.gap == 0 }
+}
+
+pub spec fn says_alone(words: [Text], name: Str) -> Bool {
+  words.size == 2 and words[0] == "alone" and words[1] == name
+}
+
+pub spec fn says_pair(words: [Text], a: Str, b: Str) -> Bool {
+  words.size == 3
+    and words[0] == "pair"
+    and ((words[1] == a and words[2] == b) or (words[1] == b and words[2] == a))
+}
+
+// Whether these are the photos of the lines, in order.
+pub spec fn gives_photos(lines: [List<Text>], photos: [Photo]) -> Bool {
+  opaque
+
+  given = lines.filter(words => is_kind(words, "photo"))
+  given.size == photos.size and every at, photo in photos {
+    gives_photo(given[at], photo.name, photo.width, photo.height)
+  }
+}
+
+// Whether these are the screens of the lines, in order.
+pub spec fn gives_screens(lines: [List<Text>], screens: [Screen]) -> Bool {
+  opaque
+
+  given = lines.filter(words => is_kind(words, "screen"))
+  given.size == screens.size and every at, screen in screens { gives_screen(given[at], screen) }
+}
+
+// Whether each photo is alone, or is paired with the next, just when some line says so.
+pub spec fn gives_rules(lines: [List<Text>], photos: [Photo]) -> Bool {
+  opaque
+
+  every at, photo in photos {
+    photo.is_alone == (any words in lines { says_alone(words, photo.name) })
+      and photo.is_paired_with_next
+        == (at + 1 < photos.size
+          and any words in lines { says_pair(words, photo.name, photos[at + 1].name) })
+  }
+}
