@@ -7,6 +7,7 @@ import system
 import ./gallery { Gallery }
 import ./parser { Mistake }
 import ./report
+import ./validity { has_layout }
 
 // Counts the ways that photos can break into full-width rows. A gallery file has lines like these:
 //
@@ -56,6 +57,23 @@ fn read_gallery(file: cli.FileOrDash) -> Gallery {
 }
 
 fn print_reports(gallery: Gallery, top: Count) -> Exit {
+  // Each screen's report is printed, in order, with a blank line between them.
+  claim if succeeds {
+    io.printed() == range_list(0, gallery.screens.size).flat_map(
+      index => (if index > 0 { "\n" } else { "" }).bytes
+        + report.for_screen(gallery.photos, gallery.screens[index], top).text
+    )
+  }
+
+  claim if succeeds {
+    result
+      == if every screen in gallery.screens { has_layout(gallery.photos, screen) } {
+        :success
+      } else {
+        :no_layout
+      }
+  }
+
   var exit = Exit.success
   io.with_stdout(print => {
     for index, screen in gallery.screens {
