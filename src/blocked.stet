@@ -63,17 +63,10 @@ pub fn stretches(rows: Rows) -> List<Stretch> {
 
     reach = max(reach, furthest[start])
     prove reach == reach_by(rows, start)
-    if reach == rows.photos.size {
-      proof scan_ends(found, rows, start)
-      break
-    }
-
+    if reach == rows.photos.size { break }
     if not may_break(rows.photos, start) { continue }
-    spec before = found
     if found.last()?.dead_end == reach { found.pop() }
-    stretch = Stretch { start, dead_end: reach, end: next_break(rows, reach) }
-    found.push(stretch)
-    proof scan_goes_on(before, stretch, found, rows)
+    found.push(Stretch { start, dead_end: reach, end: next_break(rows, reach) })
   }
 
   proof scan_finds_the_blame(found, rows)

@@ -86,11 +86,7 @@ pub fn most_even(rows: Rows, wanted: Int) -> List<Layout> {
   ranking.enqueue(rows, everything, edit queue)
   proof search_starts(ranking, rows, everything, queue.items())
   while found.size < wanted {
-    invariant found.size <= wanted and ranking.is_queue(rows, queue.items())
-    invariant every layout in found {
-      lays_out(layout.rows, rows, rows.photos.size) and layout.has_true_spread(rows)
-    }
-
+    // What's been found is the start of the full order, and the queue has all the other layouts.
     invariant are_the_first(rows.photos, rows.screen, cuts_of_each(found))
     invariant found.size == wanted or ranking.has_the_rest(rows, queue.items(), cuts_of_each(found))
 
@@ -102,25 +98,14 @@ pub fn most_even(rows: Rows, wanted: Int) -> List<Layout> {
     group = best.group
     if group.shortest_from < group.shortest_to {
       middle = (group.shortest_from + group.shortest_to) / 2
-      lower = Group { ..group, shortest_to: middle }
-      upper = Group { ..group, shortest_from: middle + 1 }
-      ranking.enqueue(rows, lower, edit queue)
-      spec with_lower = queue.items()
-      ranking.enqueue(rows, upper, edit queue)
-      prove ranking.has_the_rest(rows, queue.items(), listed) by {
-        unfold ranking.has_the_rest(rows, before, listed)
-        unfold ranking.has_the_rest(rows, queue.items(), listed)
-        unfold ranking.adds(rows, others, group, before)
-        unfold ranking.adds(rows, others, lower, with_lower)
-        unfold ranking.adds(rows, with_lower, upper, queue.items())
-      }
+      ranking.enqueue(rows, Group { ..group, shortest_to: middle }, edit queue)
+      ranking.enqueue(rows, Group { ..group, shortest_from: middle + 1 }, edit queue)
     } else {
       next = layouts_at_bound(rows, ranking, best, wanted - found.size)
       spec added = cuts_of_each(next)
       proof bound_is_their_spread(goal, next)
       proof order_goes_on(goal, before, others, listed, added)
       found.append(next)
-      prove cuts_of_each(found) == listed + added
       taller = Group { ..group, tallest_from: best.tallest + 1 }
       ranking.enqueue(rows, taller, edit queue)
       proof if found.size < wanted {
@@ -169,7 +154,6 @@ fn Ranking.new(rows: Rows) -> Ranking {
       heights.push(rows.starting_at[entry.start][entry.index].height)
     }
 
-    prove heights[heights.size - 1].exact().is_same(entry.height(rows))
     starting_at[entry.start][entry.index].rank = heights.size - 1
   }
 
@@ -251,17 +235,10 @@ fn Ranking.ceilings(self, group: Group) -> Ceilings {
   var ceilings: Ceilings = List.filled(@starting_at.size + 1, [none; 4])
   ceilings[@starting_at.size][0] = 0
   for start, list in reverse @starting_at {
-    invariant ceilings.size == @starting_at.size + 1 and ends_with_no_needs(ceilings)
     invariant group.leaves_room(ceilings)
-    invariant every later in start..@starting_at.size {
-      every row in @starting_at[later] {
-        every needs in 0..4 { group.allows_for(ceilings, later, row, needs) }
-      }
-    }
 
     spec before = ceilings
     for at, row in list {
-      invariant differ_only_at(ceilings, before, start) and group.leaves_room(ceilings)
       invariant every i in 0..at {
         every needs in 0..4 { group.allows_for(ceilings, start, list[i], needs) }
       }
@@ -302,7 +279,6 @@ fn Ranking.bound(self, rows: Rows, group: Group) -> Bounded? {
     none => every cuts in all_layouts(rows.photos, rows.screen) { not group.has(self, cuts) }
   }
 
-  proof ranked_rows_go_forward(self, rows)
   ceilings = @ceilings(group)
   prove every cuts in all_layouts(rows.photos, rows.screen) {
     if group.has(self, cuts) { is_at_most(ceilings, 0, needs_both, @top(cuts)) }
@@ -321,7 +297,6 @@ fn Ranking.enqueue(self, rows: Rows, group: Group, edit queue: Heap<Bounded>) {
   claim @is_queue(rows, queue.items()) and @adds(rows, (old queue).items(), group, queue.items())
 
   bounded = @bound(rows, group) else return
-  proof bounds_are_ordered(queue.items() + [bounded])
   queue.push(bounded, comes_first)
 }
 
@@ -362,17 +337,17 @@ fn layouts_at_bound(rows: Rows, ranking: Ranking, best: Bounded, wanted: Int) ->
   claim result.size <= wanted and goal.begins_with(cuts_of_each(result))
   claim result.size == wanted or goal.is_all_in(cuts_of_each(result))
 
-  proof ranked_rows_go_forward(ranking, rows)
   ceilings = ranking.ceilings(best.group)
   var found = List<Layout>(), chosen = List<Row>(), earlier = List<Choice>()
   var choice = Choice { position: 0, needs: needs_both }
   proof walk_starts(goal, choice)
   while found.size < wanted {
     invariant lays_out(chosen, rows, choice.position) and earlier.size == chosen.size
-    invariant every i in 0..earlier.size { earlier[i].position == chosen[i].start }
     invariant goal.is_trail(earlier, choice, cuts_of(chosen))
+
+    // It has found just the layouts that meet the bound and break earlier than the next to be
+    // tried.
     invariant goal.is_walked_to(cuts_of_each(found), cuts_of(chosen), choice.tried_to(rows))
-    invariant found.size <= wanted and goal.begins_with(cuts_of_each(found))
 
     spec path = cuts_of(chosen)
     spec listed = cuts_of_each(found)
@@ -383,7 +358,6 @@ fn layouts_at_bound(rows: Rows, ranking: Ranking, best: Bounded, wanted: Int) ->
       proof walk_goes_back(goal, earlier, choice, path, listed, cuts_of_each(found))
       choice = earlier.pop() else break
       chosen.pop()
-      prove cuts_of(chosen) == path[..path.size - 1]
       continue
     }
 
@@ -395,11 +369,9 @@ fn layouts_at_bound(rows: Rows, ranking: Ranking, best: Bounded, wanted: Int) ->
     ceiling = best.group.ceiling_through(ranked, choice.needs, ceilings) else continue
     if ceiling <= best.tallest {
       next = Choice { position: row.end, needs: best.group.needs_after(choice.needs, ranked) }
-      proof walk_goes_on(goal, ceilings, earlier, choice, next, ranked, path)
       earlier.push(choice)
       chosen.push(row)
       choice = next
-      prove cuts_of(chosen) == path + [Int(ranked.end)]
     }
   }
 

@@ -89,10 +89,7 @@ pub fn Fraction.is_above(self, limit: Int) -> Bool {
 
 // Returns this fraction times 2^bits, rounded down.
 pub fn Fraction.fixed_point(self, bits: Size) -> Integer {
-  claim @exact().has_floor(big.power(2, bits), result.value()) by {
-    unfold @exact()
-    unfold @exact().has_floor(big.power(2, bits), result.value())
-  }
+  claim @exact().has_floor(big.power(2, bits), result.value())
 
   @numerator.shl(bits).div_rounded(@denominator, :floor) else panic("a denominator isn't 0")
 }

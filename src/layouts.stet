@@ -64,7 +64,6 @@ pub fn unavoidable_breaks(rows: Rows) -> List<Size> {
   // avoided just when that's past it.
   var breaks = List<Size>(), furthest: Size = 0
   for position in 0..rows.photos.size {
-    invariant breaks == validity.unavoidable_positions(rows.photos, rows.screen, position)
     invariant furthest == 0
       or any start in 0..position { is_used(rows.photos, rows.screen, start, furthest) }
     invariant every start in 0..position {

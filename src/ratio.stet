@@ -92,13 +92,10 @@ pub proof fn same_ratios_are_written_alike(a: Ratio, b: Ratio, rounding: Round) 
   require a.is_same(b)
   claim a.written(rounding) == b.written(rounding)
 
-  prove a.above * b.below == b.above * a.below
-
   same_floors(a.above, a.below, b.above, b.below)
   same_floors(100 * a.above, a.below, 100 * b.above, b.below)
   same_floors(-100 * a.above, a.below, -100 * b.above, b.below)
   same_floors(200 * a.above + a.below, 2 * a.below, 200 * b.above + b.below, 2 * b.below)
-  prove a.hundredths(rounding) == b.hundredths(rounding)
 }
 
 proof fn same_floors(a: Int, b: Int, c: Int, d: Int) {

@@ -63,11 +63,7 @@ fn breaks_section(rows: Rows) -> Text {
   breaks = layouts.unavoidable_breaks(rows)
   if breaks.is_empty() { return "  Unavoidable breaks: none\n" }
   var text = "  Unavoidable breaks:\n"
-  for at, position in breaks {
-    invariant text
-      == "  Unavoidable breaks:\n".bytes
-        + breaks[..at].flat_map(each => break_line(rows.photos, each))
-
+  for position in breaks {
     line = "    between {name(rows.photos[position - 1])} and {name(rows.photos[position])}\n"
     prove line == break_line(rows.photos, position)
     text.add(line)
@@ -97,8 +93,6 @@ fn layouts_section(rows: Rows, top: Int) -> Text {
     prove line == layout_line(index + 1, layout.rows.size, spread)
     text.add(line)
     text.add(row_lines(rows, layout))
-    prove cuts_of_each(found)[..index + 1][..index] == cuts_of_each(found)[..index]
-    proof unfold true_layouts(rows.photos, rows.screen, cuts_of_each(found)[..index + 1])
   }
 
   text
@@ -140,7 +134,6 @@ fn stretch_section(rows: Rows, stretch: Stretch) -> Text {
   Stretch { start, dead_end, end } = stretch
   numbers = if end == start + 1 { "photo {end}" } else { "photos {start + 1}-{end}" }
   line = "  No valid rows can cover {span(rows.photos, start, end)} ({numbers})\n"
-  prove line == stretch_line(rows.photos, start, end)
   line + rules_line(rows.photos, stretch) + dead_end_lines(rows, dead_end)
 }
 
@@ -165,13 +158,10 @@ fn dead_end_lines(rows: Rows, dead_end: Size) -> Text {
 
   shown = refusals(rows, dead_end)
   var text = "    No row can start at {name(rows.photos[dead_end])}:\n"
-  for at, refusal in shown {
-    invariant text == true_dead_end(rows.photos, rows.screen, dead_end, shown[..at])
-
+  for refusal in shown {
     Refusal { row, reason } = refusal
     line = "      {span(rows.photos, row.start, row.end)} {explain(rows, row, reason)}\n"
     prove line == refusal_line(rows.photos, rows.screen, dead_end, row.end, reason)
-    prove shown[..at + 1][..at] == shown[..at]
     text.add(line)
   }
 
@@ -194,10 +184,7 @@ fn refusals(rows: Rows, dead_end: Size) -> List<Refusal> {
   claim every refusal in result { refusal.is_true(rows, dead_end) }
 
   var found = List<Refusal>()
-  for at, row in candidates(rows.photos, rows.screen, dead_end) {
-    invariant (at == 0) == found.is_empty()
-    invariant every refusal in found { refusal.is_true(rows, dead_end) }
-
+  for row in candidates(rows.photos, rows.screen, dead_end) {
     reason = fault(rows.photos, rows.screen, row) else panic("a valid row starts at a dead end")
     if found.last()?.reason != reason {
       found.push(Refusal { row, reason })

@@ -143,19 +143,14 @@ proof fn walk_goes_back(
     goal.is_all_in(after)
   }
 
-  unfold goal.is_trail(earlier, choice, path)
   unfold goal.is_walked_to(before, path, choice.tried_to(rows))
   if choice.position == rows.photos.size {
     validity.all_layouts_is_exact(rows.photos, rows.screen, path)
-    prove goal.is_met_by(path)
     prove every cuts in goal.layouts() {
       before.has(cuts) == (goal.is_met_by(cuts) and breaks_earlier(cuts, path))
     } by {
       layout_goes_on(goal, cuts, path)
     }
-
-    prove after[..after.size - 1] == before
-    unfold goal.begins_with(after)
   }
 
   prove every cuts in goal.layouts() {
@@ -163,21 +158,11 @@ proof fn walk_goes_back(
       == (goal.is_met_by(cuts) and is_passed(cuts, path[..path.size - 1], choice.position))
   } by {
     layout_goes_on(goal, cuts, path)
-    one_cut_longer(cuts, path[..path.size - 1], choice.position, path)
   }
 
   prove every cuts in goal.layouts() { cuts.size > 0 and cuts[0] == 0 } by {
     layout_goes_on(goal, cuts, path)
   }
-}
-
-proof fn one_cut_longer(cuts: [Int], path: [Int], next: Int, longer: [Int]) {
-  require longer == path + [next]
-  claim breaks_earlier(cuts, longer) == is_passed(cuts, path, next - 1)
-  claim longer.is_prefix_of(cuts)
-    == (path.is_prefix_of(cuts) and cuts.size > path.size and cuts[path.size] == next)
-
-  prove longer[..longer.size - 1] == path
 }
 
 // Whether the ceilings let the walk take this row.
@@ -216,20 +201,13 @@ proof fn walk_tries_a_row(
   claim goal.may_take(ceilings, row, after.needs) or goal.is_walked_to(listed, path, row.end)
 
   rank_is_stored(goal.ranking, rows, before.position, before.tried)
-  unfold goal.is_trail(earlier, before, path)
-  unfold goal.is_trail(earlier, after, path)
-  unfold goal.is_walked_to(listed, path, before.tried_to(rows))
   longer = path + [Int(row.end)]
-  prove every end in before.tried_to(rows) + 1..row.end {
-    not is_valid_row(rows.photos, rows.screen, before.position, end)
-  }
 
   prove every cuts in goal.layouts() {
     is_passed(cuts, longer, row.end) == is_passed(cuts, path, before.tried_to(rows))
   } by {
     layout_goes_on(goal, cuts, path)
     layout_goes_on(goal, cuts, longer)
-    one_cut_longer(cuts, path, row.end, longer)
   }
 
   if goal.may_take(ceilings, row, after.needs) { return }
@@ -238,8 +216,6 @@ proof fn walk_tries_a_row(
       is_passed(cuts, path, row.end) == is_passed(cuts, path, before.tried_to(rows))
     }
   } by {
-    layout_goes_on(goal, cuts, path)
-    one_cut_longer(cuts, path, row.end, longer)
     if longer.is_prefix_of(cuts) { needed_row_is_taken(goal, ceilings, cuts, path, row) }
   }
 }
@@ -257,49 +233,5 @@ proof fn needed_row_is_taken(
   claim goal.may_take(ceilings, row, goal.best.group.needs_left(goal.ranking, path))
 
   validity.all_layouts_is_exact(goal.rows.photos, goal.rows.screen, cuts)
-  unfold goal.is_met_by(cuts)
   ceilings_admit(goal.ranking, goal.rows, goal.best.group, ceilings, cuts, path.size + 1)
-  prove cuts[..path.size + 1] == path + [Int(row.end)]
-  one_row_longer(goal.ranking, goal.best.group, path, row)
-}
-
-proof fn one_row_longer(ranking: Ranking, group: Group, path: [Int], row: RankedRow) {
-  spec longer = path + [Int(row.end)]
-
-  require path.size > 0 and row.rank == ranking.rank_of(path[path.size - 1], row.end)
-
-  claim ranking.top(longer)
-    == if path.size == 1 { row.rank } else { max(row.rank, ranking.top(path)) }
-  claim ranking.bottom(longer)
-    == if path.size == 1 { row.rank } else { min(row.rank, ranking.bottom(path)) }
-  claim group.needs_left(ranking, longer)
-    == group.needs_after_rank(group.needs_left(ranking, path), row.rank)
-
-  prove longer[..path.size] == path
-}
-
-proof fn walk_goes_on(
-  goal: Goal,
-  ceilings: [[Rank?; 4]],
-  earlier: [Choice],
-  choice: Choice,
-  next: Choice,
-  row: RankedRow,
-  path: [Int],
-) {
-  require goal.ranking.ranks(goal.rows), goal.ranking.has_ceilings(goal.best.group, ceilings)
-  require goal.is_trail(earlier, choice, path), goal.may_take(ceilings, row, choice.needs)
-  require row.end == choice.tried_to(goal.rows),
-    row.rank == goal.ranking.rank_of(choice.position, row.end)
-  require next.position == row.end,
-    next.needs == goal.best.group.needs_after_rank(choice.needs, row.rank)
-  claim goal.is_trail(earlier + [choice], next, path + [Int(row.end)])
-
-  ranked_rows_go_forward(goal.ranking, goal.rows)
-  unfold goal.ranking.has_ceilings(goal.best.group, ceilings)
-  unfold goal.is_trail(earlier, choice, path)
-  unfold goal.is_trail(earlier + [choice], next, path + [Int(row.end)])
-  one_row_longer(goal.ranking, goal.best.group, path, row)
-  prove (earlier + [choice])[..earlier.size] == earlier
-  prove (path + [Int(row.end)])[..path.size] == path
 }

@@ -103,20 +103,9 @@ proof fn blame_by_reach(rows: Rows, start: Int, end: Int) {
       and is_next_break(rows, reach_by(rows, start), end)
       and is_last_with_reach(rows, start, rows.photos.size))
 
-  unfold is_to_blame(rows.photos, rows.screen, start, end)
   if not is_stretch(rows.photos, start, end) { return }
   blocked_just_past_reach(rows, start, end)
-  if is_to_blame(rows.photos, rows.screen, start, end) {
-    prove every to in reach_by(rows, start) + 1..end { is_inside_pair(rows.photos, to) } by {
-      blocked_just_past_reach(rows, start, to)
-    }
-
-    prove every from in start + 1..end {
-      is_inside_pair(rows.photos, from) or end <= reach_by(rows, from)
-    } by {
-      blocked_just_past_reach(rows, from, end)
-    }
-  } else if is_next_break(rows, reach_by(rows, start), end)
+  if is_next_break(rows, reach_by(rows, start), end)
       and is_last_with_reach(rows, start, rows.photos.size) {
     prove every from in start..end {
       every to in from + 1..=end {
@@ -125,7 +114,6 @@ proof fn blame_by_reach(rows: Rows, start: Int, end: Int) {
         }
       }
     } by {
-      blocked_just_past_reach(rows, from, to)
       reach_is_a_dead_end(rows, from)
     }
   }
@@ -159,35 +147,10 @@ spec fn is_scanned_to(list: [Stretch], rows: Rows, limit: Int) -> Bool {
     }
 }
 
-proof fn scan_goes_on(before: [Stretch], stretch: Stretch, after: [Stretch], rows: Rows) {
-  require is_scanned_to(before, rows, stretch.start), stretch.is_shortest(rows)
-  require after
-    == before[..before.size - Int(before.last()?.dead_end == stretch.dead_end)] + [stretch]
-  claim is_scanned_to(after, rows, stretch.start + 1)
-
-  unfold is_scanned_to(before, rows, stretch.start)
-  unfold is_scanned_to(after, rows, stretch.start + 1)
-  prove every i in 0..after.size - 1 {
-    after[i] == before[i] and before[i].dead_end < stretch.dead_end
-  }
-
-  prove after[after.size - 1] == stretch
-}
-
-proof fn scan_ends(list: [Stretch], rows: Rows, start: Int) {
-  require 0 <= start <= rows.photos.size, reach_by(rows, start) == rows.photos.size
-  require is_scanned_to(list, rows, start)
-  claim is_scanned_to(list, rows, rows.photos.size)
-
-  unfold is_scanned_to(list, rows, start)
-  unfold is_scanned_to(list, rows, rows.photos.size)
-}
-
 proof fn scan_finds_the_blame(list: [Stretch], rows: Rows) {
   require is_scanned_to(list, rows, rows.photos.size), rows.photos.size < Size.max_items()
   claim lists_the_blame(list, rows.photos, rows.screen)
 
-  unfold is_scanned_to(list, rows, rows.photos.size)
   prove every stretch in list {
     is_to_blame(rows.photos, rows.screen, stretch.start, stretch.end)
       and stretch.has_true_dead_end(rows.photos, rows.screen)
@@ -195,16 +158,5 @@ proof fn scan_finds_the_blame(list: [Stretch], rows: Rows) {
     blame_by_reach(rows, stretch.start, stretch.end)
     reach_is_a_dead_end(rows, stretch.start)
     blocked_just_past_reach(rows, stretch.start, stretch.dead_end)
-    blocked_just_past_reach(rows, stretch.start, stretch.dead_end + 1)
-  }
-
-  prove every start in 0..rows.photos.size {
-    every end in 0..=rows.photos.size {
-      if is_to_blame(rows.photos, rows.screen, start, end) {
-        any stretch in list { stretch.start == start and stretch.end == end }
-      }
-    }
-  } by {
-    blame_by_reach(rows, start, end)
   }
 }

@@ -110,13 +110,6 @@ spec fn Ranking.goes_forward(self) -> Bool {
   }
 }
 
-proof fn ranked_rows_go_forward(ranking: Ranking, rows: Rows) {
-  require ranking.ranks(rows)
-  claim ranking.goes_forward() and ranking.starting_at.size == rows.photos.size
-
-  unfold ranking.ranks(rows)
-}
-
 // The ceilings allow for a layout of the group after each number of its cuts.
 proof fn ceilings_admit(
   ranking: Ranking,
@@ -142,19 +135,13 @@ proof fn ceilings_admit(
       and ranking.top(cuts[..count]) <= ranking.top(cuts)
   }
 
-  unfold ranking.has_ceilings(group, ceilings)
-  ranked_rows_go_forward(ranking, rows)
   row = min(count, cuts.size - 1)
   index = index_of(rows, cuts[row - 1], cuts[row])
   rank_is_stored(ranking, rows, cuts[row - 1], index)
   if count < cuts.size {
     ceilings_admit(ranking, rows, group, ceilings, cuts, count + 1)
-    prove cuts[..count + 1][..count] == cuts[..count]
     needs = group.needs_left(ranking, cuts[..count])
     ranked = ranking.starting_at[cuts[count - 1]][index]
-    prove group.needs_left(ranking, cuts[..count + 1]) == group.needs_after_rank(needs, ranked.rank)
     prove group.allows_for(ceilings, cuts[count - 1], ranked, needs)
-  } else {
-    prove cuts[..count] == cuts
   }
 }

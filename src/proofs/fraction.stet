@@ -8,10 +8,6 @@ proof fn whole_is_written(number: Ratio, quotient: Int, remainder: Int, rounding
     } else {
       with_two_places(number.hundredths(rounding))
     }
-
-  prove number.above.floor_div(number.below) == quotient
-
-  unfold number.written(rounding)
 }
 
 proof fn rounds_to_hundredths(number: Ratio, quotient: Int, rounding: Round) {

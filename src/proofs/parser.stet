@@ -82,8 +82,6 @@ proof fn one_more_line(
     if line is :rule(rule) { rules + [(number, rule)] } else { rules },
   )
   claim if line is :photo(photo) { not (photo.is_alone or photo.is_paired_with_next) }
-
-  unfold line.is_given_by(words)
 }
 
 proof fn rules_are_given(
@@ -95,7 +93,4 @@ proof fn rules_are_given(
   require gives_photos(lines, bare), differ_only_in_rules(photos, bare)
   require lists_rules(lines, rules), obey(photos, rules, rules.size)
   claim gives_photos(lines, photos) and gives_rules(lines, photos)
-
-  unfold lists_rules(lines, rules)
-  unfold gives_rules(lines, photos)
 }

@@ -76,9 +76,6 @@ proof fn rank_is_stored(ranking: Ranking, rows: Rows, start: Int, index: Int) {
     and ranking.starting_at[start][index].end == rows.starting_at[start][index].end
     and ranking.starting_at[start][index].rank
       == ranking.rank_of(start, rows.starting_at[start][index].end)
-
-  unfold ranking.ranks(rows)
-  unfold ranking.rank_of(start, rows.starting_at[start][index].end)
 }
 
 // Where the valid row `start..end` is in its list.
@@ -107,12 +104,9 @@ proof fn rank_is_true(ranking: Ranking, rows: Rows, start: Int, end: Int) {
   index = index_of(rows, start, end)
   rank_is_stored(ranking, rows, start, index)
   true_height_is_exact(rows.starting_at[start][index], rows.photos, rows.screen)
-  unfold ranking.ranks(rows)
 }
 
 proof fn ranks_compare_as_heights(ranking: Ranking, rows: Rows, a: Int, b: Int) {
   require ranking.ranks(rows), 0 <= a < ranking.heights.size, 0 <= b < ranking.heights.size
   claim ranking.heights[a].exact().is_at_most(ranking.heights[b].exact()) == (a <= b)
-
-  unfold ranking.ranks(rows)
 }

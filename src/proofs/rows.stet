@@ -47,7 +47,6 @@ pub proof fn height_is_written_truly(row: Row, photos: [Photo], screen: Screen, 
 
   claim row.height.exact().written(rounding) == height.written(rounding)
 
-  true_height_is_exact(row, photos, screen)
   ratio.same_ratios_are_written_alike(row.height.exact(), height, rounding)
 }
 
@@ -57,6 +56,4 @@ pub proof fn height_has_true_sign(row: Row, photos: [Photo], screen: Screen) {
   require row.has_true_height(photos, screen)
 
   claim (row.height.numerator.value() > 0) == (above > 0)
-
-  equal_fractions_compare_alike(row.height, above, joint_width(photos, row.start, row.end), 0)
 }

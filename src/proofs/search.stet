@@ -62,7 +62,6 @@ proof fn extremes_are_true(ranking: Ranking, rows: Rows, cuts: [Int]) {
   rest = cuts[..cuts.size - 1]
   last = ranking.rank_of(cuts[cuts.size - 2], cuts[cuts.size - 1])
   extremes_are_true(ranking, rows, rest)
-  ranks_compare_as_heights(ranking, rows, last, ranking.top(rest))
   ranks_compare_as_heights(ranking, rows, ranking.bottom(rest), last)
 }
 
@@ -121,7 +120,6 @@ proof fn listed_meet_the_goal(goal: Goal, listed: [List<Int>]) {
   decreases listed.size
   claim every cuts in listed { goal.layouts().has(cuts) and goal.is_met_by(cuts) }
 
-  unfold goal.begins_with(listed)
   if listed.size > 0 { listed_meet_the_goal(goal, listed[..listed.size - 1]) }
 }
 
@@ -146,17 +144,14 @@ proof fn bound_is_at_most_its_spread(
   require bounded.is_sound(ranking, rows), bounded.group.has(ranking, cuts)
   claim bounded.spread.exact().is_at_most(spread_of(rows.photos, rows.screen, cuts))
 
-  unfold bounded.is_sound(ranking, rows)
   layout_is_ranked(ranking, rows, cuts)
   tallest = tallest_height(rows.photos, rows.screen, cuts)
   shortest = shortest_height(rows.photos, rows.screen, cuts)
   high = ranking.heights[bounded.tallest].exact()
   if bounded.group.shortest_to <= bounded.tallest {
-    ranks_compare_as_heights(ranking, rows, bounded.tallest, ranking.top(cuts))
     ranks_compare_as_heights(ranking, rows, ranking.bottom(cuts), bounded.group.shortest_to)
     ratio.wider_apart(high, ranking.heights[bounded.group.shortest_to].exact(), tallest, shortest)
   } else {
-    ranks_compare_as_heights(ranking, rows, ranking.bottom(cuts), ranking.top(cuts))
     ratio.no_difference_is_least(high, tallest, shortest)
   }
 }
@@ -216,25 +211,14 @@ proof fn place_in_order(
   claim is_better(rows.photos, rows.screen, met, cuts)
     == not (listed.has(cuts) or goal.is_met_by(cuts))
 
-  unfold goal.ranking.has_the_rest(rows, queue, listed)
   unfold goal.ranking.adds(rows, others, goal.best.group, queue)
-  unfold goal.is_met_by(met)
-  unfold goal.is_met_by(cuts)
-  unfold is_better(rows.photos, rows.screen, cuts, met)
-  unfold is_better(rows.photos, rows.screen, met, cuts)
-  prove not listed.has(met)
   if listed.has(cuts) { return }
   bound_is_its_spread(goal, met)
   compare_by_ranks(goal.ranking, rows, met, cuts)
   compare_by_ranks(goal.ranking, rows, cuts, met)
-  if goal.best.group.has(goal.ranking, cuts) {
-    prove goal.best.tallest <= goal.ranking.top(cuts) by {
-      unfold goal.best.is_sound(goal.ranking, rows)
-    }
-  } else {
+  if not goal.best.group.has(goal.ranking, cuts) {
     prove any other in others { other.group.has(goal.ranking, cuts) }
     if others.first_where(other => other.group.has(goal.ranking, cuts)) is some(other) {
-      prove other.is_sound(goal.ranking, rows) by { unfold goal.ranking.is_queue(rows, others) }
       bound_is_at_most_its_spread(goal.ranking, rows, other, cuts)
     }
   }
@@ -258,16 +242,12 @@ proof fn order_goes_on(
 
   if added.last() is some(last) {
     rest = added[..added.size - 1]
-    unfold goal.begins_with(added)
     order_goes_on(goal, queue, others, listed, rest)
     prove every cuts in goal.layouts() {
       (listed + rest).has(cuts) == comes_before(rows.photos, rows.screen, cuts, last)
     } by {
       place_in_order(goal, queue, others, listed, last, cuts)
     }
-
-    prove (listed + added)[..listed.size + added.size - 1] == listed + rest
-    unfold are_the_first(rows.photos, rows.screen, listed + added)
   }
 }
 
@@ -299,20 +279,6 @@ proof fn rest_is_queued(
   } by {
     place_in_order(goal, queue, others, listed, met, cuts)
   }
-
-  prove group.tallest_from <= goal.best.tallest by { unfold goal.best.is_sound(goal.ranking, rows) }
-  prove every cuts in goal.layouts() {
-    Int(group.has(goal.ranking, cuts))
-      == Int(goal.is_met_by(cuts)) + Int(taller.has(goal.ranking, cuts))
-  } by {
-    unfold goal.is_met_by(cuts)
-  }
-
-  unfold goal.is_all_in(added)
-  unfold goal.ranking.has_the_rest(rows, queue, listed)
-  unfold goal.ranking.has_the_rest(rows, after, listed + added)
-  unfold goal.ranking.adds(rows, others, group, queue)
-  unfold goal.ranking.adds(rows, others, taller, after)
 }
 
 proof fn first_are_the_most_even(rows: Rows, listed: [List<Int>]) {
@@ -325,13 +291,10 @@ proof fn first_are_the_most_even(rows: Rows, listed: [List<Int>]) {
   claim listed.size <= all.size and skips_none_more_even(rows.photos, rows.screen, listed)
 
   unfold are_the_first(rows.photos, rows.screen, listed)
-  unfold skips_none_more_even(rows.photos, rows.screen, listed)
   if listed.last() is some(last) {
     rest = listed[..listed.size - 1]
     first_are_the_most_even(rows, rest)
     unfold skips_none_more_even(rows.photos, rows.screen, rest)
-    prove not comes_before(rows.photos, rows.screen, last, last)
-    prove not rest.has(last)
     pigeonhole(listed, cuts => cuts, all)
   }
 }
@@ -343,7 +306,6 @@ proof fn none_is_left(ranking: Ranking, rows: Rows, queue: [Bounded], listed: [L
 
   claim all.size <= listed.size
 
-  unfold ranking.has_the_rest(rows, queue, listed)
   prove every cuts in all { all.count_of(cuts) <= 1 } by {
     validity.all_layouts_is_exact(rows.photos, rows.screen, cuts)
   }
