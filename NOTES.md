@@ -35,4 +35,5 @@
 - A printed height without decimal places is exact. Others are rounded to two places: to the
   nearest with a half going up, or away from the limit that they miss.
 - Photos' names have to differ. A rule may come before the photos that it names, and may be repeated.
+- A control character in a name is printed as U+FFFD, so two names may look the same in a report.
 - A gallery needs a photo and a screen. Only a gap may be 0, and a number has to be below 2^63.

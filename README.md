@@ -52,23 +52,53 @@ as you would in a shell.
 
 ## What's proved
 
-For every list of photos and every screen:
-- A row is accepted exactly when its true height is within the limits or on one, it splits no pair,
-  and it puts nothing beside a photo that needs a row alone. src/validity.stet has the definitions.
-- The count is the number of different valid layouts.
-- Where there's a layout, a break is called unavoidable if and only if every valid layout has it.
-- Each layout that's listed is valid, and has every photo once, in order.
-- A stretch is blamed if and only if there's no layout, and no run of valid rows covers a blamed one.
+These hold for every gallery and every screen. The numbers are those of the rules in NOTES.md.
+
+**Reading the file** (src/file_meaning.stet has the definitions). If a file is accepted, its photos
+and screens are the ones that its lines give, in order and with their numbers. A photo is alone, or
+is paired with the next, exactly when some line says so.
+
+**The answers** (src/validity.stet).
+1. Each layout that's listed has every photo once, in order.
+2. A row is accepted exactly when its true height is within the limits or on one, it splits no pair,
+   and it puts nothing beside a photo that needs a row alone.
+3. The count is the number of different valid layouts.
+4. Where there's a layout, a break is called unavoidable if and only if every valid layout has it.
+5. As many layouts are listed as were asked for and exist. They're valid and all different, the most
+   even come first, and none that's left out is more even. Ties go as NOTES.md says.
+6. Something is blamed if and only if there's no layout. Of the stretches that split no pair, the
+   blamed ones are exactly those that no run of valid rows covers, and that have no shorter such
+   stretch inside them. No valid row starts where the report says so, and that's as far into the
+   stretch as rows can get. It gives at least one reason, and each is true of its row.
+
+**The report** (src/wording.stet). Its text has just that count, those breaks, layouts, stretches and
+reasons. Each height and spread is the true one, rounded as NOTES.md says. Unless writing fails,
+every screen's report is printed, in order.
+
+The proofs are about runs that finish. It isn't proved that the program always finishes without a
+panic. They rely on the claims of Stet's own libraries, such as its sort and its big integers.
 
 ## What's only tested
 
-These are compared with a model that tries every way of cutting small galleries:
-- that as many layouts are listed as were asked for and exist, all different, the most even first,
-  and with the right spreads
-- that the blamed stretches are as short as they can be, and that none is missed
+- That a well-formed file is accepted, and how a line is split into words, with its quotes and
+  comments.
+- How a name is quoted in the report, the line "Rules in or beside it", and which of the failing
+  rows and their true reasons are picked to be shown.
+- The command line, handing the file and `--top` on to the proved parts, and the exit codes 0, 1
+  and 2.
 
-Reading the gallery file and wording the report, with its rounding and its reasons, are tested by
-examples. It isn't proved that the program always finishes without a panic.
+For those, drawn files of up to 12 photos and 4 screens, with chained, repeated and shuffled rules,
+go through the whole command. All that it prints, and its exit code, are compared with a model that
+tries every way of cutting a gallery. Single reports are compared with it for up to 30 photos, with
+sides and screens of up to 2^63 - 1 px.
+
+That a file with a mistake is refused, such as one with a pair that isn't side by side, is tested by
+examples, with each message. Exit code 3 is neither proved nor tested.
+
+## What's checked at run time
+
+The search for even layouts checks that there's a photo, which the parser is proved to supply. Each
+fraction checks that its two numbers take less than 8 TB, which the proof of sorting needs.
 
 ## Size
 
