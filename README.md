@@ -93,7 +93,7 @@ tries every way of cutting a gallery. Single reports are compared with it for up
 sides and screens of up to 2^63 - 1 px.
 
 That a file with a mistake is refused, such as one with a pair that isn't side by side, is tested by
-examples, with each message. Exit code 3 is neither proved nor tested.
+examples, with each message. A script tests exit code 3, by writing to a full device.
 
 ## What's checked at run time
 
