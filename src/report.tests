@@ -21,6 +21,13 @@ test "explains a pair that doesn't fit" {
     """
 }
 
+test "a pair isn't the only reason given for a photo that's too wide by itself" {
+  var photos = photos_sized([(6, 1), (3, 2)])
+  photos[0].is_paired_with_next = true
+  expect dead_end_lines(Rows(photos, screen_600(200, 400)), 0)
+    == "    No row can start at p0:\n      p0 would be too short, at 100 px\n"
+}
+
 test "explains photos that are stranded on each side of one that's alone" {
   var photos = photos_sized([(1, 1), (3, 1), (1, 1), (1, 1)])
   photos[1].is_alone = true
