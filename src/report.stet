@@ -183,6 +183,13 @@ fn refusals(rows: Rows, dead_end: Size) -> List<Refusal> {
   claim not result.is_empty()
   claim every refusal in result { refusal.is_true(rows, dead_end) }
 
+  // No row is left unexplained: however long it is, it has one of the faults that are shown.
+  claim every end in dead_end + 1..=rows.photos.size {
+    any refusal in result {
+      refusal.reason.is_true_of(rows.photos, rows.screen, dead_end, end)
+    }
+  }
+
   var found = List<Refusal>()
   for row in candidates(rows.photos, rows.screen, dead_end) {
     reason = fault(rows.photos, rows.screen, row) else panic("a valid row starts at a dead end")
