@@ -29,8 +29,9 @@
 - A stretch is blamed if no run of valid rows covers it, even with photos from either side. Every
   such stretch that has no shorter one inside it is shown, so two may overlap. None splits a pair.
 - A stretch's reasons are for the rows from the furthest place in it that valid rows can reach, up
-  to the first row that's too short. Each row gets one reason: a split pair, or else a photo that
-  isn't left alone, or else its height. Of neighbors with the same reason, the closest miss is shown.
+  to the first row that no more photos could mend. Each row gets the first of these that applies: a
+  photo isn't left alone, it's too short, it splits a pair, it's too tall. Of neighbors with the same
+  reason, the closest miss is shown.
 - A screen with no layout has no unavoidable breaks, and the gallery's two ends aren't breaks.
 - A printed height without decimal places is exact. Others are rounded to two places: to the
   nearest with a half going up, or away from the limit that they miss.

@@ -107,14 +107,19 @@ fn Named.reason_lines(self, start: Int) -> List<Text> {
 
 // What's wrong with a row, and the detail that follows that.
 fn Named.reason(self, start: Int, end: Int, height: Ratio) -> (Text, Text) {
-  if @sample.splits_pair(end) {
-    return ("would split the pair {@names[end - 1]} {@names[end]}", "")
-  }
-
   for at in start..end {
     if @sample.photos[at].is_alone and end - start > 1 {
       return ("wouldn't leave {@names[at]} alone", "")
     }
+  }
+
+  if not whole(0).is_less(height) { return ("would have no room beside the gaps", "") }
+  if height.is_less(whole(@sample.screen.min_height)) {
+    return ("would be too short", ", at {printed(height, :down)} px")
+  }
+
+  if @sample.splits_pair(end) {
+    return ("would split the pair {@names[end - 1]} {@names[end]}", "")
   }
 
   if whole(@sample.screen.max_height).is_less(height) {
@@ -122,9 +127,7 @@ fn Named.reason(self, start: Int, end: Int, height: Ratio) -> (Text, Text) {
     return ("would be too tall", ", at {printed(height, :up)} px{ending}")
   }
 
-  if not height.is_less(whole(@sample.screen.min_height)) { return ("is valid", "") }
-  if not whole(0).is_less(height) { return ("would have no room beside the gaps", "") }
-  ("would be too short", ", at {printed(height, :down)} px")
+  ("is valid", "")
 }
 
 fn Named.span(self, start: Int, end: Int) -> Text {

@@ -191,7 +191,16 @@ fn refusals(rows: Rows, dead_end: Size) -> List<Refusal> {
   }
 
   var found = List<Refusal>()
-  for row in candidates(rows.photos, rows.screen, dead_end) {
+  for at, row in candidates(rows.photos, rows.screen, dead_end) {
+    invariant every end in dead_end + 1..=rows.photos.size {
+      if end <= dead_end + at
+          or (at > 0 and validity.is_too_short(rows.photos, rows.screen, dead_end, dead_end + at)) {
+        any refusal in found {
+          refusal.reason.is_true_of(rows.photos, rows.screen, dead_end, end)
+        }
+      }
+    }
+
     reason = fault(rows.photos, rows.screen, row) else panic("a valid row starts at a dead end")
     if found.last()?.reason != reason {
       found.push(Refusal { row, reason })

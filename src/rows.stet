@@ -112,6 +112,8 @@ pub fn candidates(photos: [Photo], screen: Screen, start: Size) -> List<Row> {
     row.start == start and row.end == start + i + 1 and row.has_true_height(photos, screen)
   }
 
+  claim start + result.size == photos.size
+    or is_too_short(photos, screen, start, start + result.size)
   claim every end in start + result.size + 1..=photos.size {
     is_too_short(photos, screen, start, end)
   }
@@ -151,6 +153,8 @@ pub fn candidates(photos: [Photo], screen: Screen, start: Size) -> List<Row> {
   found
 }
 
+// Of a row's faults, those that no more photos could mend come first, since they explain the longer
+// rows too.
 pub fn fault(photos: [Photo], screen: Screen, row: Row) -> Fault? {
   require row.start < row.end <= photos.size
   claim if row.has_true_height(photos, screen) {
@@ -160,16 +164,25 @@ pub fn fault(photos: [Photo], screen: Screen, row: Row) -> Fault? {
     limits_compare_truly(row, photos, screen)
   }
 
-  if not may_break(photos, row.start) { return :splits_pair(row.start - 1) }
-  if not may_break(photos, row.end) { return :splits_pair(row.end - 1) }
+  claim every end in row.end..=photos.size {
+    if row.has_true_height(photos, screen) and is_too_short(photos, screen, row.start, row.end) {
+      result is some(found) and found.is_true_of(photos, screen, row.start, end)
+    }
+  } by {
+    limits_compare_truly(row, photos, screen)
+    stays_too_short(photos, screen, row.start, row.end, end)
+  }
+
   if row.end - row.start > 1 {
     for at in row.start..row.end {
       if photos[at].is_alone { return :crowds(at) }
     }
   }
 
-  if row.height.is_above(screen.max_height) { return :too_tall }
   if row.height.is_below(screen.min_height) { return :too_short }
+  if not may_break(photos, row.start) { return :splits_pair(row.start - 1) }
+  if not may_break(photos, row.end) { return :splits_pair(row.end - 1) }
+  if row.height.is_above(screen.max_height) { return :too_tall }
   none
 }
 
