@@ -80,6 +80,11 @@ test mistake_in {
   "alone z"                       => `5: there's no photo named "z"`
 }
 
+test "a comment that ends with a lone carriage return doesn't swallow the next photo" {
+  expect mistake_in("# From the old Mac\rphoto d 3x2\r")
+    == "5: there's a line break here (U+000D) that isn't LF or CR LF"
+}
+
 expect parse("screen 6 rows 1-3") fails Mistake {
   line_number: none,
   message: "the gallery has no photos",
