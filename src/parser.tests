@@ -35,6 +35,22 @@ test "each size, rule and screen ends up where the file put it" (seed: u64) {
   for file in drawn_files(seed) { expect parse(file.text) == file.gallery }
 }
 
+test "whichever of Unicode's line breaks ends a line, nothing is silently lost" (seed: u64) {
+  for file in drawn_files(seed) {
+    lines = file.text.lines()
+    for at in 1..lines.size {
+      for ending in ["\r", "\u{B}", "\u{C}", "\u{85}", "\u{2028}", "\u{2029}"] {
+        gallery = parse(lines[..at].join("\n") + ending + lines[at..].join("\n")) catch e {
+          expect e.line_number == at
+          continue
+        }
+
+        expect gallery == file.gallery
+      }
+    }
+  }
+}
+
 test "the drawn files often have chained pairs, a photo with both rules, and several screens" {
   galleries = List
     .filled_by(50, seed => drawn_files(u64(seed)))
