@@ -37,4 +37,6 @@
   nearest with a half going up, or away from the limit that they miss.
 - Photos' names have to differ. A rule may come before the photos that it names, and may be repeated.
 - A control character in a name is printed as U+FFFD, so two names may look the same in a report.
+- Lines end with LF or CR LF. Any other line break inside a line, such as a lone CR, is refused, even
+  in a comment or in quotes.
 - A gallery needs a photo and a screen. Only a gap may be 0, and a number has to be below 2^63.

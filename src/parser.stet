@@ -80,6 +80,14 @@ pub fn parse(text: Str) -> Gallery {
 fn parse_line(line: Str) -> Line {
   claim if succeeds { result.is_given_by(words_of(line)) }
 
+  // Only some editors start a new line at these, so it's unclear where a comment would end.
+  for char in line.trim().chars {
+    if char is '\r' | '\u{B}' | '\u{C}' | '\u{85}' | '\u{2028}' | '\u{2029}' {
+      code = Int(char).hex(4).upper_ascii()
+      fail BadLine { message: "there's a line break here (U+{code}) that isn't LF or CR LF" }
+    }
+  }
+
   words = shlex.split(line, skip_comments: true)
     else fail BadLine { message: "a quote is left open, or the line ends with a backslash" }
   match words {

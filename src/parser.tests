@@ -31,6 +31,10 @@ test "reads a file from Windows" {
   expect parse("\u{FEFF}" + three_photos.replace("\n", "\r\n")) == parse(three_photos)
 }
 
+test "spare carriage returns at a line's ends do no harm" {
+  expect parse(three_photos.replace("\n", each("\r\r\n", "\n\r"))) == parse(three_photos)
+}
+
 test "each size, rule and screen ends up where the file put it" (seed: u64) {
   for file in drawn_files(seed) { expect parse(file.text) == file.gallery }
 }
