@@ -1,3 +1,4 @@
+import tasks
 import ./model { photos_sized, samples, screen_600, squares }
 
 fn spans(photos: [Photo], screen: Screen) -> Text {
@@ -44,6 +45,14 @@ test "a photo that needs a row alone has one, and still has to fit the limits" {
   photos[1].is_alone = true
   expect spans(photos, screen_600(1, 600)) == "0..1 1..2 2..3"
   expect spans(photos, screen_600(1, 599)) == ""
+}
+
+test "lone photos keep the work small, even with no lower limit on height" {
+  var photos = squares(10_000)
+  for at in 0..photos.size by 3 { photos[at].is_alone = true }
+  screen = Screen { width: 10_000, min_height: 1, max_height: 10_000 }
+  found = tasks.isolated(limits: tasks.Limits { cpu: :total(3s) }, () => Rows(photos, screen))
+  expect found.starting_at.sum(list => list.size) == 3334 + 3 * 3333
 }
 
 test "the rows and their heights are the model's" (seed: u64) {
