@@ -7,8 +7,8 @@ import ./fraction { Fraction }
 import ./gallery { Photo, Screen }
 import ./ratio
 import ./validity {
-  common_height, height_numerator, is_inside_pair, is_too_short, is_too_tall, is_valid_row,
-  joint_width,
+  common_height, height_numerator, is_hopeless, is_inside_pair, is_too_short, is_too_tall,
+  is_valid_row, joint_width,
 }
 
 part proofs/rows
@@ -117,6 +117,9 @@ pub fn candidates(photos: [Photo], screen: Screen, start: Size) -> List<Row> {
   claim every end in start + result.size + 1..=photos.size {
     is_too_short(photos, screen, start, end)
   }
+
+  // No time is spent past a row that's hopeless.
+  claim every end in start + 1..start + result.size { not is_hopeless(photos, screen, start, end) }
 
   var found = List<Row>(), aspect_ratio = Fraction.zero()
   for last in start..photos.size {

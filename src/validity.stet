@@ -64,6 +64,14 @@ pub spec fn is_valid_row(photos: [Photo], screen: Screen, start: Int, end: Int) 
     and (end == start + 1 or every at in start..end { not photos[at].is_alone })
 }
 
+// Whether this row has a fault that no more photos could mend.
+pub spec fn is_hopeless(photos: [Photo], screen: Screen, start: Int, end: Int) -> Bool {
+  is_too_short(photos, screen, start, end)
+    or (0 <= start
+      and start + 1 < end <= photos.size
+      and any at in start..end { photos[at].is_alone })
+}
+
 // Whether `cuts` goes from one position to the other, with a valid row between each cut and the
 // next.
 pub spec fn is_run(photos: [Photo], screen: Screen, cuts: [Int], from: Int, to: Int) -> Bool {
