@@ -194,7 +194,7 @@ fn refusals(rows: Rows, dead_end: Size) -> List<Refusal> {
   for at, row in candidates(rows.photos, rows.screen, dead_end) {
     invariant every end in dead_end + 1..=rows.photos.size {
       if end <= dead_end + at
-          or (at > 0 and validity.is_too_short(rows.photos, rows.screen, dead_end, dead_end + at)) {
+          or (at > 0 and validity.is_hopeless(rows.photos, rows.screen, dead_end, dead_end + at)) {
         any refusal in found {
           refusal.reason.is_true_of(rows.photos, rows.screen, dead_end, end)
         }

@@ -104,7 +104,7 @@ fn valid_rows(photos: [Photo], screen: Screen, start: Size) -> List<Row> {
 }
 
 // Returns the rows of one photo, two photos and so on from `start`, up to and including the first
-// that's too short. More photos would only make it shorter.
+// that's too short or crowds a lone photo. More photos couldn't mend that.
 pub fn candidates(photos: [Photo], screen: Screen, start: Size) -> List<Row> {
   require start < photos.size
   claim not result.is_empty() and start + result.size <= photos.size
@@ -113,9 +113,9 @@ pub fn candidates(photos: [Photo], screen: Screen, start: Size) -> List<Row> {
   }
 
   claim start + result.size == photos.size
-    or is_too_short(photos, screen, start, start + result.size)
+    or is_hopeless(photos, screen, start, start + result.size)
   claim every end in start + result.size + 1..=photos.size {
-    is_too_short(photos, screen, start, end)
+    is_hopeless(photos, screen, start, end)
   }
 
   // No time is spent past a row that's hopeless.
@@ -142,10 +142,11 @@ pub fn candidates(photos: [Photo], screen: Screen, start: Size) -> List<Row> {
     }
 
     proof limits_compare_truly(row, photos, screen)
-    is_last = row.height.is_below(screen.min_height)
+    is_crowded = last > start and (photos[start].is_alone or photos[last].is_alone)
+    is_last = is_crowded or row.height.is_below(screen.min_height)
     found.push(row)
     if is_last {
-      prove every end in last + 1..=photos.size { is_too_short(photos, screen, start, end) } by {
+      prove every end in last + 1..=photos.size { is_hopeless(photos, screen, start, end) } by {
         stays_too_short(photos, screen, start, last + 1, end)
       }
 
@@ -168,7 +169,7 @@ pub fn fault(photos: [Photo], screen: Screen, row: Row) -> Fault? {
   }
 
   claim every end in row.end..=photos.size {
-    if row.has_true_height(photos, screen) and is_too_short(photos, screen, row.start, row.end) {
+    if row.has_true_height(photos, screen) and is_hopeless(photos, screen, row.start, row.end) {
       result is some(found) and found.is_true_of(photos, screen, row.start, end)
     }
   } by {

@@ -22,9 +22,9 @@ proof fn limits_compare_truly(row: Row, photos: [Photo], screen: Screen) {
 }
 
 proof fn stays_too_short(photos: [Photo], screen: Screen, start: Int, end: Int, later: Int) {
-  require 0 <= start < end <= later <= photos.size, is_too_short(photos, screen, start, end)
+  require 0 <= start < end <= later <= photos.size
   decreases later - end
-  claim is_too_short(photos, screen, start, later)
+  claim if is_too_short(photos, screen, start, end) { is_too_short(photos, screen, start, later) }
 
   if later > end { stays_too_short(photos, screen, start, end, later - 1) }
 }
