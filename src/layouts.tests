@@ -1,3 +1,4 @@
+import tasks
 import ./model { samples, screen_600, squares }
 
 test "rows of one or two photos give a Fibonacci number" {
@@ -7,6 +8,12 @@ test "rows of one or two photos give a Fibonacci number" {
 
 test "when any row will do, each position doubles the count" {
   expect count(Rows(squares(130), screen_600(1, 600))) == Nat.from_u64(2).pow(129)
+}
+
+test "counting a long gallery takes little memory" {
+  rows = Rows(squares(40_000), screen_600(300, 600))
+  total = tasks.isolated(limits: tasks.Limits { memory: 8 << 20 }, () => count(rows))
+  expect total.decimal().size == 8360  // The 40,001st Fibonacci number.
 }
 
 test "the count is the model's" (seed: u64) {
