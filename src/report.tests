@@ -1,3 +1,4 @@
+import tasks
 import ./model { photos_sized, samples, screen_600, squares }
 import ./model_report { expected_report }
 
@@ -84,6 +85,15 @@ test "the whole report is the model's" (seed: u64, top: u8) {
 test "a count that's too large for 64 bits is printed in full" {
   expect for_screen(squares(65), screen_600(1, 600), 0).text.lines()[0]
     == "Screen 600 px (rows 1-600 px): 18,446,744,073,709,551,616 layouts"
+}
+
+test "a whole report takes memory in proportion to the photos, with or without a layout" {
+  var photos = squares(each(5000, 50_000))
+  last_width = each(1, 9)
+  photos[photos.size - 1].width = last_width
+  limits = tasks.Limits { memory: 1500 * photos.size }
+  report = tasks.isolated(limits: limits, () => for_screen(photos, screen_600(300, 600), 1))
+  expect report.has_layout == (last_width == 1)
 }
 
 fn shown(written: Str) -> Text { name(Photo { name: written, width: 1, height: 1 }) }
