@@ -8,10 +8,12 @@ import ./validity {
 pub fn count(rows: Rows) -> Nat {
   claim result.value() == all_layouts(rows.photos, rows.screen).size
 
-  // The number of ways to lay out the photos from each position on.
+  // The number of ways to lay out the photos from each position on. These get long, so each is
+  // dropped once no earlier row can reach it.
+  longest = longest_row(rows)
   var ways = List.filled(rows.photos.size + 1, Nat.from_u64(1))
   for start in reverse 0..rows.photos.size {
-    invariant every later in start..=rows.photos.size {
+    invariant every later in start..=min(start + longest - 1, rows.photos.size) {
       ways[later].value() == layouts_from(rows.photos, rows.screen, later, rows.photos.size).size
     }
 
@@ -36,9 +38,25 @@ pub fn count(rows: Rows) -> Nat {
       rows.photos, rows.screen, start, counted_to, rows.photos.size,
     )
     ways[start] = total
+    if start + longest < ways.size { ways[start + longest] = Nat.zero() }
   }
 
   ways[0]
+}
+
+// The most photos that any valid row has, or 1 if there's no such row.
+fn longest_row(rows: Rows) -> Int {
+  claim result >= 1
+  claim every start, list in rows.starting_at {
+    every row in list { row.end - start <= result }
+  }
+
+  var longest = 1
+  for start, list in rows.starting_at {
+    for row in list { longest = max(longest, row.end - start) }
+  }
+
+  longest
 }
 
 // Returns the positions between photos at which every valid layout has a break, in order. It's
