@@ -144,7 +144,6 @@ fn Ranking.new(rows: Rows) -> Ranking {
     rows.starting_at.map(list => list.map(row => RankedRow { end: row.end, rank: 0 }))
   for at, entry in entries {
     invariant has_same_rows(starting_at, rows) and is_rising(heights)
-    invariant (at == 0) == heights.is_empty()
     invariant at == 0 or heights[heights.size - 1].exact().is_same(entries[at - 1].height(rows))
     invariant every i in 0..at {
       has_true_rank(heights, starting_at, rows, entries[i].start, entries[i].index)

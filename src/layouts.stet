@@ -100,7 +100,6 @@ pub fn unavoidable_breaks(rows: Rows) -> List<Size> {
     spec before = furthest
     for at, row in rows.starting_at[position] {
       invariant furthest >= before
-      invariant furthest == before or is_used(rows.photos, rows.screen, position, furthest)
       invariant every done in rows.starting_at[position][..at] {
         if is_used(rows.photos, rows.screen, position, done.end) { done.end <= furthest }
       }

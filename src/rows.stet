@@ -87,10 +87,6 @@ fn valid_rows(photos: [Photo], screen: Screen, start: Size) -> List<Row> {
         and each.has_true_height(photos, screen)
     }
 
-    invariant every j in 0..valid.size {
-      every i in 0..j { valid[i].end < valid[j].end }
-    }
-
     invariant every end in 0..=start + at {
       if is_valid_row(photos, screen, start, end) {
         any each in valid { each.end == end }

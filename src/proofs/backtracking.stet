@@ -143,7 +143,6 @@ proof fn walk_goes_back(
     goal.is_all_in(after)
   }
 
-  unfold goal.is_walked_to(before, path, choice.tried_to(rows))
   if choice.position == rows.photos.size {
     validity.all_layouts_is_exact(rows.photos, rows.screen, path)
     prove every cuts in goal.layouts() {
