@@ -55,6 +55,14 @@ test "lone photos keep the work small, even with no lower limit on height" {
   expect found.starting_at.sum(list => list.size) == 3334 + 3 * 3333
 }
 
+test "a long chain of pairs keeps the work small" {
+  var photos = squares(5000)
+  for edit photo in photos { photo.is_paired_with_next = true }
+  screen = Screen { width: 10_000, min_height: 1, max_height: 10_000 }
+  found = tasks.isolated(limits: tasks.Limits { cpu: :total(3s) }, () => Rows(photos, screen))
+  expect found.starting_at.sum(list => list.size) == 1
+}
+
 test "the rows and their heights are the model's" (seed: u64) {
   for sample in samples(seed) {
     for start, list in Rows(sample.photos, sample.screen).starting_at {
