@@ -76,6 +76,7 @@ pub fn Rows.new(photos: [Photo], screen: Screen) -> Rows {
 fn valid_rows(photos: [Photo], screen: Screen, start: Size) -> List<Row> {
   require start < photos.size
   claim lists_valid_rows(result, photos, screen, start)
+  claim if is_inside_pair(photos, start) { candidates never called }
 
   tried = candidates(photos, screen, start)
   var valid = List<Row>()
