@@ -78,6 +78,7 @@ fn valid_rows(photos: [Photo], screen: Screen, start: Size) -> List<Row> {
   claim lists_valid_rows(result, photos, screen, start)
   claim if is_inside_pair(photos, start) { candidates never called }
 
+  if not may_break(photos, start) { return [] }
   tried = candidates(photos, screen, start)
   var valid = List<Row>()
   for at, row in tried {
