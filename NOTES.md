@@ -8,6 +8,14 @@
 - **May a pair have other photos between them?** Taken as no. The order is fixed, so they could
   never be side by side, and the gallery is refused.
 - **May the last row fall short of the page's width?** Taken as no. It's a row like any other.
+- **Should names that look alike count as the same?** Taken as no. Names are compared byte by byte,
+  so a rule with a typed "é" doesn't find a photo whose name has "e" and a separate accent, as a
+  Mac's file names may, and the gallery is refused. They could be compared in a normal form instead.
+- **Should a name with a control character be refused, or printed with an escape?** Taken as neither.
+  A control character, such as a tab or a direction mark, is printed as U+FFFD, so two names may look
+  the same in a report, and neither can be pasted into a rule.
+- **Should `--top` have a limit?** Taken as no. So asking for every layout of a gallery that has
+  billions runs out of memory, and prints nothing for that screen.
 
 ## Rules that must always hold
 1. Every layout shows each of my photos once, in my order.
@@ -17,7 +25,8 @@
 4. A break is called unavoidable only when every valid layout has it, and no such break is missed.
 5. The layouts that I'm shown are valid and different, and none that's left out is more even.
 6. When there's no layout I'm shown a stretch that really can't be laid out, and is no longer than
-   it has to be. When there is a layout, nothing is blamed.
+   it has to be. Its reasons rule out every row from where it's stuck. When there is a layout,
+   nothing is blamed.
 
 ## Other rules that a user would notice
 - Of two layouts with the same spread, the one with taller rows comes first, and then the one that
@@ -36,7 +45,6 @@
 - A printed height without decimal places is exact. Others are rounded to two places: to the
   nearest with a half going up, or away from the limit that they miss.
 - Photos' names have to differ. A rule may come before the photos that it names, and may be repeated.
-- A control character in a name is printed as U+FFFD, so two names may look the same in a report.
 - Lines end with LF or CR LF. Any other line break inside a line, such as a lone CR, is refused, even
   in a comment or in quotes.
 - A gallery needs a photo and a screen. Only a gap may be 0, and a number has to be below 2^63.

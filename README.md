@@ -36,7 +36,8 @@ A layout's *spread* is its tallest row minus its shortest, and the least comes f
 lists N layouts for each screen, or 3 if you leave it out. Name `-` to read standard input.
 
 The exit code is 0 if every screen has a layout, 1 if some screen has none, 2 for a mistake in the
-gallery or the command line, and 3 if the output couldn't be written.
+gallery or the command line, and 3 if the output couldn't be written. A closed pipe ends it quietly
+with 141.
 
 ## The gallery file
 
@@ -69,7 +70,8 @@ is paired with the next, exactly when some line says so.
 6. Something is blamed if and only if there's no layout. Of the stretches that split no pair, the
    blamed ones are exactly those that no run of valid rows covers, and that have no shorter such
    stretch inside them. No valid row starts where the report says so, and that's as far into the
-   stretch as rows can get. It gives at least one reason, and each is true of its row.
+   stretch as rows can get. Each reason is true of its row, and every row from there, however long,
+   fails for one of the reasons that are given.
 
 **The report** (src/wording.stet). Its text has just that count, those breaks, layouts, stretches and
 reasons. Each height and spread is the true one, rounded as NOTES.md says. Unless writing fails,
@@ -80,10 +82,10 @@ panic. They rely on the claims of Stet's own libraries, such as its sort and its
 
 ## What's only tested
 
-- That a well-formed file is accepted, and how a line is split into words, with its quotes and
-  comments.
-- How a name is quoted in the report, the line "Rules in or beside it", and which of the failing
-  rows and their true reasons are picked to be shown.
+- That a well-formed file is accepted, and how it's split into lines and words, with their quotes
+  and comments.
+- How a name is quoted in the report, the line "Rules in or beside it", and which row and reason are
+  shown where several would do.
 - The command line, handing the file and `--top` on to the proved parts, and the exit codes 0, 1
   and 2.
 
@@ -93,7 +95,8 @@ tries every way of cutting a gallery. Single reports are compared with it for up
 sides and screens of up to 2^63 - 1 px.
 
 That a file with a mistake is refused, such as one with a pair that isn't side by side, is tested by
-examples, with each message. A script tests exit code 3, by writing to a full device.
+examples, with each message. A script tests exit code 3, by writing to a full device. Time and
+memory are tested on a few large galleries.
 
 ## What's checked at run time
 
@@ -103,5 +106,8 @@ fraction checks that its two numbers take less than 8 TB, which the proof of sor
 ## Size
 
 There's no limit on the number of photos. With ordinary row heights, 10,000 take about 0.2 s for
-each screen, and 100,000 about 3 s and 400 MB. The cost grows with the number of valid rows, so
-1,000 differently cropped photos whose rows may be of any length take about 2 s and 600 MB.
+each screen, and 100,000 about 3 s and 230 MB. The cost also grows with how many photos a row may
+hold, so 1,000 differently cropped photos whose rows may be of any length take about 3 s and 600 MB.
+
+A screen's report is built in memory before it's printed, so a `--top` in the millions can use up
+all of it. `--top 0` shows how many layouts there are.
