@@ -74,7 +74,7 @@ fn rule_lines(photos: [Photo], names: [Name], edit rng: Rng) -> List<Text> {
 }
 
 fn screen_line(screen: Screen, edit rng: Rng) -> Text {
-  heights = "{screen.min_height}-{screen.max_height}"
+  heights = "{screen.rows.min}-{screen.rows.max}"
   var words: List<Text> = ["screen", "{screen.width}", "rows", heights]
   if screen.gap > 0 or rng.chance(0.3) { words.append(["gap", "{screen.gap}"]) }
   line(words, edit rng)

@@ -1,7 +1,7 @@
 // What a gallery file means, in the terms that the parser's claims use. None of this runs. It
 // shares `shlex.split` with the code, so splitting a line into words is only tested.
 import shlex
-import ./gallery { Photo, Screen }
+import ./gallery { Heights, Photo, Screen }
 
 pub spec fn words_of(line: Str) -> List<Text> { shlex.split(line, skip_comments: true) else [] }
 
@@ -11,6 +11,10 @@ pub spec fn is_kind(words: [Text], kind: Str) -> Bool { words.size > 0 and words
 pub spec fn spells_both(word: Str, first: Int, between: u8, second: Int) -> Bool {
   (left, some(right)) = word.bytes.cut(between) else return false
   parsed_int(left) == first and parsed_int(right) == second
+}
+
+pub spec fn spells_heights(word: Str, heights: Heights) -> Bool {
+  spells_both(word, heights.min, '-', heights.max)
 }
 
 pub spec fn gives_photo(words: [Text], name: Str, width: Int, height: Int) -> Bool {
@@ -23,7 +27,7 @@ pub spec fn gives_screen(words: [Text], screen: Screen) -> Bool {
 
   (words.size == 4 or words.size == 6)
     and parsed_int(words[1]) == screen.width
-    and spells_both(words[3], screen.min_height, '-', screen.max_height)
+    and spells_heights(words[3], screen.rows)
     and if words.size == 6 { parsed_int(words[5]) == screen.gap } else { screen.gap == 0 }
 }
 

@@ -11,8 +11,10 @@ pub data Photo {
   is_paired_with_next: Bool = false,
 }
 
-// A row's height may be anywhere from `min_height` to `max_height`, and may equal either. The gap
-// goes between neighbors in a row, and isn't scaled.
-pub data Screen { width: Pixels, min_height: Pixels, max_height: Pixels, gap: Gap = 0 }
+// The heights from `min` to `max`, with both ends.
+pub data Heights { min: Pixels, max: Pixels }
+
+// The gap goes between neighbors in a row, and isn't scaled.
+pub data Screen { width: Pixels, rows: Heights, gap: Gap = 0 }
 
 pub data Gallery { photos: List<Photo>, screens: List<Screen> }

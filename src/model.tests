@@ -2,7 +2,7 @@
 // with the program but the types of its input.
 import big { Integer }
 import random { Rng }
-import ./gallery { Photo, Screen }
+import ./gallery { Heights, Photo, Screen }
 
 pub type Sample {
   pub readonly photos: List<Photo>,
@@ -37,7 +37,7 @@ fn round_sample(edit rng: Rng) -> Sample {
   min_height = 50 * (1 + rng.below(5))
   max_height = min_height + 50 * rng.below(14)
   gap = [0, 0, 10, 200][rng.below(4)]
-  Sample(photos, Screen { width: 600, min_height, max_height, gap })
+  Sample(photos, Screen { width: 600, rows: Heights { min: min_height, max: max_height }, gap })
 }
 
 // Up to 30 photos of any size, on a screen of any width.
@@ -99,7 +99,7 @@ pub fn varied_screen(edit rng: Rng) -> Screen {
   fewest = [1, 1, 2, 3, 5][rng.below(5)]
   most = fewest + rng.between(1, 5)
   gap = gaps[rng.below(gaps.size)]
-  Screen { width, min_height: width / most, max_height: width / fewest, gap }
+  Screen { width, rows: Heights { min: width / most, max: width / fewest }, gap }
 }
 
 pub fn photos_sized(sizes: [(Int, Int)]) -> List<Photo> {
@@ -110,7 +110,7 @@ pub fn squares(count: Size) -> List<Photo> { photos_sized(List.filled(count, (1,
 
 // A screen on which one square is 600 high, two are 300 and three are 200.
 pub fn screen_600(min_height: Int, max_height: Int) -> Screen {
-  Screen { width: 600, min_height, max_height }
+  Screen { width: 600, rows: Heights { min: min_height, max: max_height } }
 }
 
 pub fn Sample.new(photos: [Photo], screen: Screen) -> Sample {
@@ -118,8 +118,8 @@ pub fn Sample.new(photos: [Photo], screen: Screen) -> Sample {
   for start in 0..photos.size {
     for extra, height in sample.heights_from(start) {
       end = start + 1 + extra
-      is_accepted = not height.is_less(whole(screen.min_height))
-        and not whole(screen.max_height).is_less(height)
+      is_accepted = not height.is_less(whole(screen.rows.min))
+        and not whole(screen.rows.max).is_less(height)
         and not sample.splits_pair(start)
         and not sample.splits_pair(end)
         and (end == start + 1 or not photos[start..end].any(photo => photo.is_alone))

@@ -17,7 +17,7 @@ pub fn expected_report(sample: Sample, names: [Text], top: Int) -> Text {
 
 fn heading(sample: Sample, count: Int) -> Text {
   screen = sample.screen
-  var text = "Screen {screen.width} px (rows {screen.min_height}-{screen.max_height} px"
+  var text = "Screen {screen.width} px (rows {screen.rows.min}-{screen.rows.max} px"
   if screen.gap != 0 { text.add(", gap {screen.gap} px") }
   match count {
     0 => "{text}): no layout"
@@ -99,7 +99,7 @@ fn Named.reason_lines(self, start: Int) -> List<Text> {
     }
 
     previous = fault
-    if height.is_less(whole(@sample.screen.min_height)) { break }
+    if height.is_less(whole(@sample.screen.rows.min)) { break }
   }
 
   lines
@@ -114,7 +114,7 @@ fn Named.reason(self, start: Int, end: Int, height: Ratio) -> (Text, Text) {
   }
 
   if not whole(0).is_less(height) { return ("would have no room beside the gaps", "") }
-  if height.is_less(whole(@sample.screen.min_height)) {
+  if height.is_less(whole(@sample.screen.rows.min)) {
     return ("would be too short", ", at {printed(height, :down)} px")
   }
 
@@ -122,7 +122,7 @@ fn Named.reason(self, start: Int, end: Int, height: Ratio) -> (Text, Text) {
     return ("would split the pair {@names[end - 1]} {@names[end]}", "")
   }
 
-  if whole(@sample.screen.max_height).is_less(height) {
+  if whole(@sample.screen.rows.max).is_less(height) {
     ending = if end < @names.size { "" } else { ", and no photos are left to add" }
     return ("would be too tall", ", at {printed(height, :up)} px{ending}")
   }

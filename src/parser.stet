@@ -2,9 +2,9 @@
 import shlex
 import ./file_meaning {
   gives_photo, gives_photos, gives_rules, gives_screen, gives_screens, is_kind, says_alone,
-  says_pair, spells_both, words_of,
+  says_pair, spells_both, spells_heights, words_of,
 }
-import ./gallery { Gallery, Gap, Photo, Pixels, Screen }
+import ./gallery { Gallery, Gap, Heights, Photo, Pixels, Screen }
 
 part proofs/parser
 
@@ -125,19 +125,23 @@ fn parse_screen(width: Str, heights: Str, gap: Str) -> Screen {
     parsed_int(width) == result.width and parsed_int(gap) == result.gap
   }
 
-  claim if succeeds {
-    spells_both(heights, result.min_height, '-', result.max_height)
-  }
+  claim if succeeds { spells_heights(heights, result.rows) }
+
+  rows = parse_heights(heights)
+  Screen { width: parse_pixels(width), rows, gap: parse_number(gap) }
+}
+
+fn parse_heights(text: Str) -> Heights {
+  claim if succeeds { spells_heights(text, result) }
 
   (low, some(high)) =
-    heights.cut('-') else fail expected("row heights such as 180-320, and not \"{heights}\"")
-  min_height = parse_pixels(low)
-  max_height = parse_pixels(high)
-  if min_height > max_height {
-    fail expected("the lower row height first, and not \"{heights}\"")
+    text.cut('-') else fail expected("row heights such as 180-320, and not \"{text}\"")
+  heights = Heights { min: parse_pixels(low), max: parse_pixels(high) }
+  if heights.min > heights.max {
+    fail expected("the lower row height first, and not \"{text}\"")
   }
 
-  Screen { width: parse_pixels(width), min_height, max_height, gap: parse_number(gap) }
+  heights
 }
 
 fn parse_pixels(text: Str) -> Pixels {

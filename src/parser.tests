@@ -22,8 +22,8 @@ test "reads every kind of line" {
     Photo { name: "bay", width: 3, height: 1, is_alone: true },
   ]
   expect gallery.screens == [
-    Screen { width: 1200, min_height: 180, max_height: 320, gap: 8 },
-    Screen { width: 390, min_height: 200, max_height: 200 },
+    Screen { width: 1200, rows: Heights { min: 180, max: 320 }, gap: 8 },
+    Screen { width: 390, rows: Heights { min: 200, max: 200 } },
   ]
 }
 

@@ -52,7 +52,7 @@ fn heading(screen: Screen, verdict: Str) -> Text {
   claim result == heading_line(screen, verdict)
 
   gap = if screen.gap > 0 { ", gap {screen.gap} px" } else { "" }
-  "Screen {screen.width} px (rows {screen.min_height}-{screen.max_height} px{gap}): {verdict}\n"
+  "Screen {screen.width} px (rows {screen.rows.min}-{screen.rows.max} px{gap}): {verdict}\n"
 }
 
 fn breaks_section(rows: Rows) -> Text {

@@ -1,4 +1,5 @@
 import tasks
+import ./gallery { Heights }
 import ./model { photos_sized, samples, screen_600, squares }
 import ./model_report { expected_report }
 
@@ -58,7 +59,7 @@ test "a near miss is never printed as if it were on the limit" {
 }
 
 test "gaps that fill the screen don't show as a negative height" {
-  screen = Screen { width: 600, min_height: 1, max_height: 300, gap: each(600, 700) }
+  screen = Screen { width: 600, rows: Heights { min: 1, max: 300 }, gap: each(600, 700) }
   expect for_screen(squares(2), screen, 3).text
     .contains("p0 to p1 would have no room beside the gaps")
 }

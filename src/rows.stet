@@ -141,7 +141,7 @@ pub fn candidates(photos: [Photo], screen: Screen, start: Size) -> List<Row> {
 
     proof limits_compare_truly(row, photos, screen)
     is_crowded = last > start and (photos[start].is_alone or photos[last].is_alone)
-    is_last = is_crowded or row.height.is_below(screen.min_height)
+    is_last = is_crowded or row.height.is_below(screen.rows.min)
     found.push(row)
     if is_last {
       prove every end in last + 1..=photos.size { is_hopeless(photos, screen, start, end) } by {
@@ -181,10 +181,10 @@ pub fn fault(photos: [Photo], screen: Screen, row: Row) -> Fault? {
     }
   }
 
-  if row.height.is_below(screen.min_height) { return :too_short }
+  if row.height.is_below(screen.rows.min) { return :too_short }
   if not may_break(photos, row.start) { return :splits_pair(row.start - 1) }
   if not may_break(photos, row.end) { return :splits_pair(row.end - 1) }
-  if row.height.is_above(screen.max_height) { return :too_tall }
+  if row.height.is_above(screen.rows.max) { return :too_tall }
   none
 }
 

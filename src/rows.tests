@@ -1,4 +1,5 @@
 import tasks
+import ./gallery { Heights }
 import ./model { photos_sized, samples, screen_600, squares }
 
 fn spans(photos: [Photo], screen: Screen) -> Text {
@@ -25,12 +26,12 @@ test "a row that's a hair past a limit is refused" {
 
 test "the largest numbers don't overflow" {
   huge = Int.max_value()
-  screen = Screen { width: huge, min_height: 1, max_height: huge, gap: huge }
+  screen = Screen { width: huge, rows: Heights { min: 1, max: huge }, gap: huge }
   expect spans(photos_sized([(huge, huge), (huge, 1), (1, huge)]), screen) == "0..1 1..2"
 }
 
 test "gaps go between photos, and aren't scaled" {
-  screen = Screen { width: 620, min_height: 200, max_height: 200, gap: 10 }
+  screen = Screen { width: 620, rows: Heights { min: 200, max: 200 }, gap: 10 }
   expect spans(squares(3), screen) == "0..3"
 }
 
@@ -50,7 +51,7 @@ test "a photo that needs a row alone has one, and still has to fit the limits" {
 test "lone photos keep the work small, even with no lower limit on height" {
   var photos = squares(10_000)
   for at in 0..photos.size by 3 { photos[at].is_alone = true }
-  screen = Screen { width: 10_000, min_height: 1, max_height: 10_000 }
+  screen = Screen { width: 10_000, rows: Heights { min: 1, max: 10_000 } }
   found = tasks.isolated(limits: tasks.Limits { cpu: :total(3s) }, () => Rows(photos, screen))
   expect found.starting_at.sum(list => list.size) == 3334 + 3 * 3333
 }
@@ -58,7 +59,7 @@ test "lone photos keep the work small, even with no lower limit on height" {
 test "a long chain of pairs keeps the work small" {
   var photos = squares(5000)
   for edit photo in photos { photo.is_paired_with_next = true }
-  screen = Screen { width: 10_000, min_height: 1, max_height: 10_000 }
+  screen = Screen { width: 10_000, rows: Heights { min: 1, max: 10_000 } }
   found = tasks.isolated(limits: tasks.Limits { cpu: :total(3s) }, () => Rows(photos, screen))
   expect found.starting_at.sum(list => list.size) == 1
 }

@@ -40,11 +40,11 @@ pub spec fn row_height(photos: [Photo], screen: Screen, start: Int, end: Int) ->
 }
 
 pub spec fn is_too_short(photos: [Photo], screen: Screen, start: Int, end: Int) -> Bool {
-  height_numerator(photos, screen, start, end) < screen.min_height * joint_width(photos, start, end)
+  height_numerator(photos, screen, start, end) < screen.rows.min * joint_width(photos, start, end)
 }
 
 pub spec fn is_too_tall(photos: [Photo], screen: Screen, start: Int, end: Int) -> Bool {
-  height_numerator(photos, screen, start, end) > screen.max_height * joint_width(photos, start, end)
+  height_numerator(photos, screen, start, end) > screen.rows.max * joint_width(photos, start, end)
 }
 
 pub spec fn is_inside_pair(photos: [Photo], position: Int) -> Bool {

@@ -14,7 +14,7 @@ spec fn heading_line(screen: Screen, verdict: [u8]) -> List<u8> {
   opaque
 
   gap = if screen.gap == 0 { "" } else { ", gap {screen.gap} px" }
-  "Screen {screen.width} px (rows {screen.min_height}-{screen.max_height} px".bytes
+  "Screen {screen.width} px (rows {screen.rows.min}-{screen.rows.max} px".bytes
     + gap
     + "): "
     + verdict

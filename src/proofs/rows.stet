@@ -11,14 +11,14 @@ proof fn equal_fractions_compare_alike(fraction: Fraction, above: Int, below: In
 proof fn limits_compare_truly(row: Row, photos: [Photo], screen: Screen) {
   require row.has_true_height(photos, screen)
   claim is_too_short(photos, screen, row.start, row.end)
-    == (row.height.numerator.value() < screen.min_height * row.height.denominator.value())
+    == (row.height.numerator.value() < screen.rows.min * row.height.denominator.value())
   claim is_too_tall(photos, screen, row.start, row.end)
-    == (row.height.numerator.value() > screen.max_height * row.height.denominator.value())
+    == (row.height.numerator.value() > screen.rows.max * row.height.denominator.value())
 
   above = height_numerator(photos, screen, row.start, row.end)
   below = joint_width(photos, row.start, row.end)
-  equal_fractions_compare_alike(row.height, above, below, screen.min_height)
-  equal_fractions_compare_alike(row.height, above, below, screen.max_height)
+  equal_fractions_compare_alike(row.height, above, below, screen.rows.min)
+  equal_fractions_compare_alike(row.height, above, below, screen.rows.max)
 }
 
 proof fn stays_too_short(photos: [Photo], screen: Screen, start: Int, end: Int, later: Int) {
