@@ -1,7 +1,7 @@
 // Draws a gallery, and writes it as a file in any of the ways that README.md and NOTES.md allow.
 import random { Rng }
 import ./gallery { Gallery, Photo, Screen }
-import ./model { varied_photos, varied_screen }
+import ./model { varied_photos, varied_screen, with_options }
 
 pub data DrawnFile { text: Text, gallery: Gallery, printed_names: List<Text> }
 
@@ -25,7 +25,7 @@ table Name   | actual: Str  | printed: Str | also_written: Str {
 
 pub fn drawn_files(seed: u64) -> List<DrawnFile> {
   var rng = random.new(seed)
-  List.filled_by(4, _ => drawn_file(edit rng))
+  List.filled_by(8, _ => drawn_file(edit rng))
 }
 
 fn drawn_file(edit rng: Rng) -> DrawnFile {
@@ -35,6 +35,10 @@ fn drawn_file(edit rng: Rng) -> DrawnFile {
   for at in 0..photos.size { photos[at].name = names[at].actual }
   photos[photos.size - 1].is_paired_with_next = false
   var screens = List.filled_by(rng.between(1, 3), _ => varied_screen(edit rng))
+  for edit screen in screens {
+    if rng.chance(0.5) { screen = with_options(screen, edit rng) }
+  }
+
   if rng.chance(0.2) { screens.push(screens[0]) }
 
   photo_lines = List.filled_by(photos.size, at => {
@@ -75,8 +79,12 @@ fn rule_lines(photos: [Photo], names: [Name], edit rng: Rng) -> List<Text> {
 
 fn screen_line(screen: Screen, edit rng: Rng) -> Text {
   heights = "{screen.rows.min}-{screen.rows.max}"
+  var options = List<List<Text>>()
+  if screen.gap > 0 or rng.chance(0.3) { options.push(["gap", "{screen.gap}"]) }
+  if screen.alone is some(range) { options.push(["alone", "{range.min}-{range.max}"]) }
+  rng.shuffle(edit options)
   var words: List<Text> = ["screen", "{screen.width}", "rows", heights]
-  if screen.gap > 0 or rng.chance(0.3) { words.append(["gap", "{screen.gap}"]) }
+  for option in options { words.extend(option) }
   line(words, edit rng)
 }
 

@@ -25,10 +25,27 @@ pub spec fn gives_photo(words: [Text], name: Str, width: Int, height: Int) -> Bo
 pub spec fn gives_screen(words: [Text], screen: Screen) -> Bool {
   opaque
 
-  (words.size == 4 or words.size == 6)
+  words.size >= 4
     and parsed_int(words[1]) == screen.width
     and spells_heights(words[3], screen.rows)
-    and if words.size == 6 { parsed_int(words[5]) == screen.gap } else { screen.gap == 0 }
+    and gives_options(words[4..], screen)
+}
+
+// Whether the screen has the value that follows each option's name, and no other options.
+pub spec fn gives_options(words: [Text], screen: Screen) -> Bool {
+  words.size % 2 == 0
+    and (every at in 0..words.size / 2 { gives_option(words[2 * at], words[2 * at + 1], screen) })
+    and (screen.gap == 0 or names_option(words, "gap"))
+    and (screen.alone is none or names_option(words, "alone"))
+}
+
+spec fn gives_option(name: Str, value: Str, screen: Screen) -> Bool {
+  (name == "gap" and parsed_int(value) == screen.gap)
+    or (name == "alone" and screen.alone is some(heights) and spells_heights(value, heights))
+}
+
+spec fn names_option(words: [Text], name: Str) -> Bool {
+  any at in 0..words.size / 2 { words[2 * at] == name }
 }
 
 pub spec fn says_alone(words: [Text], name: Str) -> Bool {

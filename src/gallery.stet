@@ -14,7 +14,11 @@ pub data Photo {
 // The heights from `min` to `max`, with both ends.
 pub data Heights { min: Pixels, max: Pixels }
 
-// The gap goes between neighbors in a row, and isn't scaled.
-pub data Screen { width: Pixels, rows: Heights, gap: Gap = 0 }
+pub data Screen {
+  width: Pixels,
+  rows: Heights,
+  gap: Gap = 0,            // It goes between neighbors in a row, and isn't scaled.
+  alone: Heights? = none,  // The limits for the row of a photo that needs a row alone.
+}
 
 pub data Gallery { photos: List<Photo>, screens: List<Screen> }

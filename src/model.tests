@@ -16,7 +16,39 @@ pub fn samples(seed: u64) -> List<Sample> {
   var rng = random.new(seed), found = List<Sample>()
   for _ in 0..12 { found.push(round_sample(edit rng)) }
   for _ in 0..4 { found.push(varied_sample(edit rng)) }
+  for _ in 0..12 {
+    found.push(with_drawn_options(round_sample(edit rng), edit rng))
+  }
+
+  for _ in 0..4 {
+    found.push(with_drawn_options(varied_sample(edit rng), edit rng))
+  }
+
   found
+}
+
+// The same gallery with more lone photos, on a screen that may have limits for them.
+fn with_drawn_options(sample: Sample, edit rng: Rng) -> Sample {
+  var photos = copy sample.photos
+  odds = [1, 3, 6, 12, 30][rng.below(5)]
+  for edit photo in photos {
+    if rng.below(odds) == 0 { photo.is_alone = true }
+  }
+
+  screen = with_options(sample.screen, edit rng)
+  Sample(photos.first_items(Sample(photos, screen).affordable_size()), screen)
+}
+
+// Its new limits are simple parts of the screen's width, so that rows often fall right on one.
+pub fn with_options(screen: Screen, edit rng: Rng) -> Screen {
+  var changed = screen
+  if rng.chance(0.7) {
+    low = screen.width / [1, 2, 3, 6, 12][rng.below(5)]
+    high = [screen.width, screen.width.saturating_mul(2), Int.max_value(), low][rng.below(4)]
+    changed.alone = Heights { min: low, max: high }
+  }
+
+  changed
 }
 
 // A small gallery with round numbers, so that rows often tie or fall right on a limit.
@@ -118,8 +150,7 @@ pub fn Sample.new(photos: [Photo], screen: Screen) -> Sample {
   for start in 0..photos.size {
     for extra, height in sample.heights_from(start) {
       end = start + 1 + extra
-      is_accepted = not height.is_less(whole(screen.rows.min))
-        and not whole(screen.rows.max).is_less(height)
+      is_accepted = height.is_within(sample.limits(start, end))
         and not sample.splits_pair(start)
         and not sample.splits_pair(end)
         and (end == start + 1 or not photos[start..end].any(photo => photo.is_alone))
@@ -144,6 +175,15 @@ pub fn Sample.heights_from(self, start: Int) -> List<Ratio> {
   }
 
   heights
+}
+
+pub fn Sample.is_lone(self, start: Int, end: Int) -> Bool {
+  @screen.alone is not none and @photos[start..end].map(photo => photo.is_alone) == [true]
+}
+
+pub fn Sample.limits(self, start: Int, end: Int) -> Heights {
+  own = if @is_lone(start, end) { @screen.alone } else { none }
+  own else @screen.rows
 }
 
 pub fn Sample.splits_pair(self, position: Int) -> Bool {
@@ -174,6 +214,10 @@ pub fn whole(number: Int) -> Ratio {
 
 pub fn Ratio.is_less(self, other: Ratio) -> Bool {
   @above.mul(other.below).compare(other.above.mul(@below)) < 0
+}
+
+fn Ratio.is_within(self, heights: Heights) -> Bool {
+  not @is_less(whole(heights.min)) and not whole(heights.max).is_less(self)
 }
 
 pub fn Ratio.equals(self, above: Integer, below: Integer) -> Bool {

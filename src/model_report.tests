@@ -19,6 +19,7 @@ fn heading(sample: Sample, count: Int) -> Text {
   screen = sample.screen
   var text = "Screen {screen.width} px (rows {screen.rows.min}-{screen.rows.max} px"
   if screen.gap != 0 { text.add(", gap {screen.gap} px") }
+  if screen.alone is some(range) { text.add(", alone {range.min}-{range.max} px") }
   match count {
     0 => "{text}): no layout"
     1 => "{text}): 1 layout"
@@ -50,6 +51,7 @@ fn Named.layout_lines(self, top: Int) -> List<Text> {
     for i in 1..cuts.size {
       height = printed(@sample.height(cuts[i - 1], cuts[i]), :nearest)
       lines.push("      {height.pad_start(7)} px  {@names[cuts[i - 1]..cuts[i]].join(" ")}")
+      if @sample.is_lone(cuts[i - 1], cuts[i]) { lines[lines.size - 1].add("  (alone)") }
     }
   }
 
@@ -88,7 +90,12 @@ fn Named.rules_naming(self, first: Int, last: Int) -> List<Text> {
 
 fn Named.reason_lines(self, start: Int) -> List<Text> {
   var lines = List<Text>(), previous = ""
-  for extra, height in @sample.heights_from(start) {
+  heights = @sample.heights_from(start)
+  are_short = List.filled_by(heights.size, extra => {
+    heights[extra].is_less(whole(@sample.limits(start, start + 1 + extra).min))
+  })
+
+  for extra, height in heights {
     end = start + 1 + extra
     (fault, detail) = @reason(start, end, height)
     line = "      {@span(start, end)} {fault}{detail}"
@@ -99,7 +106,7 @@ fn Named.reason_lines(self, start: Int) -> List<Text> {
     }
 
     previous = fault
-    if height.is_less(whole(@sample.screen.rows.min)) { break }
+    if not are_short[extra..].has(false) { break }
   }
 
   lines
@@ -114,7 +121,7 @@ fn Named.reason(self, start: Int, end: Int, height: Ratio) -> (Text, Text) {
   }
 
   if not whole(0).is_less(height) { return ("would have no room beside the gaps", "") }
-  if height.is_less(whole(@sample.screen.rows.min)) {
+  if height.is_less(whole(@sample.limits(start, end).min)) {
     return ("would be too short", ", at {printed(height, :down)} px")
   }
 
@@ -122,7 +129,7 @@ fn Named.reason(self, start: Int, end: Int, height: Ratio) -> (Text, Text) {
     return ("would split the pair {@names[end - 1]} {@names[end]}", "")
   }
 
-  if whole(@sample.screen.rows.max).is_less(height) {
+  if whole(@sample.limits(start, end).max).is_less(height) {
     ending = if end < @names.size { "" } else { ", and no photos are left to add" }
     return ("would be too tall", ", at {printed(height, :up)} px{ending}")
   }

@@ -1,8 +1,8 @@
 // Reads a gallery file. README.md describes the format.
 import shlex
 import ./file_meaning {
-  gives_photo, gives_photos, gives_rules, gives_screen, gives_screens, is_kind, says_alone,
-  says_pair, spells_both, spells_heights, words_of,
+  gives_options, gives_photo, gives_photos, gives_rules, gives_screen, gives_screens, is_kind,
+  says_alone, says_pair, spells_both, spells_heights, words_of,
 }
 import ./gallery { Gallery, Gap, Heights, Photo, Pixels, Screen }
 
@@ -94,9 +94,10 @@ fn parse_line(line: Str) -> Line {
     [] => :blank
     ["photo", name, size] => :photo(parse_photo(name, size))
     ["photo", ..] => fail expected("photo NAME WIDTHxHEIGHT")
-    ["screen", width, "rows", heights] => :screen(parse_screen(width, heights, "0"))
-    ["screen", width, "rows", heights, "gap", gap] => :screen(parse_screen(width, heights, gap))
-    ["screen", ..] => fail expected("screen WIDTH rows MIN-MAX, and perhaps gap PIXELS")
+    ["screen", width, "rows", heights, ..] if are_options(words[4..]) =>
+      :screen(parse_screen(width, heights, words[4..]))
+    ["screen", ..] =>
+      fail expected("screen WIDTH rows MIN-MAX, and perhaps gap PIXELS and alone MIN-MAX")
     ["pair", first, second] => :rule(:pair(first, second))
     ["pair", ..] => fail expected("pair NAME NAME")
     ["alone", name] => :rule(:alone(name))
@@ -120,15 +121,36 @@ fn parse_photo(name: Str, size: Str) -> Photo {
   Photo { name, width: parse_pixels(width), height: parse_pixels(height) }
 }
 
-fn parse_screen(width: Str, heights: Str, gap: Str) -> Screen {
+// Whether the words are names of a screen's options, each followed by a value.
+fn are_options(words: [Text]) -> Bool {
+  words.size % 2 == 0 and every at in 0..words.size by 2 { words[at] is "gap" | "alone" }
+}
+
+fn parse_screen(width: Str, heights: Str, options: [Text]) -> Screen {
+  proved require are_options(options)
   claim if succeeds {
-    parsed_int(width) == result.width and parsed_int(gap) == result.gap
+    parsed_int(width) == result.width and spells_heights(heights, result.rows)
   }
 
-  claim if succeeds { spells_heights(heights, result.rows) }
+  claim if succeeds { gives_options(options, result) }
 
   rows = parse_heights(heights)
-  Screen { width: parse_pixels(width), rows, gap: parse_number(gap) }
+  var screen = Screen { width: parse_pixels(width), rows }
+  if option(options, "gap") is some(gap) { screen.gap = parse_number(gap) }
+  if option(options, "alone") is some(range) { screen.alone = parse_heights(range) }
+  screen
+}
+
+// Returns the value of the option with this name, if it's given.
+fn option(options: [Text], name: Str) -> Str? {
+  var value: Str? = none
+  for at in 0..options.size / 2 {
+    if options[2 * at] != name { continue }
+    if value is not none { fail BadLine { message: "{name} is given twice" } }
+    value = options[2 * at + 1]
+  }
+
+  value
 }
 
 fn parse_heights(text: Str) -> Heights {

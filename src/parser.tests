@@ -88,7 +88,6 @@ test mistake_in {
   "photo a 3x2"                   => `5: there's already a photo named "a"`
   "photo '' 3x2"                  => "5: a photo's name can't be blank"
   "photo Ann's 3x2"               => "5: a quote is left open, or the line ends with a backslash"
-  "screen 600"                    => "5: expected screen WIDTH rows MIN-MAX, and perhaps gap PIXELS"
   "screen 600 rows 200"           => `5: expected row heights such as 180-320, and not "200"`
   "screen 600 rows 300-200"       => `5: expected the lower row height first, and not "300-200"`
   "screen 600 rows 1-2 gap -1"    => `5: expected a whole number of pixels, and not "-1"`
@@ -98,6 +97,25 @@ test mistake_in {
   "pair a z"                      => `5: there's no photo named "z"`
   "alone"                         => "5: expected alone NAME"
   "alone z"                       => `5: there's no photo named "z"`
+}
+
+test "a screen's line has to have its rows first, and a value for each option" {
+  rest =
+    each("", " rows 1-2 gap", " rows 1-2 gap 1 alone", " rows 1-2 rows 1-2", " alone 1-2 rows 1-2")
+  expect mistake_in("screen 600{rest}")
+    == "5: expected screen WIDTH rows MIN-MAX, and perhaps gap PIXELS and alone MIN-MAX"
+}
+
+fn mistake_in_options(options: Str) -> Text { mistake_in("screen 600 rows 200-400 {options}") }
+
+test mistake_in_options {
+  "alone 1-1 gap 8"           => "accepted"
+  "gap 0 gap 0"               => "5: gap is given twice"
+  "alone 1-2 gap 8 alone 1-2" => "5: alone is given twice"
+  "alone 500"                 => `5: expected row heights such as 180-320, and not "500"`
+  "alone gap"                 => `5: expected row heights such as 180-320, and not "gap"`
+  "alone 2-1"                 => `5: expected the lower row height first, and not "2-1"`
+  "alone 0-1"                 => "5: a width or a height can't be 0"
 }
 
 test "a comment that ends with a lone carriage return doesn't swallow the next photo" {

@@ -3,7 +3,7 @@ import printf
 import shlex
 import ./blocked { Stretch }
 import ./evenness { Layout, cuts_of, cuts_of_each, lays_out }
-import ./gallery { Photo, Screen }
+import ./gallery { Heights, Photo, Screen }
 import ./layouts
 import ./rows { Fault, Row, Rows, candidates, fault, height_has_true_sign, height_is_written_truly }
 import ./ratio
@@ -52,7 +52,14 @@ fn heading(screen: Screen, verdict: Str) -> Text {
   claim result == heading_line(screen, verdict)
 
   gap = if screen.gap > 0 { ", gap {screen.gap} px" } else { "" }
-  "Screen {screen.width} px (rows {screen.rows.min}-{screen.rows.max} px{gap}): {verdict}\n"
+  options = gap + range_option("alone", screen.alone)
+  "Screen {screen.width} px (rows {screen.rows.min}-{screen.rows.max} px{options}): {verdict}\n"
+}
+
+fn range_option(option: Str, heights: Heights?) -> Text {
+  claim result == range_words(option, heights)
+
+  if heights is some(range) { ", {option} {range.min}-{range.max} px" } else { "" }
 }
 
 fn breaks_section(rows: Rows) -> Text {
@@ -109,12 +116,18 @@ fn row_lines(rows: Rows, layout: Layout) -> Text {
     proof evenness.row_follows_its_cuts(layout.rows, rows, rows.photos.size, at)
     proof height_is_written_truly(row, rows.photos, rows.screen, :half_up)
     names = rows.photos[row.start..row.end].map(name).join(" ")
-    line = "      {row.height.decimal(:half_up).pad_start(7)} px  {names}\n"
+    line = "      {row.height.decimal(:half_up).pad_start(7)} px  {names}{mark(rows, row)}\n"
     prove line == row_line(rows.photos, rows.screen, row.start, row.end)
     text.add(line)
   }
 
   text
+}
+
+fn mark(rows: Rows, row: Row) -> Str {
+  claim result == true_mark(rows.photos, rows.screen, row.start, row.end)
+
+  if row.is_lone(rows.photos, rows.screen) { "  (alone)" } else { "" }
 }
 
 fn blame_section(rows: Rows) -> Text {
@@ -201,6 +214,8 @@ fn refusals(rows: Rows, dead_end: Size) -> List<Refusal> {
       }
     }
 
+    // Only a lone row is followed by another when it's too short. That may explain the rest too.
+    if found.last()?.reason == :too_short and row.is_short(rows.photos, rows.screen) { break }
     reason = fault(rows.photos, rows.screen, row) else panic("a valid row starts at a dead end")
     if found.last()?.reason != reason {
       found.push(Refusal { row, reason })

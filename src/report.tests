@@ -51,6 +51,16 @@ test "explains photos that are stranded on each side of one that's alone" {
     """
 }
 
+test "a lone row that's too short explains the longer rows only if they're too short too" {
+  var photos = squares(3)
+  photos[0].is_alone = true
+  alone = Heights { min: 700, max: 900 }
+  first = "    No row can start at p0:\n      p0 would be too short, at 600 px\n"
+  expect dead_end_lines(Rows(photos, Screen { ..screen_600(301, 600), alone }), 0) == first
+  expect dead_end_lines(Rows(photos, Screen { ..screen_600(300, 600), alone }), 0)
+    == first + "      p0 to p1 wouldn't leave p0 alone\n"
+}
+
 test "a near miss is never printed as if it were on the limit" {
   text =
     for_screen(photos_sized([(999_999, 1_000_000), (2, 1_000_000)]), screen_600(600, 600), 3).text
@@ -68,7 +78,10 @@ test "each printed layout names every photo once, in order" (seed: u64) {
   for sample in samples(seed) {
     report = for_screen(sample.photos, sample.screen, 3)
     count = sample.layouts().size
-    printed = report.text.lines().filter_map(line => line.cut_text(" px  ").1).join(" ")
+    printed = report.text.lines()
+      .filter_map(line => line.cut_text(" px  ").1)
+      .map(names => names.cut_text("  (").0)
+      .join(" ")
     one_layout = sample.photos.map(photo => photo.name).join(" ")
     expect printed == List.filled(min(count, 3), one_layout).join(" ")
     expect report.has_layout == (count > 0)

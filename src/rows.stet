@@ -4,11 +4,11 @@
 // the last. A row goes from one position to a later one.
 import big { Integer }
 import ./fraction { Fraction }
-import ./gallery { Photo, Screen }
+import ./gallery { Heights, Photo, Screen }
 import ./ratio
 import ./validity {
-  common_height, height_numerator, is_hopeless, is_inside_pair, is_too_short, is_too_tall,
-  is_valid_row, joint_width,
+  common_height, height_numerator, is_hopeless, is_inside_pair, is_lone_row, is_too_short,
+  is_too_tall, is_valid_row, joint_width, limits_of,
 }
 
 part proofs/rows
@@ -102,7 +102,7 @@ fn valid_rows(photos: [Photo], screen: Screen, start: Size) -> List<Row> {
 }
 
 // Returns the rows of one photo, two photos and so on from `start`, up to and including the first
-// that's too short or crowds a lone photo. More photos couldn't mend that.
+// that crowds a lone photo, or is too short and isn't a lone row. More photos couldn't mend that.
 pub fn candidates(photos: [Photo], screen: Screen, start: Size) -> List<Row> {
   require start < photos.size
   claim not result.is_empty() and start + result.size <= photos.size
@@ -139,9 +139,8 @@ pub fn candidates(photos: [Photo], screen: Screen, start: Size) -> List<Row> {
       )
     }
 
-    proof limits_compare_truly(row, photos, screen)
     is_crowded = last > start and (photos[start].is_alone or photos[last].is_alone)
-    is_last = is_crowded or row.height.is_below(screen.rows.min)
+    is_last = is_crowded or (row.is_short(photos, screen) and not row.is_lone(photos, screen))
     found.push(row)
     if is_last {
       prove every end in last + 1..=photos.size { is_hopeless(photos, screen, start, end) } by {
@@ -181,11 +180,34 @@ pub fn fault(photos: [Photo], screen: Screen, row: Row) -> Fault? {
     }
   }
 
-  if row.height.is_below(screen.rows.min) { return :too_short }
+  if row.is_short(photos, screen) { return :too_short }
   if not may_break(photos, row.start) { return :splits_pair(row.start - 1) }
   if not may_break(photos, row.end) { return :splits_pair(row.end - 1) }
-  if row.height.is_above(screen.rows.max) { return :too_tall }
+  if row.height.is_above(row.limits(photos, screen).max) { return :too_tall }
   none
+}
+
+// Whether this is the row of a photo that needs a row alone, on a screen that has limits for those.
+pub fn Row.is_lone(self, photos: [Photo], screen: Screen) -> Bool {
+  claim result == is_lone_row(photos, screen, @start, @end)
+
+  screen.alone is not none and @end - @start == 1 and photos[@start].is_alone
+}
+
+pub fn Row.is_short(self, photos: [Photo], screen: Screen) -> Bool {
+  claim if @has_true_height(photos, screen) {
+    result == is_too_short(photos, screen, @start, @end)
+  } by {
+    limits_compare_truly(self, photos, screen)
+  }
+
+  @height.is_below(@limits(photos, screen).min)
+}
+
+fn Row.limits(self, photos: [Photo], screen: Screen) -> Heights {
+  claim result == limits_of(photos, screen, @start, @end)
+
+  if screen.alone is some(heights) and @is_lone(photos, screen) { heights } else { screen.rows }
 }
 
 // Returns false for a position in the middle of a pair.

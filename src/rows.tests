@@ -48,6 +48,15 @@ test "a photo that needs a row alone has one, and still has to fit the limits" {
   expect spans(photos, screen_600(1, 599)) == ""
 }
 
+test "a lone row has to meet the alone limits, and no others" {
+  var photos = squares(3)
+  photos[0].is_alone = true
+  screen = screen_600(300, 300)
+  expect spans(photos, Screen { ..screen, alone: Heights { min: 600, max: 600 } }) == "0..1 1..3"
+  missed = each(Heights { min: 601, max: 900 }, Heights { min: 1, max: 599 })
+  expect spans(photos, Screen { ..screen_600(300, 600), alone: missed }) == "1..2 1..3 2..3"
+}
+
 test "lone photos keep the work small, even with no lower limit on height" {
   var photos = squares(10_000)
   for at in 0..photos.size by 3 { photos[at].is_alone = true }

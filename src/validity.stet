@@ -1,6 +1,6 @@
 // What valid rows and layouts are, in the terms that the claims use. None of this runs, and it
 // calls no code.
-import ./gallery { Photo, Screen }
+import ./gallery { Heights, Photo, Screen }
 import ./ratio { Ratio }
 
 part proofs/validity
@@ -39,12 +39,27 @@ pub spec fn row_height(photos: [Photo], screen: Screen, start: Int, end: Int) ->
   }
 }
 
+// Whether this is the row of a photo that needs a row alone, on a screen that has limits for those.
+pub spec fn is_lone_row(photos: [Photo], screen: Screen, start: Int, end: Int) -> Bool {
+  screen.alone is not none
+    and 0 <= start < photos.size
+    and end == start + 1
+    and photos[start].is_alone
+}
+
+pub spec fn limits_of(photos: [Photo], screen: Screen, start: Int, end: Int) -> Heights {
+  if is_lone_row(photos, screen, start, end) and screen.alone is some(heights) { return heights }
+  screen.rows
+}
+
 pub spec fn is_too_short(photos: [Photo], screen: Screen, start: Int, end: Int) -> Bool {
-  height_numerator(photos, screen, start, end) < screen.rows.min * joint_width(photos, start, end)
+  height_numerator(photos, screen, start, end)
+    < limits_of(photos, screen, start, end).min * joint_width(photos, start, end)
 }
 
 pub spec fn is_too_tall(photos: [Photo], screen: Screen, start: Int, end: Int) -> Bool {
-  height_numerator(photos, screen, start, end) > screen.rows.max * joint_width(photos, start, end)
+  height_numerator(photos, screen, start, end)
+    > limits_of(photos, screen, start, end).max * joint_width(photos, start, end)
 }
 
 pub spec fn is_inside_pair(photos: [Photo], position: Int) -> Bool {
@@ -64,9 +79,10 @@ pub spec fn is_valid_row(photos: [Photo], screen: Screen, start: Int, end: Int) 
     and (end == start + 1 or every at in start..end { not photos[at].is_alone })
 }
 
-// Whether this row has a fault that no more photos could mend.
+// Whether this row has a fault that no more photos could mend. A lone row's height isn't one, since
+// the longer rows have other limits.
 pub spec fn is_hopeless(photos: [Photo], screen: Screen, start: Int, end: Int) -> Bool {
-  is_too_short(photos, screen, start, end)
+  (is_too_short(photos, screen, start, end) and not is_lone_row(photos, screen, start, end))
     or (0 <= start
       and start + 1 < end <= photos.size
       and any at in start..end { photos[at].is_alone })

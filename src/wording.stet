@@ -16,9 +16,17 @@ spec fn heading_line(screen: Screen, verdict: [u8]) -> List<u8> {
   gap = if screen.gap == 0 { "" } else { ", gap {screen.gap} px" }
   "Screen {screen.width} px (rows {screen.rows.min}-{screen.rows.max} px".bytes
     + gap
+    + range_words("alone", screen.alone)
     + "): "
     + verdict
     + "\n"
+}
+
+spec fn range_words(option: Str, heights: Heights?) -> List<u8> {
+  opaque
+
+  range = heights else return []
+  ", ".bytes + option + " " + signed_decimal(range.min) + "-" + signed_decimal(range.max) + " px"
 }
 
 spec fn true_breaks(photos: [Photo], screen: Screen) -> List<u8> {
@@ -68,7 +76,15 @@ spec fn row_line(photos: [Photo], screen: Screen, start: Int, end: Int) -> List<
 
   in_row = photos.slice(start, end) else return []
   height = row_height(photos, screen, start, end).written(:half_up)
-  "      ".bytes + height.pad_start(7, ' ') + " px  " + in_row.map(name).join(" ") + "\n"
+  mark = true_mark(photos, screen, start, end)
+  "      ".bytes + height.pad_start(7, ' ') + " px  " + in_row.map(name).join(" ") + mark + "\n"
+}
+
+spec fn true_mark(photos: [Photo], screen: Screen, start: Int, end: Int) -> List<u8> {
+  opaque
+
+  if validity.is_lone_row(photos, screen, start, end) { return "  (alone)".bytes }
+  []
 }
 
 spec fn stretch_line(photos: [Photo], start: Int, end: Int) -> List<u8> {

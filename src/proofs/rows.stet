@@ -9,22 +9,28 @@ proof fn equal_fractions_compare_alike(fraction: Fraction, above: Int, below: In
 }
 
 proof fn limits_compare_truly(row: Row, photos: [Photo], screen: Screen) {
+  spec limits = limits_of(photos, screen, row.start, row.end)
+
   require row.has_true_height(photos, screen)
+
   claim is_too_short(photos, screen, row.start, row.end)
-    == (row.height.numerator.value() < screen.rows.min * row.height.denominator.value())
+    == (row.height.numerator.value() < limits.min * row.height.denominator.value())
   claim is_too_tall(photos, screen, row.start, row.end)
-    == (row.height.numerator.value() > screen.rows.max * row.height.denominator.value())
+    == (row.height.numerator.value() > limits.max * row.height.denominator.value())
 
   above = height_numerator(photos, screen, row.start, row.end)
   below = joint_width(photos, row.start, row.end)
-  equal_fractions_compare_alike(row.height, above, below, screen.rows.min)
-  equal_fractions_compare_alike(row.height, above, below, screen.rows.max)
+  equal_fractions_compare_alike(row.height, above, below, limits.min)
+  equal_fractions_compare_alike(row.height, above, below, limits.max)
 }
 
-proof fn stays_too_short(photos: [Photo], screen: Screen, start: Int, end: Int, later: Int) {
+pub proof fn stays_too_short(photos: [Photo], screen: Screen, start: Int, end: Int, later: Int) {
   require 0 <= start < end <= later <= photos.size
   decreases later - end
-  claim if is_too_short(photos, screen, start, end) { is_too_short(photos, screen, start, later) }
+  claim if is_too_short(photos, screen, start, end)
+      and not is_lone_row(photos, screen, start, end) {
+    is_too_short(photos, screen, start, later)
+  }
 
   if later > end { stays_too_short(photos, screen, start, end, later - 1) }
 }
