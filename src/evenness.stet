@@ -1,17 +1,19 @@
 // Finds the most even layouts, out of far too many to look at one by one.
 //
-// A layout's *spread* is its tallest row's height minus its shortest row's. The search is a branch
-// and bound. It keeps the layouts that it hasn't listed in disjoint groups, each with a lower bound
-// on their spreads, and always takes the group whose bound is least. If that group's layouts may
-// differ in their shortest height, it's halved. Otherwise the bound is exact, so the layouts that
-// meet it are the next most even.
+// A layout's *spread* is its tallest row's height minus its shortest row's, leaving out lone rows.
+//
+// The search is a branch and bound. It keeps the layouts that it hasn't listed in disjoint groups,
+// each with a lower bound on their spreads, and always takes the group whose bound is least. If
+// that group's layouts may differ in their shortest height, it's halved. Otherwise the bound is
+// exact, so the layouts that meet it are the next most even.
 import big { Integer }
 import ./fraction { Fraction }
 import ./ratio { Ratio }
 import ./rows { Row, Rows, true_height_is_exact }
 import ./validity {
-  all_layouts, are_the_first, breaks_earlier, comes_before, is_better, is_layout, is_valid_row,
-  row_height, shortest_height, skips_none_more_even, spread_of, tallest_height,
+  all_layouts, are_the_first, breaks_earlier, comes_before, has_counted_row, is_better, is_layout,
+  is_lone_row, is_valid_row, row_height, shortest_height, skips_none_more_even, spread_of,
+  tallest_height,
 }
 
 part proofs/backtracking, proofs/ceilings, proofs/ranking, proofs/search
@@ -80,6 +82,11 @@ pub fn most_even(rows: Rows, wanted: Int) -> List<Layout> {
   claim are_the_first(rows.photos, rows.screen, cuts_of_each(result))
 
   if wanted <= 0 { return [] }
+  if rows.screen.alone is not none and rows.photos.all(photo => photo.is_alone) {
+    layout = all_lone_layout(rows) else return []
+    return [layout]
+  }
+
   ranking = Ranking(rows)
   var found = List<Layout>(), queue = Heap<Bounded>()
   everything = Group { shortest_from: 0, shortest_to: ranking.heights.size - 1, tallest_from: 0 }
@@ -122,10 +129,17 @@ pub fn most_even(rows: Rows, wanted: Int) -> List<Layout> {
   found
 }
 
+// When every row is a lone one, there's at most one layout, and it has no heights to rank.
+fn all_lone_layout(rows: Rows) -> Layout? {
+  var chosen = List<Row>()
+  for list in rows.starting_at { chosen.push(try list.first()) }
+  Layout { rows: chosen, spread: Fraction.zero() }
+}
+
 // A height's index in `Ranking.heights`. Ranks compare just as their heights do, and much faster.
 type Rank = Int
 
-type RankedRow { end: Size, rank: Rank }
+type RankedRow { end: Size, rank: Rank? }  // A lone row has no rank.
 
 type Ranking {
   heights: List<Fraction>,             // The rows' distinct heights, from the least.
@@ -141,9 +155,10 @@ fn Ranking.new(rows: Rows) -> Ranking {
   entries = sorted_entries(rows)
   var heights = List<Fraction>()
   var starting_at =
-    rows.starting_at.map(list => list.map(row => RankedRow { end: row.end, rank: 0 }))
+    rows.starting_at.map(list => list.map(row => RankedRow { end: row.end, rank: none }))
   for at, entry in entries {
     invariant has_same_rows(starting_at, rows) and is_rising(heights)
+    invariant ranks_no_lone_row(starting_at, rows)
     invariant at == 0 or heights[heights.size - 1].exact().is_same(entries[at - 1].height(rows))
     invariant every i in 0..at {
       has_true_rank(heights, starting_at, rows, entries[i].start, entries[i].index)
@@ -159,11 +174,13 @@ fn Ranking.new(rows: Rows) -> Ranking {
   Ranking { heights, starting_at }
 }
 
-// Returns an entry for each row, from the shortest.
+// Returns an entry for each row that isn't a lone one, from the shortest.
 fn sorted_entries(rows: Rows) -> List<Entry> {
   claim every entry in result { entry.is_of(rows) }
   claim every start, list in rows.starting_at {
-    every index in 0..list.size { has_entry(result, start, index) }
+    every index in 0..list.size {
+      is_lone_at(rows, start, index) or has_entry(result, start, index)
+    }
   }
 
   claim every i in 1..result.size {
@@ -174,17 +191,22 @@ fn sorted_entries(rows: Rows) -> List<Entry> {
   for start, list in rows.starting_at {
     invariant every entry in entries { entry.is_of(rows) }
     invariant every done in 0..start {
-      every index in 0..rows.starting_at[done].size { has_entry(entries, done, index) }
+      every index in 0..rows.starting_at[done].size {
+        is_lone_at(rows, done, index) or has_entry(entries, done, index)
+      }
     }
 
     for index, row in list {
       invariant every entry in entries { entry.is_of(rows) }
       invariant every done in 0..start {
-        every i in 0..rows.starting_at[done].size { has_entry(entries, done, i) }
+        every i in 0..rows.starting_at[done].size {
+          is_lone_at(rows, done, i) or has_entry(entries, done, i)
+        }
       }
 
-      invariant every i in 0..index { has_entry(entries, start, i) }
+      invariant every i in 0..index { is_lone_at(rows, start, i) or has_entry(entries, start, i) }
 
+      if row.is_lone(rows.photos, rows.screen) { continue }
       entries.push(Entry { start, index, rough_height: row.height.fixed_point(64) })
     }
   }
@@ -218,8 +240,9 @@ const needs_both = needs_short_row | needs_tall_row
 fn Group.needs_after(self, needs: Needs, row: RankedRow) -> Needs {
   claim result == @needs_after_rank(needs, row.rank)
 
-  short = if row.rank > @shortest_to { needs_short_row } else { 0 }
-  tall = if row.rank < @tallest_from { needs_tall_row } else { 0 }
+  rank = row.rank else return needs
+  short = if rank > @shortest_to { needs_short_row } else { 0 }
+  tall = if rank < @tallest_from { needs_tall_row } else { 0 }
   needs & (short | tall)
 }
 
@@ -262,8 +285,9 @@ fn Ranking.ceilings(self, group: Group) -> Ceilings {
 
 // The ceiling at a row's start, if that row is the next one.
 fn Group.ceiling_through(self, row: RankedRow, needs: Needs, ceilings: Ceilings) -> Rank? {
-  if row.rank < @shortest_from { return none }
-  max(row.rank, try ceilings[row.end][@needs_after(needs, row)])
+  rank = row.rank else return ceilings[row.end][needs]
+  if rank < @shortest_from { return none }
+  max(rank, try ceilings[row.end][@needs_after(needs, row)])
 }
 
 // A group that isn't empty. `tallest` is the lowest that its layouts' tallest row can be, and none

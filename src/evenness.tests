@@ -1,4 +1,5 @@
 import random
+import ./gallery { Heights, Screen }
 import ./model { photos_sized, samples, screen_600, squares, varied_sample }
 
 fn Layout.cuts(self) -> List<Int> { [0] + @rows.map(row => Int(row.end)) }
@@ -14,6 +15,26 @@ test "a tie goes to taller rows, and then to earlier breaks" {
     "400 [0, 1, 4]",
     "400 [0, 3, 4]",
   ]
+}
+
+test "a lone row counts in neither the spread nor the tie that prefers taller rows" {
+  var photos = photos_sized([(6, 1), (1, 1), (1, 1), (1, 1), (1, 1)])
+  photos[0].is_alone = true
+  photos[1].is_paired_with_next = true
+  screen = Screen { ..screen_600(150, 600), alone: Heights { min: 100, max: 100 } }
+  found = most_even(Rows(photos, screen), 3)
+  expect found.map(layout => "{layout.spread.decimal(:down)} {layout.cuts()}")
+    == ["0 [0, 1, 3, 5]", "0 [0, 1, 5]", "300 [0, 1, 3, 4, 5]"]
+}
+
+test "a layout with only lone rows has spread 0" {
+  var photos = photos_sized([(1, 1), (2, 1)])
+  for edit photo in photos { photo.is_alone = true }
+  lowest = each(300, 301)
+  screen = Screen { ..screen_600(1, 1), alone: Heights { min: lowest, max: 600 } }
+  found = most_even(Rows(photos, screen), 3)
+  expect found.map(layout => "{layout.spread.decimal(:down)} {layout.cuts()}").join("; ")
+    == if lowest == 300 { "0 [0, 1, 2]" } else { "" }
 }
 
 test "a spread that's too small for a float still counts" {

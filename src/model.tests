@@ -228,7 +228,15 @@ pub fn Ratio.equals(self, above: Integer, below: Integer) -> Bool {
 pub data Measured { cuts: List<Int>, shortest: Ratio, spread: Ratio }
 
 fn Sample.measure(self, cuts: [Int]) -> Measured {
-  var heights = List.filled_by(cuts.size - 1, i => @height(cuts[i], cuts[i + 1]))
+  var heights = List<Ratio>()
+  for i in 1..cuts.size {
+    if not @is_lone(cuts[i - 1], cuts[i]) { heights.push(@height(cuts[i - 1], cuts[i])) }
+  }
+
+  if heights.is_empty() {
+    return Measured { cuts, shortest: whole(0), spread: whole(0) }
+  }
+
   heights.sort_with((a, b) => a.is_less(b))
   low = heights[0]
   high = heights[heights.size - 1]

@@ -165,18 +165,30 @@ pub spec fn is_dead_end(photos: [Photo], screen: Screen, position: Int) -> Bool 
   every end in 0..=photos.size { not is_valid_row(photos, screen, position, end) }
 }
 
+// Whether any of these rows counts in the spread. A lone row doesn't.
+pub spec fn has_counted_row(photos: [Photo], screen: Screen, cuts: [Int]) -> Bool {
+  cuts.size >= 2
+    and (not is_lone_row(photos, screen, cuts[cuts.size - 2], cuts[cuts.size - 1])
+      or has_counted_row(photos, screen, cuts[..cuts.size - 1]))
+}
+
+// This and `shortest_height` leave out lone rows, and are 0 if there are no others.
 pub spec fn tallest_height(photos: [Photo], screen: Screen, cuts: [Int]) -> Ratio {
   if cuts.size < 2 { return Ratio { above: 0, below: 1 } }
+  rest = cuts[..cuts.size - 1]
   last = row_height(photos, screen, cuts[cuts.size - 2], cuts[cuts.size - 1])
-  others = tallest_height(photos, screen, cuts[..cuts.size - 1])
-  if cuts.size == 2 or others.is_less(last) { last } else { others }
+  others = tallest_height(photos, screen, rest)
+  if is_lone_row(photos, screen, cuts[cuts.size - 2], cuts[cuts.size - 1]) { return others }
+  if not has_counted_row(photos, screen, rest) or others.is_less(last) { last } else { others }
 }
 
 pub spec fn shortest_height(photos: [Photo], screen: Screen, cuts: [Int]) -> Ratio {
   if cuts.size < 2 { return Ratio { above: 0, below: 1 } }
+  rest = cuts[..cuts.size - 1]
   last = row_height(photos, screen, cuts[cuts.size - 2], cuts[cuts.size - 1])
-  others = shortest_height(photos, screen, cuts[..cuts.size - 1])
-  if cuts.size == 2 or last.is_less(others) { last } else { others }
+  others = shortest_height(photos, screen, rest)
+  if is_lone_row(photos, screen, cuts[cuts.size - 2], cuts[cuts.size - 1]) { return others }
+  if not has_counted_row(photos, screen, rest) or last.is_less(others) { last } else { others }
 }
 
 pub spec fn spread_of(photos: [Photo], screen: Screen, cuts: [Int]) -> Ratio {

@@ -60,8 +60,9 @@ spec fn Goal.is_trail(self, earlier: [Choice], choice: Choice, path: [Int]) -> B
   if path.size != earlier.size + 1 or path[earlier.size] != choice.position { return false }
   if choice.needs != @best.group.needs_left(@ranking, path) { return false }
   previous = earlier.last() else return choice.position == 0
-  @best.group.shortest_from <= @ranking.bottom(path)
-    and @ranking.top(path) <= @best.tallest
+  (if @ranking.has_rank(path) {
+    @best.group.shortest_from <= @ranking.bottom(path) and @ranking.top(path) <= @best.tallest
+  })
     and (choice.position != @rows.photos.size or choice.needs == 0)
     and previous.tried_to(@rows) == choice.position
     and @is_trail(earlier[..earlier.size - 1], previous, path[..earlier.size])
@@ -166,7 +167,7 @@ proof fn walk_goes_back(
 
 // Whether the ceilings let the walk take this row.
 spec fn Goal.may_take(self, ceilings: [[Rank?; 4]], row: RankedRow, needs: Int) -> Bool {
-  @best.group.shortest_from <= row.rank <= @best.tallest
+  (if row.rank is some(rank) { @best.group.shortest_from <= rank <= @best.tallest })
     and is_at_most(ceilings, row.end, @best.group.needs_after_rank(needs, row.rank), @best.tallest)
 }
 

@@ -1,11 +1,19 @@
 // Why a group's ceilings never rule out one of its layouts.
 part of evenness
 
+// Whether any row between these cuts has a rank.
+spec fn Ranking.has_rank(self, cuts: [Int]) -> Bool {
+  cuts.size >= 2
+    and (@rank_of(cuts[cuts.size - 2], cuts[cuts.size - 1]) is not none
+      or @has_rank(cuts[..cuts.size - 1]))
+}
+
 // The rank of the tallest row between these cuts.
 spec fn Ranking.top(self, cuts: [Int]) -> Int {
   if cuts.size < 2 { return 0 }
-  last = @rank_of(cuts[cuts.size - 2], cuts[cuts.size - 1])
-  if cuts.size == 2 { last } else { max(last, @top(cuts[..cuts.size - 1])) }
+  rest = cuts[..cuts.size - 1]
+  last = @rank_of(cuts[cuts.size - 2], cuts[cuts.size - 1]) else return @top(rest)
+  if @has_rank(rest) { max(last, @top(rest)) } else { last }
 }
 
 // The rank of the shortest.
@@ -13,27 +21,29 @@ spec fn Ranking.bottom(self, cuts: [Int]) -> Int {
   claim result <= @top(cuts)
 
   if cuts.size < 2 { return 0 }
-  last = @rank_of(cuts[cuts.size - 2], cuts[cuts.size - 1])
-  if cuts.size == 2 { last } else { min(last, @bottom(cuts[..cuts.size - 1])) }
+  rest = cuts[..cuts.size - 1]
+  last = @rank_of(cuts[cuts.size - 2], cuts[cuts.size - 1]) else return @bottom(rest)
+  if @has_rank(rest) { min(last, @bottom(rest)) } else { last }
 }
 
 spec fn Group.has(self, ranking: Ranking, cuts: [Int]) -> Bool {
-  cuts.size >= 2
+  ranking.has_rank(cuts)
     and @shortest_from <= ranking.bottom(cuts) <= @shortest_to
     and @tallest_from <= ranking.top(cuts)
 }
 
 // What a layout that begins with these cuts still needs.
 spec fn Group.needs_left(self, ranking: Ranking, cuts: [Int]) -> Int {
-  if cuts.size < 2 { return needs_both }
+  if not ranking.has_rank(cuts) { return needs_both }
   Int(ranking.bottom(cuts) > @shortest_to) + 2 * Int(ranking.top(cuts) < @tallest_from)
 }
 
-spec fn Group.needs_after_rank(self, needs: Int, rank: Int) -> Int {
+spec fn Group.needs_after_rank(self, needs: Int, row_rank: Int?) -> Int {
   opaque
 
-  claim 0 <= result <= 3
+  claim if 0 <= needs <= 3 { 0 <= result <= 3 }
 
+  rank = row_rank else return needs
   Int((needs == 1 or needs == 3) and rank > @shortest_to)
     + 2 * Int(needs >= 2 and rank < @tallest_from)
 }
@@ -55,7 +65,8 @@ spec fn Group.allows_for(
   needs: Int,
 ) -> Bool {
   rest = ceiling_at(ceilings, row.end, @needs_after_rank(needs, row.rank)) else return true
-  row.rank < @shortest_from or is_at_most(ceilings, start, needs, max(row.rank, rest))
+  rank = row.rank else return is_at_most(ceilings, start, needs, rest)
+  rank < @shortest_from or is_at_most(ceilings, start, needs, max(rank, rest))
 }
 
 spec fn ends_with_no_needs(ceilings: [[Rank?; 4]]) -> Bool {
@@ -130,7 +141,7 @@ proof fn ceilings_admit(
     group.needs_left(ranking, cuts[..count]),
     ranking.top(cuts),
   )
-  claim if count >= 2 {
+  claim if ranking.has_rank(cuts[..count]) {
     ranking.bottom(cuts) <= ranking.bottom(cuts[..count])
       and ranking.top(cuts[..count]) <= ranking.top(cuts)
   }

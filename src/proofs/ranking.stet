@@ -7,11 +7,18 @@ spec fn height_at(rows: Rows, start: Int, index: Int) -> Ratio {
   row.height.exact()
 }
 
+spec fn is_lone_at(rows: Rows, start: Int, index: Int) -> Bool {
+  list = rows.starting_at.get(start) else return false
+  row = list.get(index) else return false
+  is_lone_row(rows.photos, rows.screen, start, row.end)
+}
+
 spec fn Entry.height(self, rows: Rows) -> Ratio { height_at(rows, @start, @index) }
 
 spec fn Entry.is_of(self, rows: Rows) -> Bool {
   @start < rows.starting_at.size
     and @index < rows.starting_at[@start].size
+    and not is_lone_at(rows, @start, @index)
     and @height(rows).has_floor(big.power(2, 64), @rough_height.value())
 }
 
@@ -42,27 +49,39 @@ spec fn has_true_rank(
 ) -> Bool {
   0 <= start < ranked.size
     and 0 <= index < ranked[start].size
-    and 0 <= ranked[start][index].rank < heights.size
-    and heights[ranked[start][index].rank].exact().is_same(height_at(rows, start, index))
+    and ranked[start][index].rank is some(rank)
+    and 0 <= rank < heights.size
+    and heights[rank].exact().is_same(height_at(rows, start, index))
 }
 
-// Whether this has each of the rows, with the rank of its height.
+spec fn ranks_no_lone_row(ranked: [List<RankedRow>], rows: Rows) -> Bool {
+  every start in 0..ranked.size {
+    every index in 0..ranked[start].size {
+      if is_lone_at(rows, start, index) { ranked[start][index].rank is none }
+    }
+  }
+}
+
+// Whether this has each of the rows, with the rank of its height unless it's a lone one.
 spec fn Ranking.ranks(self, rows: Rows) -> Bool {
   opaque
 
   has_same_rows(@starting_at, rows)
     and is_rising(@heights)
+    and ranks_no_lone_row(@starting_at, rows)
     and every start, list in rows.starting_at {
-      every index in 0..list.size { has_true_rank(@heights, @starting_at, rows, start, index) }
+      every index in 0..list.size {
+        is_lone_at(rows, start, index) or has_true_rank(@heights, @starting_at, rows, start, index)
+      }
     }
 }
 
 // The rank of the row `start..end`.
-spec fn Ranking.rank_of(self, start: Int, end: Int) -> Int {
+spec fn Ranking.rank_of(self, start: Int, end: Int) -> Int? {
   opaque
 
-  list = @starting_at.get(start) else return 0
-  index = list.find_where(row => row.end == end) else return 0
+  list = @starting_at.get(start) else return none
+  index = list.find_where(row => row.end == end) else return none
   list[index].rank
 }
 
@@ -72,7 +91,7 @@ proof fn rank_is_stored(ranking: Ranking, rows: Rows, start: Int, index: Int) {
     0 <= index < rows.starting_at[start].size
   claim start < ranking.starting_at.size
     and index < ranking.starting_at[start].size
-    and ranking.starting_at[start][index].rank >= 0
+    and (ranking.starting_at[start][index].rank else 0) >= 0
     and ranking.starting_at[start][index].end == rows.starting_at[start][index].end
     and ranking.starting_at[start][index].rank
       == ranking.rank_of(start, rows.starting_at[start][index].end)
@@ -96,10 +115,10 @@ spec fn Ranking.has_height(self, rank: Int, height: Ratio) -> Bool {
 
 proof fn rank_is_true(ranking: Ranking, rows: Rows, start: Int, end: Int) {
   require ranking.ranks(rows), is_valid_row(rows.photos, rows.screen, start, end)
-  claim ranking.has_height(
-    ranking.rank_of(start, end),
-    row_height(rows.photos, rows.screen, start, end),
-  )
+  claim (ranking.rank_of(start, end) is none) == is_lone_row(rows.photos, rows.screen, start, end)
+  claim if ranking.rank_of(start, end) is some(rank) {
+    ranking.has_height(rank, row_height(rows.photos, rows.screen, start, end))
+  }
 
   index = index_of(rows, start, end)
   rank_is_stored(ranking, rows, start, index)

@@ -60,9 +60,11 @@ proof fn extremes_are_true(ranking: Ranking, rows: Rows, cuts: [Int]) {
   rank_is_true(ranking, rows, cuts[cuts.size - 2], cuts[cuts.size - 1])
   if cuts.size == 2 { return }
   rest = cuts[..cuts.size - 1]
-  last = ranking.rank_of(cuts[cuts.size - 2], cuts[cuts.size - 1])
   extremes_are_true(ranking, rows, rest)
-  ranks_compare_as_heights(ranking, rows, ranking.bottom(rest), last)
+  if ranking.has_rank(rest)
+      and ranking.rank_of(cuts[cuts.size - 2], cuts[cuts.size - 1]) is some(last) {
+    ranks_compare_as_heights(ranking, rows, ranking.bottom(rest), last)
+  }
 }
 
 proof fn layout_is_ranked(ranking: Ranking, rows: Rows, cuts: List<Int>) {
