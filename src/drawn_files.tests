@@ -82,6 +82,7 @@ fn screen_line(screen: Screen, edit rng: Rng) -> Text {
   var options = List<List<Text>>()
   if screen.gap > 0 or rng.chance(0.3) { options.push(["gap", "{screen.gap}"]) }
   if screen.alone is some(range) { options.push(["alone", "{range.min}-{range.max}"]) }
+  if screen.fallback is some(range) { options.push(["fallback", "{range.min}-{range.max}"]) }
   rng.shuffle(edit options)
   var words: List<Text> = ["screen", "{screen.width}", "rows", heights]
   for option in options { words.extend(option) }

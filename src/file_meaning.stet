@@ -37,11 +37,14 @@ pub spec fn gives_options(words: [Text], screen: Screen) -> Bool {
     and (every at in 0..words.size / 2 { gives_option(words[2 * at], words[2 * at + 1], screen) })
     and (screen.gap == 0 or names_option(words, "gap"))
     and (screen.alone is none or names_option(words, "alone"))
+    and (screen.fallback is none or names_option(words, "fallback"))
+    and screen.fallback_includes_rows()
 }
 
 spec fn gives_option(name: Str, value: Str, screen: Screen) -> Bool {
   (name == "gap" and parsed_int(value) == screen.gap)
     or (name == "alone" and screen.alone is some(heights) and spells_heights(value, heights))
+    or (name == "fallback" and screen.fallback is some(heights) and spells_heights(value, heights))
 }
 
 spec fn names_option(words: [Text], name: Str) -> Bool {

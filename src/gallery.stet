@@ -17,8 +17,13 @@ pub data Heights { min: Pixels, max: Pixels }
 pub data Screen {
   width: Pixels,
   rows: Heights,
-  gap: Gap = 0,            // It goes between neighbors in a row, and isn't scaled.
-  alone: Heights? = none,  // The limits for the row of a photo that needs a row alone.
+  gap: Gap = 0,               // It goes between neighbors in a row, and isn't scaled.
+  alone: Heights? = none,     // The limits for the row of a photo that needs a row alone.
+  fallback: Heights? = none,  // How far any other row may go outside `rows`, if it has to.
+}
+
+pub spec fn Screen.fallback_includes_rows(self) -> Bool {
+  if @fallback is some(range) { range.min <= @rows.min and @rows.max <= range.max }
 }
 
 pub data Gallery { photos: List<Photo>, screens: List<Screen> }

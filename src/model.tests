@@ -27,7 +27,7 @@ pub fn samples(seed: u64) -> List<Sample> {
   found
 }
 
-// The same gallery with more lone photos, on a screen that may have limits for them.
+// The same gallery with more lone photos, on a screen that may have `alone` and `fallback`.
 fn with_drawn_options(sample: Sample, edit rng: Rng) -> Sample {
   var photos = copy sample.photos
   odds = [1, 3, 6, 12, 30][rng.below(5)]
@@ -39,13 +39,19 @@ fn with_drawn_options(sample: Sample, edit rng: Rng) -> Sample {
   Sample(photos.first_items(Sample(photos, screen).affordable_size()), screen)
 }
 
-// Its new limits are simple parts of the screen's width, so that rows often fall right on one.
+// Its new limits are simple parts of the screen's width and its rows, so that rows often fall right
+// on one.
 pub fn with_options(screen: Screen, edit rng: Rng) -> Screen {
   var changed = screen
   if rng.chance(0.7) {
     low = screen.width / [1, 2, 3, 6, 12][rng.below(5)]
     high = [screen.width, screen.width.saturating_mul(2), Int.max_value(), low][rng.below(4)]
     changed.alone = Heights { min: low, max: high }
+  }
+
+  if rng.chance(0.7) {
+    low = max(screen.rows.min / rng.between(1, 3), 1)
+    changed.fallback = Heights { min: low, max: screen.rows.max.saturating_mul(rng.between(1, 6)) }
   }
 
   changed
@@ -182,8 +188,13 @@ pub fn Sample.is_lone(self, start: Int, end: Int) -> Bool {
 }
 
 pub fn Sample.limits(self, start: Int, end: Int) -> Heights {
-  own = if @is_lone(start, end) { @screen.alone } else { none }
-  own else @screen.rows
+  widest = if @is_lone(start, end) { @screen.alone } else { @screen.fallback }
+  widest else @screen.rows
+}
+
+// The row has to be an accepted one.
+pub fn Sample.is_fallback(self, start: Int, end: Int) -> Bool {
+  not @is_lone(start, end) and not @height(start, end).is_within(@screen.rows)
 }
 
 pub fn Sample.splits_pair(self, position: Int) -> Bool {

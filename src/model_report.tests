@@ -20,6 +20,7 @@ fn heading(sample: Sample, count: Int) -> Text {
   var text = "Screen {screen.width} px (rows {screen.rows.min}-{screen.rows.max} px"
   if screen.gap != 0 { text.add(", gap {screen.gap} px") }
   if screen.alone is some(range) { text.add(", alone {range.min}-{range.max} px") }
+  if screen.fallback is some(range) { text.add(", fallback {range.min}-{range.max} px") }
   match count {
     0 => "{text}): no layout"
     1 => "{text}): 1 layout"
@@ -52,6 +53,7 @@ fn Named.layout_lines(self, top: Int) -> List<Text> {
       height = printed(@sample.height(cuts[i - 1], cuts[i]), :nearest)
       lines.push("      {height.pad_start(7)} px  {@names[cuts[i - 1]..cuts[i]].join(" ")}")
       if @sample.is_lone(cuts[i - 1], cuts[i]) { lines[lines.size - 1].add("  (alone)") }
+      if @sample.is_fallback(cuts[i - 1], cuts[i]) { lines[lines.size - 1].add("  (fallback)") }
     }
   }
 

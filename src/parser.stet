@@ -96,8 +96,9 @@ fn parse_line(line: Str) -> Line {
     ["photo", ..] => fail expected("photo NAME WIDTHxHEIGHT")
     ["screen", width, "rows", heights, ..] if are_options(words[4..]) =>
       :screen(parse_screen(width, heights, words[4..]))
-    ["screen", ..] =>
-      fail expected("screen WIDTH rows MIN-MAX, and perhaps gap PIXELS and alone MIN-MAX")
+    ["screen", ..] => fail expected(
+      "screen WIDTH rows MIN-MAX, and perhaps gap PIXELS, alone MIN-MAX, fallback MIN-MAX"
+    )
     ["pair", first, second] => :rule(:pair(first, second))
     ["pair", ..] => fail expected("pair NAME NAME")
     ["alone", name] => :rule(:alone(name))
@@ -123,7 +124,8 @@ fn parse_photo(name: Str, size: Str) -> Photo {
 
 // Whether the words are names of a screen's options, each followed by a value.
 fn are_options(words: [Text]) -> Bool {
-  words.size % 2 == 0 and every at in 0..words.size by 2 { words[at] is "gap" | "alone" }
+  words.size % 2 == 0
+    and every at in 0..words.size by 2 { words[at] is "gap" | "alone" | "fallback" }
 }
 
 fn parse_screen(width: Str, heights: Str, options: [Text]) -> Screen {
@@ -138,6 +140,15 @@ fn parse_screen(width: Str, heights: Str, options: [Text]) -> Screen {
   var screen = Screen { width: parse_pixels(width), rows }
   if option(options, "gap") is some(gap) { screen.gap = parse_number(gap) }
   if option(options, "alone") is some(range) { screen.alone = parse_heights(range) }
+  if option(options, "fallback") is some(range) {
+    fallback = parse_heights(range)
+    if fallback.min > rows.min or fallback.max < rows.max {
+      fail expected("a fallback range that includes {heights}, and not \"{range}\"")
+    }
+
+    screen.fallback = fallback
+  }
+
   screen
 }
 

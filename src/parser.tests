@@ -103,19 +103,25 @@ test "a screen's line has to have its rows first, and a value for each option" {
   rest =
     each("", " rows 1-2 gap", " rows 1-2 gap 1 alone", " rows 1-2 rows 1-2", " alone 1-2 rows 1-2")
   expect mistake_in("screen 600{rest}")
-    == "5: expected screen WIDTH rows MIN-MAX, and perhaps gap PIXELS and alone MIN-MAX"
+    == "5: expected screen WIDTH rows MIN-MAX, and perhaps gap PIXELS, alone MIN-MAX, fallback MIN-MAX"
 }
 
 fn mistake_in_options(options: Str) -> Text { mistake_in("screen 600 rows 200-400 {options}") }
 
 test mistake_in_options {
-  "alone 1-1 gap 8"           => "accepted"
-  "gap 0 gap 0"               => "5: gap is given twice"
-  "alone 1-2 gap 8 alone 1-2" => "5: alone is given twice"
-  "alone 500"                 => `5: expected row heights such as 180-320, and not "500"`
-  "alone gap"                 => `5: expected row heights such as 180-320, and not "gap"`
-  "alone 2-1"                 => `5: expected the lower row height first, and not "2-1"`
-  "alone 0-1"                 => "5: a width or a height can't be 0"
+  "alone 1-1 gap 8"               => "accepted"
+  "gap 0 gap 0"                   => "5: gap is given twice"
+  "alone 1-2 gap 8 alone 1-2"     => "5: alone is given twice"
+  "alone 500"                     => `5: expected row heights such as 180-320, and not "500"`
+  "alone gap"                     => `5: expected row heights such as 180-320, and not "gap"`
+  "alone 2-1"                     => `5: expected the lower row height first, and not "2-1"`
+  "fallback 200-400"              => "accepted"
+  "fallback 201-900"              => `5: expected a fallback range that includes 200-400, and not "201-900"`
+  "fallback 1-399"                => `5: expected a fallback range that includes 200-400, and not "1-399"`
+  "fallback 900-1"                => `5: expected the lower row height first, and not "900-1"`
+  "fallback 0-900"                => "5: a width or a height can't be 0"
+  "fallback 1-900 fallback 1-900" => "5: fallback is given twice"
+  "alone 0-1"                     => "5: a width or a height can't be 0"
 }
 
 test "a comment that ends with a lone carriage return doesn't swallow the next photo" {

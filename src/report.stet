@@ -52,7 +52,7 @@ fn heading(screen: Screen, verdict: Str) -> Text {
   claim result == heading_line(screen, verdict)
 
   gap = if screen.gap > 0 { ", gap {screen.gap} px" } else { "" }
-  options = gap + range_option("alone", screen.alone)
+  options = gap + range_option("alone", screen.alone) + range_option("fallback", screen.fallback)
   "Screen {screen.width} px (rows {screen.rows.min}-{screen.rows.max} px{options}): {verdict}\n"
 }
 
@@ -125,9 +125,11 @@ fn row_lines(rows: Rows, layout: Layout) -> Text {
 }
 
 fn mark(rows: Rows, row: Row) -> Str {
+  proved require row.has_true_height(rows.photos, rows.screen)
   claim result == true_mark(rows.photos, rows.screen, row.start, row.end)
 
-  if row.is_lone(rows.photos, rows.screen) { "  (alone)" } else { "" }
+  if row.is_lone(rows.photos, rows.screen) { return "  (alone)" }
+  if row.is_fallback(rows.photos, rows.screen) { "  (fallback)" } else { "" }
 }
 
 fn blame_section(rows: Rows) -> Text {

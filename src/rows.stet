@@ -7,8 +7,8 @@ import ./fraction { Fraction }
 import ./gallery { Heights, Photo, Screen }
 import ./ratio
 import ./validity {
-  common_height, height_numerator, is_hopeless, is_inside_pair, is_lone_row, is_too_short,
-  is_too_tall, is_valid_row, joint_width, limits_of,
+  common_height, height_numerator, is_fallback_row, is_hopeless, is_inside_pair, is_lone_row,
+  is_too_short, is_too_tall, is_valid_row, joint_width, limits_of,
 }
 
 part proofs/rows
@@ -194,6 +194,17 @@ pub fn Row.is_lone(self, photos: [Photo], screen: Screen) -> Bool {
   screen.alone is not none and @end - @start == 1 and photos[@start].is_alone
 }
 
+// Whether this row is outside `rows`, on a screen where it may be.
+pub fn Row.is_fallback(self, photos: [Photo], screen: Screen) -> Bool {
+  claim if @has_true_height(photos, screen) {
+    result == is_fallback_row(photos, screen, @start, @end)
+  }
+
+  screen.fallback is not none
+    and not @is_lone(photos, screen)
+    and (@height.is_below(screen.rows.min) or @height.is_above(screen.rows.max))
+}
+
 pub fn Row.is_short(self, photos: [Photo], screen: Screen) -> Bool {
   claim if @has_true_height(photos, screen) {
     result == is_too_short(photos, screen, @start, @end)
@@ -207,7 +218,8 @@ pub fn Row.is_short(self, photos: [Photo], screen: Screen) -> Bool {
 fn Row.limits(self, photos: [Photo], screen: Screen) -> Heights {
   claim result == limits_of(photos, screen, @start, @end)
 
-  if screen.alone is some(heights) and @is_lone(photos, screen) { heights } else { screen.rows }
+  if screen.alone is some(heights) and @is_lone(photos, screen) { return heights }
+  screen.fallback else screen.rows
 }
 
 // Returns false for a position in the middle of a pair.

@@ -49,7 +49,18 @@ pub spec fn is_lone_row(photos: [Photo], screen: Screen, start: Int, end: Int) -
 
 pub spec fn limits_of(photos: [Photo], screen: Screen, start: Int, end: Int) -> Heights {
   if is_lone_row(photos, screen, start, end) and screen.alone is some(heights) { return heights }
-  screen.rows
+  screen.fallback else screen.rows
+}
+
+// Whether this row is outside `rows`, on a screen where it may be.
+pub spec fn is_fallback_row(photos: [Photo], screen: Screen, start: Int, end: Int) -> Bool {
+  opaque
+
+  above = height_numerator(photos, screen, start, end)
+  below = joint_width(photos, start, end)
+  screen.fallback is not none
+    and not is_lone_row(photos, screen, start, end)
+    and not (screen.rows.min * below <= above <= screen.rows.max * below)
 }
 
 pub spec fn is_too_short(photos: [Photo], screen: Screen, start: Int, end: Int) -> Bool {

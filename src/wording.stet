@@ -17,6 +17,7 @@ spec fn heading_line(screen: Screen, verdict: [u8]) -> List<u8> {
   "Screen {screen.width} px (rows {screen.rows.min}-{screen.rows.max} px".bytes
     + gap
     + range_words("alone", screen.alone)
+    + range_words("fallback", screen.fallback)
     + "): "
     + verdict
     + "\n"
@@ -84,6 +85,7 @@ spec fn true_mark(photos: [Photo], screen: Screen, start: Int, end: Int) -> List
   opaque
 
   if validity.is_lone_row(photos, screen, start, end) { return "  (alone)".bytes }
+  if validity.is_fallback_row(photos, screen, start, end) { return "  (fallback)".bytes }
   []
 }
 
