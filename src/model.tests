@@ -7,7 +7,7 @@ import ./gallery { Heights, Photo, Screen }
 pub type Sample {
   pub readonly photos: List<Photo>,
   pub readonly screen: Screen,
-  accepted: Map<(Int, Int), Ratio>,  // The start and end of each valid row, and its height.
+  accepted: Map<(Int, Int), Ratio>,  // The start and end of each allowed row, and its height.
 }
 
 pub data Ratio { above: Integer, below: Integer }
@@ -217,7 +217,23 @@ pub fn Sample.cuttings(self, from: Int, to: Int) -> List<List<Int>> {
   found
 }
 
-pub fn Sample.layouts(self) -> List<List<Int>> { @cuttings(0, @photos.size) }
+pub fn Sample.fallback_count(self, cuts: [Int]) -> Int {
+  List.filled_by(cuts.size - 1, i => Int(@is_fallback(cuts[i], cuts[i + 1]))).sum()
+}
+
+pub fn Sample.layouts(self) -> List<List<Int>> { @with_fewest_fallbacks(0) }
+
+// Of the cuttings from here to the gallery's end, those that have the fewest fallback rows.
+fn Sample.with_fewest_fallbacks(self, from: Int) -> List<List<Int>> {
+  all = @cuttings(from, @photos.size)
+  fewest = all.map(cuts => @fallback_count(cuts)).min()
+  all.filter(cuts => @fallback_count(cuts) == fewest)
+}
+
+// Whether this row begins one of the cuttings from `start` on that have the fewest fallback rows.
+pub fn Sample.is_thrifty(self, start: Int, end: Int) -> Bool {
+  @with_fewest_fallbacks(start).any(cuts => cuts[1] == end)
+}
 
 pub fn whole(number: Int) -> Ratio {
   Ratio { above: Integer.from_int(number), below: Integer.from_int(1) }

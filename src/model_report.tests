@@ -9,6 +9,10 @@ pub fn expected_report(sample: Sample, names: [Text], top: Int) -> Text {
   named = Named { sample, names }
   count = sample.layouts().size
   var lines: List<Text> = [heading(sample, count)]
+  if sample.screen.fallback is not none and sample.layouts().first() is some(cuts) {
+    lines.push("  Fallback rows needed: {sample.fallback_count(cuts)}")
+  }
+
   if count > 0 { lines.append(named.break_lines()) }
   if count > 0 and top > 0 { lines.append(named.layout_lines(top)) }
   for (start, end) in sample.blocked_stretches() { lines.append(named.stretch_lines(start, end)) }

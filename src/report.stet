@@ -22,6 +22,7 @@ pub fn for_screen(photos: [Photo], screen: Screen, top: Int) -> Report {
   claim if result.has_layout {
     result.text
       == true_heading(photos, screen)
+        + true_fallbacks(photos, screen)
         + true_breaks(photos, screen)
         + if top == 0 {
           []
@@ -43,6 +44,7 @@ pub fn for_screen(photos: [Photo], screen: Screen, top: Int) -> Report {
 
   noun = if count.to_u64() == 1 { "layout" } else { "layouts" }
   text = heading(screen, "{count.decimal().with_commas()} {noun}")
+    + fallbacks_line(rows)
     + breaks_section(rows)
     + layouts_section(rows, top)
   Report { text, has_layout: true }
@@ -60,6 +62,12 @@ fn range_option(option: Str, heights: Heights?) -> Text {
   claim result == range_words(option, heights)
 
   if heights is some(range) { ", {option} {range.min}-{range.max} px" } else { "" }
+}
+
+fn fallbacks_line(rows: Rows) -> Text {
+  claim result == true_fallbacks(rows.photos, rows.screen)
+
+  if rows.fallbacks_needed is some(count) { "  Fallback rows needed: {count}\n" } else { "" }
 }
 
 fn breaks_section(rows: Rows) -> Text {
@@ -218,7 +226,7 @@ fn refusals(rows: Rows, dead_end: Size) -> List<Refusal> {
 
     // Only a lone row is followed by another when it's too short. That may explain the rest too.
     if found.last()?.reason == :too_short and row.is_short(rows.photos, rows.screen) { break }
-    reason = fault(rows.photos, rows.screen, row) else panic("a valid row starts at a dead end")
+    reason = fault(rows.photos, rows.screen, row) else panic("an allowed row starts at a dead end")
     if found.last()?.reason != reason {
       found.push(Refusal { row, reason })
     } else if reason is :too_tall {

@@ -1,14 +1,16 @@
-// Finds the runs of photos that make a valid row on one screen.
+// Finds the runs of photos that make a valid row on one screen. A row is *allowed* if it has no
+// fault, and *valid* if it wastes no fallback rows either.
 //
 // A *position* is a place between photos: 0 is before the first, and the number of photos is after
 // the last. A row goes from one position to a later one.
 import big { Integer }
+import ./fallback { Budget, budget_for }
 import ./fraction { Fraction }
 import ./gallery { Heights, Photo, Screen }
 import ./ratio
 import ./validity {
-  common_height, height_numerator, is_fallback_row, is_hopeless, is_inside_pair, is_lone_row,
-  is_too_short, is_too_tall, is_valid_row, joint_width, limits_of,
+  common_height, fallbacks_needed, height_numerator, is_allowed_row, is_fallback_row, is_hopeless,
+  is_inside_pair, is_lone_row, is_too_short, is_too_tall, is_valid_row, joint_width, limits_of,
 }
 
 part proofs/rows
@@ -16,7 +18,7 @@ part proofs/rows
 // The photos `start..end`, and their height once they're scaled to fill the screen's width.
 pub data Row { start: Size, end: Size, height: Fraction }
 
-// Why a row isn't valid. Each number is a photo's index.
+// Why a row isn't allowed. Each number is a photo's index.
 pub type Fault = splits_pair(first: Size) | crowds(loner: Size) | too_tall | too_short
 
 // Whether the row `start..end` really has this fault.
@@ -38,7 +40,9 @@ pub type Rows {
   pub readonly photos: List<Photo>,
   pub readonly screen: Screen,
   pub readonly starting_at: List<List<Row>>,  // Each list has the row with fewest photos first.
+  pub readonly fallbacks_needed: Size?,       // It's none without a fallback range or a layout.
 }
+  claim @fallbacks_needed == fallbacks_needed(@photos, @screen)
   claim @starting_at.size == @photos.size
   claim every start in 0..@photos.size {
     lists_valid_rows(@starting_at[start], @photos, @screen, start)
@@ -68,13 +72,19 @@ pub spec fn Row.has_true_height(self, photos: [Photo], screen: Screen) -> Bool {
 pub fn Rows.new(photos: [Photo], screen: Screen) -> Rows {
   claim result.photos == photos and result.screen == screen
 
+  budget = budget_for(photos, screen)
   var starting_at = List<List<Row>>()
-  for start in 0..photos.size { starting_at.push(valid_rows(photos, screen, start)) }
-  Rows { photos, screen, starting_at }
+  for start in 0..photos.size { starting_at.push(valid_rows(photos, screen, budget, start)) }
+  Rows { photos, screen, starting_at, fallbacks_needed: budget?.total() }
 }
 
-fn valid_rows(photos: [Photo], screen: Screen, start: Size) -> List<Row> {
+fn valid_rows(photos: [Photo], screen: Screen, budget: Budget?, start: Size) -> List<Row> {
   require start < photos.size
+  proved require match budget {
+    some(known) => known.is_for(photos, screen)
+    none => fallbacks_needed(photos, screen) is none
+  }
+
   claim lists_valid_rows(result, photos, screen, start)
   claim if is_inside_pair(photos, start) { candidates never called }
 
@@ -95,6 +105,7 @@ fn valid_rows(photos: [Photo], screen: Screen, start: Size) -> List<Row> {
       }
     }
 
+    if budget is some(known) and known.is_wasted_by(row, photos, screen) { continue }
     if fault(photos, screen, row) is none { valid.push(row) }
   }
 
@@ -159,7 +170,7 @@ pub fn candidates(photos: [Photo], screen: Screen, start: Size) -> List<Row> {
 pub fn fault(photos: [Photo], screen: Screen, row: Row) -> Fault? {
   require row.start < row.end <= photos.size
   claim if row.has_true_height(photos, screen) {
-    (result is none) == is_valid_row(photos, screen, row.start, row.end)
+    (result is none) == is_allowed_row(photos, screen, row.start, row.end)
       and if result is some(found) { found.is_true_of(photos, screen, row.start, row.end) }
   } by {
     limits_compare_truly(row, photos, screen)

@@ -83,9 +83,11 @@ test "a long chain of pairs keeps the work small" {
 
 test "the rows and their heights are the model's" (seed: u64) {
   for sample in samples(seed) {
+    is_budgeted = sample.screen.fallback is not none and not sample.layouts().is_empty()
     for start, list in Rows(sample.photos, sample.screen).starting_at {
       for end in start + 1..=sample.photos.size {
-        expect list.any(row => row.end == end) == sample.accepts(start, end)
+        expect list.any(row => row.end == end)
+          == (sample.accepts(start, end) and (not is_budgeted or sample.is_thrifty(start, end)))
       }
 
       for row in list {

@@ -3,7 +3,7 @@
 import ./gallery { Heights, Photo, Screen }
 import ./ratio { Ratio }
 
-part proofs/validity
+part proofs/fewest, proofs/validity
 
 // A height at which each of the photos `start..end` has a whole width: the product of their
 // heights.
@@ -77,7 +77,7 @@ pub spec fn is_inside_pair(photos: [Photo], position: Int) -> Bool {
   0 < position < photos.size and photos[position - 1].is_paired_with_next
 }
 
-pub spec fn is_valid_row(photos: [Photo], screen: Screen, start: Int, end: Int) -> Bool {
+pub spec fn is_allowed_row(photos: [Photo], screen: Screen, start: Int, end: Int) -> Bool {
   opaque
 
   claim if result { 0 <= start < end <= photos.size }
@@ -88,6 +88,29 @@ pub spec fn is_valid_row(photos: [Photo], screen: Screen, start: Int, end: Int) 
     and not is_inside_pair(photos, start)
     and not is_inside_pair(photos, end)
     and (end == start + 1 or every at in start..end { not photos[at].is_alone })
+}
+
+// The fewest fallback rows of any layout. It's none if the screen has no fallback range, or if no
+// number of them gives a layout.
+pub spec fn fallbacks_needed(photos: [Photo], screen: Screen) -> Int? {
+  if screen.fallback is none { none } else { fewest_fallbacks(photos, screen, 0, photos.size) }
+}
+
+// Whether the photos from `start` on can't be laid out with their fewest fallback rows, if this row
+// comes first. No row is wasteful on a screen that has no layout.
+pub spec fn is_wasteful(photos: [Photo], screen: Screen, start: Int, end: Int) -> Bool {
+  if fallbacks_needed(photos, screen) is none { return false }
+  rest = fewest_fallbacks(photos, screen, end, photos.size) else return true
+  fewest_fallbacks(photos, screen, start, photos.size)
+    != rest + Int(is_fallback_row(photos, screen, start, end))
+}
+
+pub spec fn is_valid_row(photos: [Photo], screen: Screen, start: Int, end: Int) -> Bool {
+  opaque
+
+  claim if result { 0 <= start < end <= photos.size }
+
+  is_allowed_row(photos, screen, start, end) and not is_wasteful(photos, screen, start, end)
 }
 
 // Whether this row has a fault that no more photos could mend. A lone row's height isn't one, since

@@ -30,6 +30,13 @@ spec fn range_words(option: Str, heights: Heights?) -> List<u8> {
   ", ".bytes + option + " " + signed_decimal(range.min) + "-" + signed_decimal(range.max) + " px"
 }
 
+spec fn true_fallbacks(photos: [Photo], screen: Screen) -> List<u8> {
+  opaque
+
+  count = validity.fallbacks_needed(photos, screen) else return []
+  "  Fallback rows needed: ".bytes + signed_decimal(count) + "\n"
+}
+
 spec fn true_breaks(photos: [Photo], screen: Screen) -> List<u8> {
   opaque
 

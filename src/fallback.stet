@@ -1,0 +1,60 @@
+// Works out how few fallback rows a gallery can manage with, and which rows keep to that.
+//
+// A layout has the fewest just when each of its rows, with the fewest after it, adds up to the
+// fewest from its start. So once the other rows are left out, every way to join the rest is a valid
+// layout, and nothing that counts or compares layouts has to know about fallback rows.
+import ./gallery { Photo, Screen }
+import ./rows { Row, candidates, fault, may_break }
+import ./validity { fallbacks_needed, fewest_fallbacks, is_wasteful }
+
+// For each position, the fewest fallback rows with which the photos from there on can be laid out,
+// or none if they can't be.
+pub type Budget { fewest_from: List<Size?> }
+
+pub spec fn Budget.is_for(self, photos: [Photo], screen: Screen) -> Bool {
+  opaque
+
+  fallbacks_needed(photos, screen) is not none
+    and @fewest_from.size == photos.size + 1
+    and every start in 0..=photos.size {
+      @fewest_from[start] == fewest_fallbacks(photos, screen, start, photos.size)
+    }
+}
+
+// Returns none if the screen has no fallback range, or no layout even with it.
+pub fn budget_for(photos: [Photo], screen: Screen) -> Budget? {
+  claim result?.total() == fallbacks_needed(photos, screen)
+  claim if result is some(budget) { budget.is_for(photos, screen) }
+
+  if screen.fallback is none { return none }
+  var fewest_from = List<Size?>.filled(photos.size + 1, none)
+  fewest_from[photos.size] = 0
+  for start in reverse 0..photos.size {
+    if not may_break(photos, start) { continue }
+    var fewest: Size? = none
+    for row in candidates(photos, screen, start) {
+      rest = fewest_from[row.end] else continue
+      if fault(photos, screen, row) is not none { continue }
+      total = rest + Int(row.is_fallback(photos, screen))
+      fewest = min(total, fewest else total)
+    }
+
+    fewest_from[start] = fewest
+  }
+
+  if fewest_from[0] is none { return none }
+  Budget { fewest_from }
+}
+
+pub fn Budget.total(self) -> Size { @fewest_from[0] else panic("a budget is for a layout") }
+
+// Whether the photos from this row's start can't be laid out with their fewest fallback rows, if it
+// comes first.
+pub fn Budget.is_wasted_by(self, row: Row, photos: [Photo], screen: Screen) -> Bool {
+  claim if @is_for(photos, screen) and row.has_true_height(photos, screen) {
+    result == is_wasteful(photos, screen, row.start, row.end)
+  }
+
+  rest = @fewest_from[row.end] else return true
+  @fewest_from[row.start] != rest + Int(row.is_fallback(photos, screen))
+}

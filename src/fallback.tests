@@ -1,0 +1,67 @@
+import ./gallery { Heights }
+import ./model { Sample, samples, screen_600, squares }
+import ./report
+
+// Rows of three are ordinary, and rows of one or two are fallback rows.
+fn threes() -> Screen {
+  Screen { ..screen_600(200, 200), fallback: Heights { min: 200, max: 600 } }
+}
+
+fn needed(count: Size) -> Size? { budget_for(squares(count), threes())?.total() }
+
+test needed {
+  3 => 0
+  4 => 1
+  5 => 1
+}
+
+test "there's no budget without a fallback range, or without a layout" {
+  expect budget_for(squares(3), screen_600(200, 200)) is none
+  var photos = squares(4)
+  for edit photo in photos { photo.is_paired_with_next = true }
+  expect budget_for(photos, threes()) is none
+}
+
+test "only the layouts with the fewest fallback rows are counted" {
+  // Rows of 2 and 3 need one, in either order. Rows of 1, 3 and 1 would need two.
+  expect report.for_screen(squares(5), threes(), 0).text == """
+    Screen 600 px (rows 200-200 px, fallback 200-600 px): 2 layouts
+      Fallback rows needed: 1
+      Unavoidable breaks: none
+
+    """
+}
+
+test "the number of fallback rows has no commas" {
+  var photos = squares(1200)
+  for edit photo in photos { photo.is_alone = true }
+  expect report.for_screen(photos, threes(), 0).text.lines()[1] == "  Fallback rows needed: 1200"
+}
+
+// The report's count, and its lines after the heading.
+fn answers(photos: [Photo], screen: Screen) -> Text {
+  report.for_screen(photos, screen, 50).text.cut_text("): ").1 else panic("there's a heading")
+}
+
+test "a fallback range changes nothing for a screen that has a layout without it" (seed: u64) {
+  for sample in samples(seed) {
+    without = Screen { ..sample.screen, fallback: none }
+    if sample.screen.fallback is none or Sample(sample.photos, without).layouts().is_empty() {
+      continue
+    }
+
+    expect answers(sample.photos, sample.screen).replace("  Fallback rows needed: 0\n", "")
+      == answers(sample.photos, without)
+  }
+}
+
+test "the samples often need no fallback rows, one, or several, and often have no layout even so" {
+  all = List.filled_by(30, seed => samples(u64(seed))).flat_map(list => list)
+  totals = all
+    .filter(sample => sample.screen.fallback is not none)
+    .map(sample => sample.layouts().first().map(cuts => sample.fallback_count(cuts)))
+  expect totals.count(total => total == 0) >= 20
+  expect totals.count(total => total == 1) >= 20
+  expect totals.count(total => (total else 0) > 1) >= 20
+  expect totals.count(total => total is none) >= 20
+}
