@@ -76,6 +76,244 @@ test "a drawn file gets the model's reports and exit code" (seed: u64, top: u8?)
   })
 }
 
+fn expect_output(args: Str, gallery: Str, exit_code: u8, stdout: Str) {
+  with_tool(() => {
+    expect run_command(args, input: gallery) == CommandResult { exit_code, stdout }
+  })
+}
+
+test "a lone row has its own limits, and is left out of the spread" with scenarios {
+  gallery = """
+    screen 1200 rows 200-600 alone 400-800
+    photo hero 3x2
+    photo a 1x1
+    photo b 1x1
+    photo c 1x1
+    photo d 1x1
+    photo e 1x1
+    photo f 1x1
+    alone hero
+    """
+  output = """
+    Screen 1200 px (rows 200-600 px, alone 400-800 px): 5 layouts
+      Unavoidable breaks:
+        between hero and a
+      Most even layouts:
+        1. 4 rows, spread 0 px
+              800 px  hero  (alone)
+              600 px  a b
+              600 px  c d
+              600 px  e f
+        2. 3 rows, spread 0 px
+              800 px  hero  (alone)
+              400 px  a b c
+              400 px  d e f
+        3. 2 rows, spread 0 px
+              800 px  hero  (alone)
+              200 px  a b c d e f
+        4. 3 rows, spread 300 px
+              800 px  hero  (alone)
+              600 px  a b
+              300 px  c d e f
+
+    """
+  expect_output("--top 4 -", gallery, 0, output)
+}
+
+test "a lone row is never a fallback row, unless the screen has no alone limits" with scenarios {
+  gallery = """
+    screen 600 rows 150-450 alone 500-900
+    screen 1200 rows 300-450 alone 400-799 fallback 200-900
+    screen 1200 rows 300-450 fallback 200-900
+    photo a 3x2
+    photo b 3x2
+    photo hero 3x2
+    alone hero
+    """
+  output = """
+    Screen 600 px (rows 150-450 px, alone 500-900 px): no layout
+      No valid rows can cover hero (photo 3)
+        Rules in or beside it: alone hero
+        No row can start at hero:
+          hero would be too short, at 400 px
+
+    Screen 1200 px (rows 300-450 px, alone 400-799 px, fallback 200-900 px): no layout
+      No valid rows can cover hero (photo 3)
+        Rules in or beside it: alone hero
+        No row can start at hero:
+          hero would be too tall, at 800 px, and no photos are left to add
+
+    Screen 1200 px (rows 300-450 px, fallback 200-900 px): 1 layout
+      Fallback rows needed: 1
+      Unavoidable breaks:
+        between b and hero
+      Most even layouts:
+        1. 2 rows, spread 400 px
+              400 px  a b
+              800 px  hero  (fallback)
+
+    """
+  expect_output("-", gallery, 1, output)
+}
+
+test "a fallback range that isn't needed changes no answer" with scenarios {
+  gallery = """
+    screen 1200 rows 300-400
+    screen 1200 rows 300-400 fallback 100-1200
+    photo a 1x1
+    photo b 1x1
+    photo c 1x1
+    photo d 1x1
+    photo e 1x1
+    photo f 1x1
+    photo g 1x1
+    """
+  output = """
+    Screen 1200 px (rows 300-400 px): 2 layouts
+      Unavoidable breaks: none
+      Most even layouts:
+        1. 2 rows, spread 100 px
+              400 px  a b c
+              300 px  d e f g
+        2. 2 rows, spread 100 px
+              300 px  a b c d
+              400 px  e f g
+
+    Screen 1200 px (rows 300-400 px, fallback 100-1200 px): 2 layouts
+      Fallback rows needed: 0
+      Unavoidable breaks: none
+      Most even layouts:
+        1. 2 rows, spread 100 px
+              400 px  a b c
+              300 px  d e f g
+        2. 2 rows, spread 100 px
+              300 px  a b c d
+              400 px  e f g
+
+    """
+  expect_output("-", gallery, 0, output)
+}
+
+test "the layouts listed have the fewest fallback rows, and those count in the spread"
+    with scenarios {
+  gallery = """
+    screen 1200 rows 350-450 fallback 300-1200
+    photo a 1x1
+    photo b 1x1
+    photo c 1x1
+    photo d 1x1
+    photo e 1x1
+    photo f 1x1
+    photo g 1x1
+    pair c d
+    """
+  output = """
+    Screen 1200 px (rows 350-450 px, fallback 300-1200 px): 2 layouts
+      Fallback rows needed: 1
+      Unavoidable breaks:
+        between d and e
+      Most even layouts:
+        1. 2 rows, spread 100 px
+              300 px  a b c d  (fallback)
+              400 px  e f g
+        2. 3 rows, spread 800 px
+             1200 px  a  (fallback)
+              400 px  b c d
+              400 px  e f g
+
+    """
+  expect_output("--top 5 -", gallery, 0, output)
+}
+
+test "a gallery can have both lone and fallback rows" with scenarios {
+  gallery = """
+    screen 390 rows 140-400 gap 4 alone 100-600 fallback 120-500
+    photo dunes 3x2
+    photo gull 2x3
+    photo pier 3x2
+    photo bay 3x1
+    photo low 3x2
+    photo high 3x2
+    photo shell 1x1
+    photo tower 2x3
+    pair low high
+    alone bay
+    """
+  output = """
+    Screen 390 px (rows 140-400 px, gap 4 px, alone 100-600 px, fallback 120-500 px): 2 layouts
+      Fallback rows needed: 1
+      Unavoidable breaks:
+        between pier and bay
+        between bay and low
+        between high and shell
+      Most even layouts:
+        1. 5 rows, spread 131.33 px
+              260 px  dunes
+           178.15 px  gull pier
+              130 px  bay  (alone)
+           128.67 px  low high  (fallback)
+           231.60 px  shell tower
+        2. 5 rows, spread 131.33 px
+           178.15 px  dunes gull
+              260 px  pier
+              130 px  bay  (alone)
+           128.67 px  low high  (fallback)
+           231.60 px  shell tower
+
+    """
+  expect_output("--top 2 -", gallery, 0, output)
+}
+
+test "with no layout, rows are too tall or too short by the fallback range" with scenarios {
+  gallery = """
+    screen 1200 rows 300-400 alone 400-1000 fallback 200-700
+    photo a 2x3
+    photo b 1x1
+    photo wide 6x1
+    photo hero 3x2
+    pair b wide
+    alone hero
+    """
+  output = """
+    Screen 1200 px (rows 300-400 px, alone 400-1000 px, fallback 200-700 px): no layout
+      No valid rows can cover a (photo 1)
+        Rules in or beside it: pair b wide
+        No row can start at a:
+          a would be too tall, at 1800 px
+          a to b would split the pair b wide
+          a to wide would be too short, at 156.52 px
+      No valid rows can cover b to wide (photos 2-3)
+        Rules in or beside it: pair b wide; alone hero
+        No row can start at b:
+          b would split the pair b wide
+          b to wide would be too short, at 171.42 px
+
+    """
+  expect_output("-", gallery, 1, output)
+}
+
+test "the heading has the options in one order, and lone rows alone have spread 0" with scenarios {
+  gallery = """
+    screen 600 rows 100-200 fallback 100-200 alone 400-900 gap 8
+    photo a 3x2
+    photo b 2x3
+    alone a
+    alone b
+    """
+  output = """
+    Screen 600 px (rows 100-200 px, gap 8 px, alone 400-900 px, fallback 100-200 px): 1 layout
+      Fallback rows needed: 0
+      Unavoidable breaks:
+        between a and b
+      Most even layouts:
+        1. 2 rows, spread 0 px
+              400 px  a  (alone)
+              900 px  b  (alone)
+
+    """
+  expect_output("-", gallery, 0, output)
+}
+
 fn refusal(message: Str) -> CommandResult {
   CommandResult { exit_code: 2, stderr: "rowbreaks: {message}\n" }
 }
@@ -86,6 +324,8 @@ test "input that can't be used makes the exit code 2" with scenarios {
     expect run_command("-", input: "") == refusal("the gallery has no photos")
     expect run_command("-", input: squares + "pair a c")
       == refusal(`line 5: "a" and "c" aren't next to each other`)
+    expect run_command("-", input: "photo a 3x2\nscreen 600 rows 200-400 fallback 201-900\n")
+      == refusal(`line 2: expected a fallback range that includes 200-400, and not "201-900"`)
     write_file("a.jpg", [0xFF, 0xD8, 0xFF])
     expect run_command("a.jpg") == refusal("the gallery isn't UTF-8 text")
     expect run_command("").exit_code == 2
