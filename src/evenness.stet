@@ -16,7 +16,7 @@ import ./validity {
   tallest_height,
 }
 
-part proofs/backtracking, proofs/ceilings, proofs/ranking, proofs/search
+part proofs/backtracking, proofs/ceilings, proofs/lone, proofs/ranking, proofs/search
 
 pub data Layout { rows: List<Row>, spread: Fraction }
 
@@ -83,8 +83,9 @@ pub fn most_even(rows: Rows, wanted: Int) -> List<Layout> {
 
   if wanted <= 0 { return [] }
   if rows.screen.alone is not none and rows.photos.all(photo => photo.is_alone) {
-    layout = all_lone_layout(rows) else return []
-    return [layout]
+    only = all_lone_layouts(rows)
+    proof only_layout_comes_first(rows, cuts_of_each(only))
+    return only
   }
 
   ranking = Ranking(rows)
@@ -130,10 +131,27 @@ pub fn most_even(rows: Rows, wanted: Int) -> List<Layout> {
 }
 
 // When every row is a lone one, there's at most one layout, and it has no heights to rank.
-fn all_lone_layout(rows: Rows) -> Layout? {
+fn all_lone_layouts(rows: Rows) -> List<Layout> {
+  proved require not has_counted_photo(rows)
+  claim every layout in result {
+    lays_out(layout.rows, rows, rows.photos.size) and layout.has_true_spread(rows)
+  }
+
+  claim cuts_of_each(result) == all_layouts(rows.photos, rows.screen) and result.size <= 1
+
   var chosen = List<Row>()
-  for list in rows.starting_at { chosen.push(try list.first()) }
-  Layout { rows: chosen, spread: Fraction.zero() }
+  for at, list in rows.starting_at {
+    invariant lays_out(chosen, rows, at)
+
+    proof lone_row_comes_next(rows, chosen, at)
+    row = list.first() else return []
+    chosen.push(row)
+  }
+
+  proof rows_make_a_run(chosen, rows, rows.photos.size)
+  proof lone_layout_is_the_only_one(rows, cuts_of(chosen))
+  proof lone_rows_have_no_height(rows, cuts_of(chosen))
+  [Layout { rows: chosen, spread: Fraction.zero() }]
 }
 
 // A height's index in `Ranking.heights`. Ranks compare just as their heights do, and much faster.

@@ -30,20 +30,45 @@ pub fn budget_for(photos: [Photo], screen: Screen) -> Budget? {
   var fewest_from = List<Size?>.filled(photos.size + 1, none)
   fewest_from[photos.size] = 0
   for start in reverse 0..photos.size {
-    if not may_break(photos, start) { continue }
-    var fewest: Size? = none
-    for row in candidates(photos, screen, start) {
-      rest = fewest_from[row.end] else continue
-      if fault(photos, screen, row) is not none { continue }
-      total = rest + Int(row.is_fallback(photos, screen))
-      fewest = min(total, fewest else total)
+    invariant fewest_from.size == photos.size + 1
+    invariant every later in start..=photos.size {
+      fewest_from[later] == fewest_fallbacks(photos, screen, later, photos.size)
     }
 
-    fewest_from[start] = fewest
+    fewest_from[start] = fewest_at(photos, screen, start, fewest_from)
   }
 
   if fewest_from[0] is none { return none }
   Budget { fewest_from }
+}
+
+// The fewest fallback rows from `start` on, given those from each later position.
+fn fewest_at(photos: [Photo], screen: Screen, start: Size, fewest_from: [Size?]) -> Size? {
+  require start < photos.size, fewest_from.size == photos.size + 1
+  proved require every later in start + 1..=photos.size {
+    fewest_from[later] == fewest_fallbacks(photos, screen, later, photos.size)
+  }
+
+  claim result == fewest_fallbacks(photos, screen, start, photos.size)
+
+  if not may_break(photos, start) {
+    proof validity.refused_rows_save_nothing(photos, screen, start, start, photos.size)
+    return none
+  }
+
+  tried = candidates(photos, screen, start)
+  var fewest: Size? = none
+  for at, row in tried {
+    invariant fewest == fewest_fallbacks(photos, screen, start, start + at)
+
+    rest = fewest_from[row.end] else continue
+    if fault(photos, screen, row) is not none { continue }
+    total = rest + Int(row.is_fallback(photos, screen))
+    fewest = min(total, fewest else total)
+  }
+
+  proof validity.refused_rows_save_nothing(photos, screen, start, start + tried.size, photos.size)
+  fewest
 }
 
 pub fn Budget.total(self) -> Size { @fewest_from[0] else panic("a budget is for a layout") }

@@ -125,7 +125,7 @@ fn parse_photo(name: Str, size: Str) -> Photo {
 // Whether the words are names of a screen's options, each followed by a value.
 fn are_options(words: [Text]) -> Bool {
   words.size % 2 == 0
-    and every at in 0..words.size by 2 { words[at] is "gap" | "alone" | "fallback" }
+    and every at in 0..words.size / 2 { words[2 * at] is "gap" | "alone" | "fallback" }
 }
 
 fn parse_screen(width: Str, heights: Str, options: [Text]) -> Screen {
@@ -154,8 +154,12 @@ fn parse_screen(width: Str, heights: Str, options: [Text]) -> Screen {
 
 // Returns the value of the option with this name, if it's given.
 fn option(options: [Text], name: Str) -> Str? {
+  claim if succeeds { is_value_of(options, name, options.size / 2, result) }
+
   var value: Str? = none
   for at in 0..options.size / 2 {
+    invariant is_value_of(options, name, at, value)
+
     if options[2 * at] != name { continue }
     if value is not none { fail BadLine { message: "{name} is given twice" } }
     value = options[2 * at + 1]

@@ -5,7 +5,10 @@ import ./blocked { Stretch }
 import ./evenness { Layout, cuts_of, cuts_of_each, lays_out }
 import ./gallery { Heights, Photo, Screen }
 import ./layouts
-import ./rows { Fault, Row, Rows, candidates, fault, height_has_true_sign, height_is_written_truly }
+import ./rows {
+  Fault, Row, Rows, candidates, fault, height_has_true_sign, height_is_written_truly,
+  stays_too_short,
+}
 import ./ratio
 import ./validity { all_layouts, row_height, spread_of }
 
@@ -225,7 +228,16 @@ fn refusals(rows: Rows, dead_end: Size) -> List<Refusal> {
     }
 
     // Only a lone row is followed by another when it's too short. That may explain the rest too.
-    if found.last()?.reason == :too_short and row.is_short(rows.photos, rows.screen) { break }
+    if found.last()?.reason == :too_short and row.is_short(rows.photos, rows.screen) {
+      prove every end in row.end..=rows.photos.size {
+        validity.is_too_short(rows.photos, rows.screen, dead_end, end)
+      } by {
+        stays_too_short(rows.photos, rows.screen, dead_end, row.end, end)
+      }
+
+      break
+    }
+
     reason = fault(rows.photos, rows.screen, row) else panic("an allowed row starts at a dead end")
     if found.last()?.reason != reason {
       found.push(Refusal { row, reason })

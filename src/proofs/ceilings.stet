@@ -149,7 +149,9 @@ proof fn ceilings_admit(
   row = min(count, cuts.size - 1)
   index = index_of(rows, cuts[row - 1], cuts[row])
   rank_is_stored(ranking, rows, cuts[row - 1], index)
-  if count < cuts.size {
+  if count == cuts.size {
+    extremes_are_true(ranking, rows, cuts)
+  } else {
     ceilings_admit(ranking, rows, group, ceilings, cuts, count + 1)
     needs = group.needs_left(ranking, cuts[..count])
     ranked = ranking.starting_at[cuts[count - 1]][index]

@@ -14,3 +14,21 @@ pub spec fn fewest_fallbacks(photos: [Photo], screen: Screen, start: Int, limit:
   total = rest + Int(is_fallback_row(photos, screen, start, limit))
   min(total, earlier else total)
 }
+
+pub proof fn refused_rows_save_nothing(
+  photos: [Photo],
+  screen: Screen,
+  start: Int,
+  low: Int,
+  high: Int,
+) {
+  require low <= high,
+    every end in low + 1..=high { not is_allowed_row(photos, screen, start, end) }
+  decreases high - low
+  claim fewest_fallbacks(photos, screen, start, high)
+    == fewest_fallbacks(photos, screen, start, low)
+
+  if low < high {
+    refused_rows_save_nothing(photos, screen, start, low, high - 1)
+  }
+}

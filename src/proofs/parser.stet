@@ -20,6 +20,16 @@ spec fn Line.is_given_by(self, words: [Text]) -> Bool {
   }
 }
 
+// Whether the value follows this name wherever the first `count` options have it, and is none if
+// they don't.
+spec fn is_value_of(options: [Text], name: Str, count: Int, value: Str?) -> Bool {
+  2 * count <= options.size
+    and (value is none or any at in 0..count { options[2 * at] == name })
+    and every at in 0..count {
+      if options[2 * at] == name { value is some(given) and given == options[2 * at + 1] }
+    }
+}
+
 spec fn Rule.isolates(self, name: Str) -> Bool { self is :alone(named) and named == name }
 
 spec fn Rule.joins(self, a: Str, b: Str) -> Bool {

@@ -50,15 +50,36 @@ spec fn Ranking.has_the_rest(self, rows: Rows, queue: [Bounded], listed: [List<I
   }
 }
 
+// Whether some photo's row counts in the spread, however the gallery is laid out.
+spec fn has_counted_photo(rows: Rows) -> Bool {
+  any photo in rows.photos { rows.screen.alone is none or not photo.is_alone }
+}
+
+proof fn photo_is_counted(rows: Rows, cuts: [Int], end: Int, at: Int) {
+  require validity.is_run(rows.photos, rows.screen, cuts, 0, end), 0 <= at < end <= rows.photos.size
+  decreases cuts.size
+  claim has_counted_row(rows.photos, rows.screen, cuts)
+    or (rows.screen.alone is not none and rows.photos[at].is_alone)
+
+  start = cuts[cuts.size - 2]
+  if at < start { photo_is_counted(rows, cuts[..cuts.size - 1], start, at) }
+}
+
 proof fn extremes_are_true(ranking: Ranking, rows: Rows, cuts: [Int]) {
-  require ranking.ranks(rows), cuts.size >= 2
+  require ranking.ranks(rows)
   require every i in 1..cuts.size { is_valid_row(rows.photos, rows.screen, cuts[i - 1], cuts[i]) }
   decreases cuts.size
-  claim ranking.has_height(ranking.top(cuts), tallest_height(rows.photos, rows.screen, cuts))
-  claim ranking.has_height(ranking.bottom(cuts), shortest_height(rows.photos, rows.screen, cuts))
+  claim ranking.has_rank(cuts) == has_counted_row(rows.photos, rows.screen, cuts)
+  claim if ranking.has_rank(cuts) {
+    ranking.has_height(ranking.top(cuts), tallest_height(rows.photos, rows.screen, cuts))
+  }
 
+  claim if ranking.has_rank(cuts) {
+    ranking.has_height(ranking.bottom(cuts), shortest_height(rows.photos, rows.screen, cuts))
+  }
+
+  if cuts.size < 2 { return }
   rank_is_true(ranking, rows, cuts[cuts.size - 2], cuts[cuts.size - 1])
-  if cuts.size == 2 { return }
   rest = cuts[..cuts.size - 1]
   extremes_are_true(ranking, rows, rest)
   if ranking.has_rank(rest)
@@ -68,17 +89,24 @@ proof fn extremes_are_true(ranking: Ranking, rows: Rows, cuts: [Int]) {
 }
 
 proof fn layout_is_ranked(ranking: Ranking, rows: Rows, cuts: List<Int>) {
-  require ranking.ranks(rows), rows.photos.size > 0, all_layouts(rows.photos, rows.screen).has(cuts)
-  claim cuts.size >= 2
+  require ranking.ranks(rows),
+    has_counted_photo(rows),
+    all_layouts(rows.photos, rows.screen).has(cuts)
+  claim ranking.has_rank(cuts)
   claim ranking.has_height(ranking.top(cuts), tallest_height(rows.photos, rows.screen, cuts))
   claim ranking.has_height(ranking.bottom(cuts), shortest_height(rows.photos, rows.screen, cuts))
 
   validity.all_layouts_is_exact(rows.photos, rows.screen, cuts)
   extremes_are_true(ranking, rows, cuts)
+  prove every at in 0..rows.photos.size {
+    ranking.has_rank(cuts) or (rows.screen.alone is not none and rows.photos[at].is_alone)
+  } by {
+    photo_is_counted(rows, cuts, rows.photos.size, at)
+  }
 }
 
 proof fn search_starts(ranking: Ranking, rows: Rows, group: Group, queue: [Bounded]) {
-  require ranking.ranks(rows), rows.photos.size > 0, ranking.adds(rows, [], group, queue)
+  require ranking.ranks(rows), has_counted_photo(rows), ranking.adds(rows, [], group, queue)
   require group.shortest_from == 0,
     group.shortest_to == ranking.heights.size - 1,
     group.tallest_from == 0
@@ -92,7 +120,7 @@ proof fn search_starts(ranking: Ranking, rows: Rows, group: Group, queue: [Bound
 // Whether the group's layouts all have the same shortest height, so that its bound is exact.
 spec fn Goal.is_exact(self) -> Bool {
   @ranking.ranks(@rows)
-    and @rows.photos.size > 0
+    and has_counted_photo(@rows)
     and @best.is_sound(@ranking, @rows)
     and @best.group.shortest_from >= @best.group.shortest_to
 }
@@ -142,7 +170,9 @@ proof fn bound_is_at_most_its_spread(
   bounded: Bounded,
   cuts: List<Int>,
 ) {
-  require ranking.ranks(rows), rows.photos.size > 0, all_layouts(rows.photos, rows.screen).has(cuts)
+  require ranking.ranks(rows),
+    has_counted_photo(rows),
+    all_layouts(rows.photos, rows.screen).has(cuts)
   require bounded.is_sound(ranking, rows), bounded.group.has(ranking, cuts)
   claim bounded.spread.exact().is_at_most(spread_of(rows.photos, rows.screen, cuts))
 
@@ -172,7 +202,7 @@ proof fn compare_by_ranks(ranking: Ranking, rows: Rows, a: List<Int>, b: List<In
   spec screen = rows.screen
 
   require ranking.ranks(rows),
-    photos.size > 0,
+    has_counted_photo(rows),
     all_layouts(photos, screen).has(a),
     all_layouts(photos, screen).has(b)
 
