@@ -147,6 +147,67 @@ pub proof fn all_layouts_is_exact(photos: [Photo], screen: Screen, cuts: List<In
   listed_once(photos, screen, 0, photos.size, cuts)
 }
 
+// Whether `cuts` lays out the photos from `start` on, with any number of fallback rows.
+pub spec fn is_allowed_from(photos: [Photo], screen: Screen, cuts: [Int], start: Int) -> Bool {
+  cuts.size >= 1
+    and cuts[0] == start
+    and cuts[cuts.size - 1] == photos.size
+    and every i in 1..cuts.size { is_allowed_row(photos, screen, cuts[i - 1], cuts[i]) }
+}
+
+pub spec fn fallback_count(photos: [Photo], screen: Screen, cuts: [Int]) -> Int {
+  claim result >= 0
+
+  if cuts.size < 2 { return 0 }
+  Int(is_fallback_row(photos, screen, cuts[0], cuts[1])) + fallback_count(photos, screen, cuts[1..])
+}
+
+// The valid layouts are just the allowed ones than which no other has fewer fallback rows, and the
+// number that's said to be needed is theirs.
+pub proof fn layouts_have_fewest_fallbacks(photos: [Photo], screen: Screen, cuts: [Int]) {
+  require photos.size < Size.max_items()
+  claim is_layout(photos, screen, cuts)
+    == (is_allowed_from(photos, screen, cuts, 0) and every other: List<Int> {
+      if is_allowed_from(photos, screen, other, 0) {
+        fallback_count(photos, screen, cuts) <= fallback_count(photos, screen, other)
+      }
+    })
+
+  claim if is_layout(photos, screen, cuts) and screen.fallback is not none {
+    fallbacks_needed(photos, screen) == fallback_count(photos, screen, cuts)
+  }
+
+  valid_just_with_fewest(photos, screen, cuts, 0)
+  if not is_allowed_from(photos, screen, cuts, 0) { return }
+  fewest_is_reached(photos, screen, 0)
+  valid_just_with_fewest(photos, screen, route(photos, screen, 0, photos.size), 0)
+  prove every other: List<Int> {
+    if is_layout(photos, screen, cuts) and is_allowed_from(photos, screen, other, 0) {
+      fallback_count(photos, screen, cuts) <= fallback_count(photos, screen, other)
+    }
+  } by {
+    valid_just_with_fewest(photos, screen, other, 0)
+  }
+}
+
+// A screen only has no layout if no number of fallback rows gives one. Then every allowed row is
+// valid, so what's blamed doesn't depend on that number either.
+pub proof fn blame_allows_any_fallbacks(
+  photos: [Photo],
+  screen: Screen,
+  cuts: [Int],
+  start: Int,
+  end: Int,
+) {
+  require not has_layout(photos, screen)
+  claim not is_allowed_from(photos, screen, cuts, 0)
+  claim is_valid_row(photos, screen, start, end) == is_allowed_row(photos, screen, start, end)
+
+  layout_connects_the_ends(photos, screen)
+  valid_just_with_fewest(photos, screen, cuts, 0)
+  fewest_is_reached(photos, screen, 0)
+}
+
 pub spec fn is_in_every_layout(photos: [Photo], screen: Screen, position: Int) -> Bool {
   every cuts: List<Int> {
     if is_layout(photos, screen, cuts) { cuts.has(position) }

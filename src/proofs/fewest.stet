@@ -5,6 +5,8 @@ part of validity
 // first ends at `limit` or before it.
 pub spec fn fewest_fallbacks(photos: [Photo], screen: Screen, start: Int, limit: Int) -> Int? {
   decreases (photos.size - start, limit - start)
+  claim if result is some(count) { count >= 0 }
+  claim if result is some(count) and screen.fallback is none { count == 0 }
 
   if start == photos.size { return 0 }
   if limit <= start or start > photos.size { return none }
@@ -30,5 +32,80 @@ pub proof fn refused_rows_save_nothing(
 
   if low < high {
     refused_rows_save_nothing(photos, screen, start, low, high - 1)
+  }
+}
+
+// The fewest fallback rows from `start` on, if the row `start..end` is allowed and comes first.
+spec fn fewest_through(photos: [Photo], screen: Screen, start: Int, end: Int) -> Int? {
+  if not is_allowed_row(photos, screen, start, end) { return none }
+  rest = fewest_fallbacks(photos, screen, end, photos.size) else return none
+  rest + Int(is_fallback_row(photos, screen, start, end))
+}
+
+proof fn no_row_saves_more(photos: [Photo], screen: Screen, start: Int, end: Int, limit: Int) {
+  require end <= limit
+  decreases limit - end
+  claim if fewest_through(photos, screen, start, end) is some(total) {
+    fewest_fallbacks(photos, screen, start, limit) is some(fewest) and fewest <= total
+  }
+
+  if end < limit { no_row_saves_more(photos, screen, start, end, limit - 1) }
+}
+
+// Where a first row that gives the fewest ends.
+spec fn best_end(photos: [Photo], screen: Screen, start: Int, limit: Int) -> Int {
+  decreases limit - start
+  claim if start < photos.size {
+    fewest_through(photos, screen, start, result) == fewest_fallbacks(photos, screen, start, limit)
+  }
+
+  if limit <= start { return start }
+  if fewest_through(photos, screen, start, limit)
+      == fewest_fallbacks(photos, screen, start, limit) {
+    return limit
+  }
+
+  best_end(photos, screen, start, limit - 1)
+}
+
+proof fn fewest_is_reached(photos: [Photo], screen: Screen, start: Int) {
+  decreases photos.size - start
+  claim if fewest_fallbacks(photos, screen, start, photos.size) is not none {
+    connects(photos, screen, start, photos.size)
+  }
+
+  if start < photos.size and fewest_fallbacks(photos, screen, start, photos.size) is not none {
+    end = best_end(photos, screen, start, photos.size)
+    prove is_valid_row(photos, screen, start, end)
+    fewest_is_reached(photos, screen, end)
+  }
+}
+
+proof fn valid_just_with_fewest(photos: [Photo], screen: Screen, cuts: [Int], start: Int) {
+  spec fewest = fewest_fallbacks(photos, screen, start, photos.size)
+
+  decreases cuts.size
+
+  claim if is_run(photos, screen, cuts, start, photos.size) {
+    is_allowed_from(photos, screen, cuts, start)
+  }
+
+  claim if is_allowed_from(photos, screen, cuts, start) {
+    fewest is some(count) and count <= fallback_count(photos, screen, cuts)
+  }
+
+  claim if is_allowed_from(photos, screen, cuts, start)
+      and fewest_fallbacks(photos, screen, 0, photos.size) is not none {
+    is_run(photos, screen, cuts, start, photos.size)
+      == (fewest == fallback_count(photos, screen, cuts))
+  }
+
+  if cuts.size >= 2 and is_allowed_from(photos, screen, cuts, start) {
+    prove is_allowed_from(photos, screen, cuts[1..], cuts[1])
+    valid_just_with_fewest(photos, screen, cuts[1..], cuts[1])
+    no_row_saves_more(photos, screen, start, cuts[1], photos.size)
+    prove is_run(photos, screen, cuts, start, photos.size)
+      == (is_valid_row(photos, screen, start, cuts[1])
+        and is_run(photos, screen, cuts[1..], cuts[1], photos.size))
   }
 }
