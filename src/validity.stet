@@ -3,7 +3,7 @@
 import ./gallery { Heights, Photo, Screen }
 import ./ratio { Ratio }
 
-part proofs/fewest, proofs/validity
+part proofs/fewest, proofs/unneeded_fallback, proofs/validity
 
 // A height at which each of the photos `start..end` has a whole width: the product of their
 // heights.
@@ -339,3 +339,26 @@ pub spec fn skips_none_more_even(photos: [Photo], screen: Screen, listed: [List<
     }
   }
 }
+
+// If a screen has a layout without its fallback range, that range changes neither the count, nor
+// the unavoidable breaks, nor which layouts come first, and in what order.
+pub proof fn unneeded_fallback_changes_nothing(
+  photos: [Photo],
+  screen: Screen,
+  listed: [List<Int>],
+) {
+  spec without = without_fallback(screen)
+
+  require screen.fallback_includes_rows(), has_layout(photos, without)
+
+  claim all_layouts(photos, screen).size == all_layouts(photos, without).size
+  claim unavoidable_positions(photos, screen, photos.size)
+    == unavoidable_positions(photos, without, photos.size)
+  claim are_the_first(photos, screen, listed) == are_the_first(photos, without, listed)
+
+  same_count(photos, screen)
+  same_breaks(photos, screen)
+  same_order(photos, screen, listed)
+}
+
+pub spec fn without_fallback(screen: Screen) -> Screen { Screen { ..screen, fallback: none } }
