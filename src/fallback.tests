@@ -1,3 +1,4 @@
+import tasks
 import ./gallery { Heights }
 import ./model { Sample, samples, screen_600, squares }
 import ./report
@@ -36,6 +37,16 @@ test "the number of fallback rows has no commas" {
   var photos = squares(1200)
   for edit photo in photos { photo.is_alone = true }
   expect report.for_screen(photos, threes(), 0).text.lines()[1] == "  Fallback rows needed: 1200"
+}
+
+test "a wide fallback range takes little time or memory for 10,000 photos" {
+  var photos = squares(10_000)
+  photos[5000].is_alone = true
+  alone = Heights { min: 600, max: 600 }
+  screen = Screen { ..threes(), alone, fallback: Heights { min: 20, max: 600 } }
+  limits = tasks.Limits { cpu: :total(5s), memory: 40 << 20 }
+  found = tasks.isolated(limits: limits, () => report.for_screen(photos, screen, 3))
+  expect found.text.lines()[1] == "  Fallback rows needed: 2"
 }
 
 // The report's count, and its lines after the heading.

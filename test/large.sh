@@ -12,7 +12,7 @@ cropped_photos() {
 # Checks that the most even layout of the file gallery names each of its photos once, in order.
 expect_whole_layout() {
   "$PROGRAM" --top 1 gallery > out
-  sed -n 's/.* px  //p' out | tr ' ' '\n' > shown
+  sed -n 's/  (.*)$//; s/.* px  //p' out | tr ' ' '\n' > shown
   awk '$1 == "photo" { print $2 }' gallery | cmp - shown
 }
 
@@ -34,3 +34,13 @@ code=0
 "$PROGRAM" gallery > out || code=$?
 [ "$code" = 1 ]
 [ "$(grep 'No valid rows' out)" = "  No valid rows can cover p12345 (photo 12345)" ]
+
+echo "lone and fallback rows among many photos"
+{
+  echo "screen 1440 rows 290-310 gap 8 alone 400-2200 fallback 100-2200"
+  cropped_photos 10000
+  awk 'BEGIN { for (i = 50; i <= 10000; i += 100) printf "alone p%d\npair p%d p%d\n", i, i + 7, i + 8 }'
+} > gallery
+expect_whole_layout
+[ "$(grep -c '(alone)$' out)" = 100 ]
+grep -qx "  Fallback rows needed: $(grep -c '(fallback)$' out)" out
