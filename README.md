@@ -43,7 +43,7 @@ with 141.
 
 | Line | Meaning |
 |-|-|
-| `screen 1200 rows 200-420 gap 8` | A page 1200 px wide, whose rows may be 200 to 420 px high, with 8 px between neighbors. The gap is optional. |
+| `screen 1200 rows 200-420 gap 8` | A page 1200 px wide, whose rows may be 200 to 420 px high, with 8 px between neighbors. The gap is optional, and so are `alone` and `fallback`, below. |
 | `photo dunes 6000x4000` | The next photo's name, width and height. Only its shape matters, so `3x2` would do. |
 | `pair low-tide high-tide` | These two neighbors share a row. |
 | `alone bay` | This photo has a row to itself. |
@@ -51,31 +51,77 @@ with 141.
 Numbers are whole pixels. `#` starts a comment. Quote a name that has spaces, quotes or backslashes
 as you would in a shell.
 
+### Lone rows and fallback rows
+
+    screen 1440 rows 240-420 gap 8 alone 400-1000 fallback 180-620
+
+After `rows`, any of `gap`, `alone` and `fallback` may follow, in any order and each once at most.
+Every range includes both its ends.
+
+**`alone`** gives the row of a photo that's marked alone its own limits, in place of all the others.
+That row is shown with `(alone)`, and is left out of the spread. Without this option, it's a row like
+any other.
+
+**`fallback`** lets any other row be outside `rows`, if it's within this range, which has to include
+the whole of `rows`. Such a row is shown with `(fallback)`, and counts in the spread. The valid
+layouts are just those with the fewest fallback rows that the gallery can manage, so the count, the
+unavoidable breaks and the most even layouts are all about those. A screen that needs some still has
+a layout, for the exit code. With no layout even so, a row is too tall or too short by this range.
+
+With `screen 390 rows 130-400 gap 4 alone 100-600 fallback 120-500`, the second report above begins:
+
+```
+Screen 390 px (rows 130-400 px, gap 4 px, alone 100-600 px, fallback 120-500 px): 4 layouts
+  Fallback rows needed: 1
+  Unavoidable breaks:
+    between 'old pier' and bay
+    between bay and low-tide
+    between high-tide and shell
+    between boats and dusk
+  Most even layouts:
+    1. 7 rows, spread 163.83 px
+          260 px  dunes
+       178.15 px  gull 'old pier'
+          130 px  bay  (alone)
+       128.67 px  low-tide high-tide  (fallback)
+       231.60 px  shell lighthouse
+       292.50 px  boats
+       219.38 px  dusk
+```
+
 ## What's proved
 
 These hold for every gallery and every screen. The numbers are those of the rules in NOTES.md.
 
 **Reading the file** (src/file_meaning.stet has the definitions). If a file is accepted, its photos
-and screens are the ones that its lines give, in order and with their numbers. A photo is alone, or
-is paired with the next, exactly when some line says so.
+and screens are the ones that its lines give, in order and with their numbers and options, and each
+fallback range includes its `rows`. A photo is alone, or is paired with the next, exactly when some
+line says so.
 
 **The answers** (src/validity.stet).
 1. Each layout that's listed has every photo once, in order.
-2. A row is accepted exactly when its true height is within the limits or on one, it splits no pair,
-   and it puts nothing beside a photo that needs a row alone.
+2. A row is allowed exactly when its true height is within its limits or on one, it splits no pair,
+   and it puts nothing beside a photo that needs a row alone. Its limits are `alone` where that
+   applies, or else `fallback`, or else `rows`.
 3. The count is the number of different valid layouts.
 4. Where there's a layout, a break is called unavoidable if and only if every valid layout has it.
 5. As many layouts are listed as were asked for and exist. They're valid and all different, the most
-   even come first, and none that's left out is more even. Ties go as NOTES.md says.
-6. Something is blamed if and only if there's no layout. Of the stretches that split no pair, the
-   blamed ones are exactly those that no run of valid rows covers, and that have no shorter such
-   stretch inside them. No valid row starts where the report says so, and that's as far into the
-   stretch as rows can get. Each reason is true of its row, and every row from there, however long,
-   fails for one of the reasons that are given.
+   even come first, and none that's left out is more even. Ties go as NOTES.md says. On a screen with
+   `alone`, lone rows count in neither the spread nor the tie on taller rows.
+6. Something is blamed if and only if there's no layout, with any number of fallback rows. Of the
+   stretches that split no pair, the blamed ones are exactly those that no run of allowed rows
+   covers, and that have no shorter such stretch inside them. No allowed row starts where the report
+   says so, and that's as far into the stretch as rows can get. Each reason is true of its row, and
+   every row from there, however long, fails for one of the reasons that are given.
+7. A layout is valid if and only if its rows are all allowed, and no other such layout has fewer
+   fallback rows. The number that's said to be needed is the number that each valid layout has.
+8. If a screen has a layout without `fallback`, adding it changes neither the count, nor the
+   unavoidable breaks, nor which layouts come first and in what order.
 
-**The report** (src/wording.stet). Its text has just that count, those breaks, layouts, stretches and
-reasons. Each height and spread is the true one, rounded as NOTES.md says. Unless writing fails,
-every screen's report is printed, in order.
+**The report** (src/wording.stet). Its text has just that count, that number of fallback rows, and
+those breaks, layouts, stretches and reasons. Each height and spread is the true one, rounded as
+NOTES.md says, and just the lone and fallback rows are marked so. Unless writing fails, every screen's
+report is printed, in order.
 
 The proofs are about runs that finish. It isn't proved that the program always finishes without a
 panic. They rely on the claims of Stet's own libraries, such as its sort and its big integers.
@@ -89,10 +135,10 @@ panic. They rely on the claims of Stet's own libraries, such as its sort and its
 - The command line, handing the file and `--top` on to the proved parts, and the exit codes 0, 1
   and 2.
 
-For those, drawn files of up to 12 photos and 4 screens, with chained, repeated and shuffled rules,
-go through the whole command. All that it prints, and its exit code, are compared with a model that
-tries every way of cutting a gallery. Single reports are compared with it for up to 30 photos, with
-sides and screens of up to 2^63 - 1 px.
+For those, drawn files of up to 12 photos and 4 screens, with chained, repeated and shuffled rules
+and with options in any order, go through the whole command. All that it prints, and its exit code,
+are compared with a model that tries every way of cutting a gallery. Single reports are compared with
+it for up to 30 photos, with sides and screens of up to 2^63 - 1 px.
 
 That a file with a mistake is refused, such as one with a pair that isn't side by side, is tested by
 examples, with each message. A script tests exit code 3, by writing to a full device. Time and
@@ -108,6 +154,11 @@ fraction checks that its two numbers take less than 8 TB, which the proof of sor
 There's no limit on the number of photos. With ordinary row heights, 10,000 take about 0.2 s for
 each screen, and 100,000 about 3 s and 230 MB. The cost also grows with how many photos a row may
 hold, so 1,000 differently cropped photos whose rows may be of any length take about 3 s and 600 MB.
+
+With `alone` and `fallback`, 10,000 photos take about 0.1 s, or 0.6 s if the fallback range lets a
+row hold 60 of them. Every row in that range is measured, even if none is needed, so one that goes
+down to 1 px with no gap takes about 10 s, unless lone photos cut the rows short. If there's no layout
+even so, all those rows are kept in memory, as they would be with such a `rows` range.
 
 A screen's report is built in memory before it's printed, so a `--top` in the millions can use up
 all of it. `--top 0` shows how many layouts there are.

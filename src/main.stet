@@ -16,6 +16,12 @@ import ./validity { has_layout }
 //   pair dunes pier
 //   alone panorama
 //
+// After its rows, a screen may have any of these, in any order:
+//
+//   gap 8: the space between neighbors in a row
+//   alone 400-1000: the heights for a lone photo's row, which is then left out of the spread
+//   fallback 120-620: a range that includes the rows range, and is used for as few rows as possible
+//
 // Exits with 1 if some screen has no layout, and with 2 if the gallery can't be read.
 data Options {
   gallery: cli.FileOrDash,  // the gallery file, or - for standard input

@@ -36,3 +36,5 @@ fi
 
 expect_exit 0 "$PROGRAM" --help
 expect_text out usage
+expect_text out 'alone 400-1000'
+expect_text out 'fallback 120-620'
