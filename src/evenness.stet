@@ -83,9 +83,7 @@ pub fn most_even(rows: Rows, wanted: Int) -> List<Layout> {
 
   if wanted <= 0 { return [] }
   if rows.screen.alone is not none and rows.photos.all(photo => photo.is_alone) {
-    only = all_lone_layouts(rows)
-    proof only_layout_comes_first(rows, cuts_of_each(only))
-    return only
+    return all_lone_layouts(rows)
   }
 
   ranking = Ranking(rows)
@@ -141,8 +139,6 @@ fn all_lone_layouts(rows: Rows) -> List<Layout> {
 
   var chosen = List<Row>()
   for at, list in rows.starting_at {
-    invariant lays_out(chosen, rows, at)
-
     proof lone_row_comes_next(rows, chosen, at)
     row = list.first() else return []
     chosen.push(row)

@@ -30,7 +30,7 @@ pub fn budget_for(photos: [Photo], screen: Screen) -> Budget? {
   var fewest_from = List<Size?>.filled(photos.size + 1, none)
   fewest_from[photos.size] = 0
   for start in reverse 0..photos.size {
-    invariant fewest_from.size == photos.size + 1
+    // Each position's answer rests on those after it.
     invariant every later in start..=photos.size {
       fewest_from[later] == fewest_fallbacks(photos, screen, later, photos.size)
     }

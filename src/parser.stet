@@ -158,8 +158,6 @@ fn option(options: [Text], name: Str) -> Str? {
 
   var value: Str? = none
   for at in 0..options.size / 2 {
-    invariant is_value_of(options, name, at, value)
-
     if options[2 * at] != name { continue }
     if value is not none { fail BadLine { message: "{name} is given twice" } }
     value = options[2 * at + 1]

@@ -181,7 +181,6 @@ pub fn fault(photos: [Photo], screen: Screen, row: Row) -> Fault? {
       result is some(found) and found.is_true_of(photos, screen, row.start, end)
     }
   } by {
-    limits_compare_truly(row, photos, screen)
     stays_too_short(photos, screen, row.start, row.end, end)
   }
 

@@ -79,7 +79,6 @@ proof fn reach_is_a_dead_end(rows: Rows, start: Int) {
     }
   } by {
     validity.connects_by_last_row(rows.photos, rows.screen, from, reach)
-    validity.connects_by_last_row(rows.photos, rows.screen, from, end)
   }
 }
 

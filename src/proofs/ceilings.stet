@@ -148,7 +148,6 @@ proof fn ceilings_admit(
 
   row = min(count, cuts.size - 1)
   index = index_of(rows, cuts[row - 1], cuts[row])
-  rank_is_stored(ranking, rows, cuts[row - 1], index)
   if count == cuts.size {
     extremes_are_true(ranking, rows, cuts)
   } else {

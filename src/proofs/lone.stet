@@ -28,9 +28,7 @@ proof fn lone_row_comes_next(rows: Rows, chosen: [Row], at: Int) {
   }
 
   if rows.starting_at[at].first() is some(row) {
-    unfold is_valid_row(rows.photos, rows.screen, at, row.end)
     unfold validity.is_allowed_row(rows.photos, rows.screen, at, row.end)
-    prove row.end == at + 1
   } else if all.first() is some(cuts) {
     validity.all_layouts_is_exact(rows.photos, rows.screen, cuts)
     lone_cuts_are_everywhere(rows, cuts)
@@ -45,8 +43,6 @@ proof fn lone_layout_is_the_only_one(rows: Rows, only: List<Int>) {
 
   claim all == [only]
 
-  validity.all_layouts_is_exact(rows.photos, rows.screen, only)
-  lone_cuts_are_everywhere(rows, only)
   prove every cuts in all { cuts == only } by {
     validity.all_layouts_is_exact(rows.photos, rows.screen, cuts)
     lone_cuts_are_everywhere(rows, cuts)
@@ -61,12 +57,4 @@ proof fn lone_rows_have_no_height(rows: Rows, cuts: [Int]) {
   claim shortest_height(rows.photos, rows.screen, cuts) == Ratio { above: 0, below: 1 }
 
   if cuts.size >= 2 { lone_rows_have_no_height(rows, cuts[..cuts.size - 1]) }
-}
-
-proof fn only_layout_comes_first(rows: Rows, listed: [List<Int>]) {
-  require listed == all_layouts(rows.photos, rows.screen), listed.size <= 1
-  claim are_the_first(rows.photos, rows.screen, listed)
-  claim skips_none_more_even(rows.photos, rows.screen, listed)
-
-  unfold are_the_first(rows.photos, rows.screen, listed) 2
 }

@@ -24,12 +24,6 @@ proof fn same_runs(photos: [Photo], screen: Screen, cuts: [Int], start: Int) {
   if cuts.size >= 2 and cuts[0] == start {
     same_rows(photos, screen, start, cuts[1])
     same_runs(photos, screen, cuts[1..], cuts[1])
-    prove is_run(photos, without, cuts, start, photos.size)
-      == (is_valid_row(photos, without, start, cuts[1])
-        and is_run(photos, without, cuts[1..], cuts[1], photos.size))
-    prove is_allowed_from(photos, screen, cuts, start)
-      == (is_allowed_row(photos, screen, start, cuts[1])
-        and is_allowed_from(photos, screen, cuts[1..], cuts[1]))
   }
 }
 
@@ -47,10 +41,7 @@ proof fn same_layouts(photos: [Photo], screen: Screen, cuts: List<Int>) {
   same_runs(photos, screen, known, 0)
   valid_just_with_fewest(photos, screen, known, 0)
   prove fewest_fallbacks(photos, screen, 0, photos.size) == 0
-  same_runs(photos, screen, cuts, 0)
   valid_just_with_fewest(photos, screen, cuts, 0)
-  all_layouts_is_exact(photos, screen, cuts)
-  all_layouts_is_exact(photos, without, cuts)
 }
 
 proof fn same_count(photos: [Photo], screen: Screen) {
@@ -68,7 +59,6 @@ proof fn same_count(photos: [Photo], screen: Screen) {
 
   prove every cuts in all_without { all_without.count_of(cuts) <= 1 and all.has(cuts) } by {
     same_layouts(photos, screen, cuts)
-    all_layouts_is_exact(photos, screen, cuts)
   }
 
   pigeonhole(all, cuts => cuts, all_without)
@@ -89,40 +79,11 @@ proof fn same_breaks(photos: [Photo], screen: Screen) {
     same_layouts(photos, screen, cuts)
   }
 
-  prove every position in 0..photos.size {
-    is_in_every_layout(photos, screen, position) == is_in_every_layout(photos, without, position)
-  }
-
-  unfold unavoidable_positions(photos, screen, photos.size)
-  unfold unavoidable_positions(photos, without, photos.size)
   filter_same(
     range_list(0, photos.size),
     position => position > 0 and is_in_every_layout(photos, screen, position),
     position => position > 0 and is_in_every_layout(photos, without, position),
   )
-}
-
-proof fn same_heights(photos: [Photo], screen: Screen, cuts: [Int]) {
-  spec without = without_fallback(screen)
-
-  decreases cuts.size
-
-  claim has_counted_row(photos, screen, cuts) == has_counted_row(photos, without, cuts)
-  claim tallest_height(photos, screen, cuts) == tallest_height(photos, without, cuts)
-  claim shortest_height(photos, screen, cuts) == shortest_height(photos, without, cuts)
-
-  if cuts.size >= 2 {
-    (start, end) = (cuts[cuts.size - 2], cuts[cuts.size - 1])
-    prove row_height(photos, screen, start, end) == row_height(photos, without, start, end)
-    same_heights(photos, screen, cuts[..cuts.size - 1])
-  }
-}
-
-proof fn same_comparison(photos: [Photo], screen: Screen, a: [Int], b: [Int]) {
-  claim comes_before(photos, screen, a, b) == comes_before(photos, without_fallback(screen), a, b)
-
-  same_heights(photos, screen, a)
-  same_heights(photos, screen, b)
 }
 
 proof fn same_order(photos: [Photo], screen: Screen, listed: [List<Int>]) {
@@ -133,17 +94,13 @@ proof fn same_order(photos: [Photo], screen: Screen, listed: [List<Int>]) {
 
   claim are_the_first(photos, screen, listed) == are_the_first(photos, without, listed)
 
-  unfold are_the_first(photos, screen, listed)
-  unfold are_the_first(photos, without, listed)
   if listed.last() is some(last) {
     same_order(photos, screen, listed[..listed.size - 1])
-    same_layouts(photos, screen, last)
     prove every cuts in all_layouts(photos, screen) {
       all_layouts(photos, without).has(cuts)
         and comes_before(photos, screen, cuts, last) == comes_before(photos, without, cuts, last)
     } by {
       same_layouts(photos, screen, cuts)
-      same_comparison(photos, screen, cuts, last)
     }
 
     prove every cuts in all_layouts(photos, without) { all_layouts(photos, screen).has(cuts) } by {
