@@ -28,13 +28,11 @@
 - "Most even" is the least difference between the tallest row and the shortest, so a layout of one
   row is perfectly even. Of two layouts with the same spread, the one with taller rows comes first,
   and then the one that breaks earlier.
-- On a screen with `alone`, a lone photo's row counts in neither the spread nor the tie on taller
-  rows, and a layout with no other rows has spread 0. Without `alone`, it's a row like any other.
-- After `rows`, a screen may have `gap`, `alone` and `fallback`, in any order and each once at most.
-  The fallback range has to include the whole `rows` range. A heading gives them in that order, and
-  leaves out a gap of 0.
+- On a screen with `alone`, lone rows are left out of that tie on taller rows, as they are of the
+  spread. A layout with no other rows has spread 0.
+- A heading gives a screen's options in the order gap, alone, fallback, and leaves out a gap of 0.
 - A screen with `fallback` and a layout says how many fallback rows it needs, with no commas, even if
-  that's 0 and even with `--top 0`. Needing some doesn't change the exit code.
+  that's 0 and even with `--top 0`.
 - A pair with other photos between them could never be side by side, so the gallery is refused.
 - A pair can be named in either order, and pairs that share a photo all go in one row.
 - A photo that's both in a pair and alone isn't a mistake in the file. It's reported as a stretch
