@@ -1,9 +1,13 @@
 # Notes
 
 ## Open questions about the spec
-- **Is "too short" reason enough for a lone photo that misses the `alone` limits?** Taken as yes only
-  if every longer row from it is too short as well, as was always so before. Those rows have other
-  limits now, so one may be high enough. Then "wouldn't leave it alone" follows, to keep rule 6.
+- **May borrowing the fallback range reorder the layouts of a screen that doesn't need that range?**
+  Taken as no, since rule 8 forbids it. Say `screen 1200 rows 200-600` has a lone 4x1 and then four
+  squares. Its first layout has rows of 300 and 300 px, but with the lone row left out of the spread
+  it would be 300, 600 and 600. So just where the listed layouts or their order would change, they're
+  listed as they are without `fallback`: lone rows count in the spread and the tie, and have no mark.
+  Only those that are listed are compared, so a layout's spread and marks can depend on `--top`.
+  Typing `alone` always leaves lone rows out. If the answer is yes, rule 8 needs that exception.
 
 ## Rules that must always hold
 1. Every layout shows each of my photos once, in my order.
@@ -17,10 +21,14 @@
    fallback rows, and is no longer than it has to be. Its reasons rule out every row from where it's
    stuck. When there is a layout, nothing is blamed.
 7. The valid layouts are all of those that have only allowed rows, and the fewest fallback rows that
-   the whole gallery can manage on that screen. A fallback row is one that's outside `rows`, unless
-   the `alone` limits apply to it.
+   the whole gallery can manage on that screen. A fallback row is one that's outside `rows`, and
+   isn't a lone photo's.
 8. If a screen has a layout without `fallback`, adding it changes neither the count, nor the
    unavoidable breaks, nor the layouts and their order.
+9. The row of a photo that I marked alone is never counted or shown as a fallback row.
+10. On a screen with `fallback` and no `alone`, lone photos borrow the fallback range. That changes
+    neither the count, nor the unavoidable breaks, nor the exit code: they're what they would be if
+    a lone photo's row outside `rows` were a fallback row.
 
 ## Other rules that a user would notice
 - Each screen has its own layouts, and all of them keep the pairs together.
@@ -28,9 +36,9 @@
 - "Most even" is the least difference between the tallest row and the shortest, so a layout of one
   row is perfectly even. Of two layouts with the same spread, the one with taller rows comes first,
   and then the one that breaks earlier.
-- On a screen with `alone`, lone rows are left out of that tie on taller rows, as they are of the
-  spread. A layout with no other rows has spread 0.
-- A heading gives a screen's options in the order gap, alone, fallback, and leaves out a gap of 0.
+- On a screen with `alone` or `fallback`, lone rows are left out of that tie on taller rows whenever
+  they're left out of the spread. A layout with no other rows has spread 0.
+- A heading gives just the options typed, in the order gap, alone, fallback, and leaves out a gap of 0.
 - A screen with `fallback` and a layout says how many fallback rows it needs, with no commas, even if
   that's 0 and even with `--top 0`.
 - A pair with other photos between them could never be side by side, so the gallery is refused.
@@ -43,6 +51,8 @@
   up to the first row that no more photos could mend. Each row gets the first of these that applies:
   a photo isn't left alone, it's too short, it splits a pair, it's too tall. Of neighbors with the
   same reason, the closest miss is shown.
+- "Too short" is the only reason for a lone photo if every longer row from it is too short as well.
+  If one is high enough by its own limits, "wouldn't leave it alone" follows.
 - A screen with no layout has no unavoidable breaks, and the gallery's two ends aren't breaks.
 - A printed height without decimal places is exact. Others are rounded to two places: to the
   nearest with a half going up, or away from the limit that they miss.
