@@ -82,7 +82,7 @@ pub fn most_even(rows: Rows, wanted: Int) -> List<Layout> {
   claim are_the_first(rows.photos, rows.screen, cuts_of_each(result))
 
   if wanted <= 0 { return [] }
-  if rows.screen.alone is not none and rows.photos.all(photo => photo.is_alone) {
+  if rows.screen.has_lone_rows() and rows.photos.all(photo => photo.is_alone) {
     return all_lone_layouts(rows)
   }
 

@@ -34,9 +34,9 @@ test "only the layouts with the fewest fallback rows are counted" {
 }
 
 test "the number of fallback rows has no commas" {
-  var photos = squares(1200)
-  for edit photo in photos { photo.is_alone = true }
-  expect report.for_screen(photos, threes(), 0).text.lines()[1] == "  Fallback rows needed: 1200"
+  screen = Screen { ..screen_600(700, 700), fallback: Heights { min: 600, max: 700 } }
+  expect report.for_screen(squares(1200), screen, 0).text.lines()[1]
+    == "  Fallback rows needed: 1200"
 }
 
 test "a wide fallback range takes little time or memory for 10,000 photos" {
@@ -54,6 +54,11 @@ fn answers(photos: [Photo], screen: Screen) -> Text {
   report.for_screen(photos, screen, 50).text.cut_text("): ").1 else panic("there's a heading")
 }
 
+fn without_spreads(text: Str) -> Text {
+  text.lines().map(line => line.cut_text(", spread ").0).join("\n")
+}
+
+// Lone photos that borrow the range may still be marked, and be left out of the spread.
 test "a fallback range changes nothing for a screen that has a layout without it" (seed: u64) {
   for sample in samples(seed) {
     without = Screen { ..sample.screen, fallback: none }
@@ -61,8 +66,13 @@ test "a fallback range changes nothing for a screen that has a layout without it
       continue
     }
 
-    expect answers(sample.photos, sample.screen).replace("  Fallback rows needed: 0\n", "")
-      == answers(sample.photos, without)
+    found = answers(sample.photos, sample.screen).replace("  Fallback rows needed: 0\n", "")
+    expected = answers(sample.photos, without)
+    if sample.screen.alone is none and sample.photos.any(photo => photo.is_alone) {
+      expect without_spreads(found.replace("  (alone)", "")) == without_spreads(expected)
+    } else {
+      expect found == expected
+    }
   }
 }
 

@@ -22,6 +22,10 @@ pub data Screen {
   fallback: Heights? = none,  // How far any other row may go outside `rows`, if it has to.
 }
 
+// Whether a photo that needs a row alone has a *lone row*. Without `alone`, that row borrows the
+// fallback range as its limits.
+pub fn Screen.has_lone_rows(self) -> Bool { @alone is not none or @fallback is not none }
+
 pub spec fn Screen.fallback_includes_rows(self) -> Bool {
   if @fallback is some(range) { range.min <= @rows.min and @rows.max <= range.max }
 }

@@ -120,7 +120,7 @@ test "a lone row has its own limits, and is left out of the spread" with scenari
   expect_output("--top 4 -", gallery, 0, output)
 }
 
-test "a lone row is never a fallback row, unless the screen has no alone limits" with scenarios {
+test "a lone row is never a fallback row" with scenarios {
   gallery = """
     screen 600 rows 150-450 alone 500-900
     screen 1200 rows 300-450 alone 400-799 fallback 200-900
@@ -144,13 +144,13 @@ test "a lone row is never a fallback row, unless the screen has no alone limits"
           hero would be too tall, at 800 px, and no photos are left to add
 
     Screen 1200 px (rows 300-450 px, fallback 200-900 px): 1 layout
-      Fallback rows needed: 1
+      Fallback rows needed: 0
       Unavoidable breaks:
         between b and hero
       Most even layouts:
-        1. 2 rows, spread 400 px
+        1. 2 rows, spread 0 px
               400 px  a b
-              800 px  hero  (fallback)
+              800 px  hero  (alone)
 
     """
   expect_output("-", gallery, 1, output)

@@ -24,7 +24,18 @@ pub fn samples(seed: u64) -> List<Sample> {
     found.push(with_drawn_options(varied_sample(edit rng), edit rng))
   }
 
+  for _ in 0..6 { found.push(borrowing_sample(edit rng)) }
   found
+}
+
+// A small gallery with a lone photo, on a screen that has `fallback` and no `alone`.
+fn borrowing_sample(edit rng: Rng) -> Sample {
+  sample = round_sample(edit rng)
+  var photos = copy sample.photos
+  photos[rng.below(photos.size)].is_alone = true
+  rows = sample.screen.rows
+  fallback = Heights { min: rows.min / rng.between(1, 3), max: rows.max * rng.between(1, 6) }
+  Sample(photos, Screen { ..sample.screen, fallback })
 }
 
 // The same gallery with more lone photos, on a screen that may have `alone` and `fallback`.
@@ -183,12 +194,14 @@ pub fn Sample.heights_from(self, start: Int) -> List<Ratio> {
   heights
 }
 
+fn Sample.lone_limits(self) -> Heights? { @screen.alone else @screen.fallback }
+
 pub fn Sample.is_lone(self, start: Int, end: Int) -> Bool {
-  @screen.alone is not none and @photos[start..end].map(photo => photo.is_alone) == [true]
+  @lone_limits() is not none and @photos[start..end].map(photo => photo.is_alone) == [true]
 }
 
 pub fn Sample.limits(self, start: Int, end: Int) -> Heights {
-  widest = if @is_lone(start, end) { @screen.alone } else { @screen.fallback }
+  widest = if @is_lone(start, end) { @lone_limits() } else { @screen.fallback }
   widest else @screen.rows
 }
 
@@ -277,6 +290,18 @@ pub fn Sample.layouts_by_evenness(self) -> List<Measured> {
   all.sort_with((a, b) => b.shortest.is_less(a.shortest))
   all.sort_with((a, b) => a.spread.is_less(b.spread))
   all
+}
+
+// This sample, or the one without its fallback range if that has other layouts among its first
+// `top`, or has them in another order.
+pub fn Sample.as_listed(self, top: Int) -> Sample {
+  without = Sample(@photos, Screen { ..@screen, fallback: none })
+  is_changed = not without.layouts().is_empty() and without.first_cuts(top) != @first_cuts(top)
+  if is_changed { without } else { self }
+}
+
+fn Sample.first_cuts(self, top: Int) -> List<List<Int>> {
+  @layouts_by_evenness().first_items(top).map(layout => layout.cuts)
 }
 
 // The stretches that no run of accepted rows covers, and that have no other such stretch inside.

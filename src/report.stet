@@ -5,6 +5,7 @@ import ./blocked { Stretch }
 import ./evenness { Layout, cuts_of, cuts_of_each, lays_out }
 import ./gallery { Heights, Photo, Screen }
 import ./layouts
+import ./listing { Listing }
 import ./rows {
   Fault, Row, Rows, candidates, fault, height_has_true_sign, height_is_written_truly,
   stays_too_short,
@@ -27,11 +28,7 @@ pub fn for_screen(photos: [Photo], screen: Screen, top: Int) -> Report {
       == true_heading(photos, screen)
         + true_fallbacks(photos, screen)
         + true_breaks(photos, screen)
-        + if top == 0 {
-          []
-        } else {
-          true_layouts(photos, screen, cuts_of_each(evenness.most_even(Rows(photos, screen), top)))
-        }
+        + if top == 0 { [] } else { true_listing(Listing(Rows(photos, screen), top)) }
   }
 
   // Or else it has a section for each stretch that's to blame.
@@ -49,7 +46,7 @@ pub fn for_screen(photos: [Photo], screen: Screen, top: Int) -> Report {
   text = heading(screen, "{count.decimal().with_commas()} {noun}")
     + fallbacks_line(rows)
     + breaks_section(rows)
-    + layouts_section(rows, top)
+    + if top == 0 { "" } else { layouts_section(Listing(rows, top)) }
   Report { text, has_layout: true }
 }
 
@@ -90,16 +87,10 @@ fn breaks_section(rows: Rows) -> Text {
   text
 }
 
-fn layouts_section(rows: Rows, top: Int) -> Text {
-  claim result
-    == if top == 0 {
-      []
-    } else {
-      true_layouts(rows.photos, rows.screen, cuts_of_each(evenness.most_even(rows, top)))
-    }
+fn layouts_section(listing: Listing) -> Text {
+  claim result == true_listing(listing)
 
-  if top == 0 { return "" }
-  found = evenness.most_even(rows, top)
+  Listing { rows, layouts: found } = listing
   var text = "  Most even layouts:\n"
   for index, layout in found {
     invariant text == true_layouts(rows.photos, rows.screen, cuts_of_each(found)[..index])

@@ -201,7 +201,7 @@ pub fn fault(photos: [Photo], screen: Screen, row: Row) -> Fault? {
 pub fn Row.is_lone(self, photos: [Photo], screen: Screen) -> Bool {
   claim result == is_lone_row(photos, screen, @start, @end)
 
-  screen.alone is not none and @end - @start == 1 and photos[@start].is_alone
+  screen.has_lone_rows() and @end - @start == 1 and photos[@start].is_alone
 }
 
 // Whether this row is outside `rows`, on a screen where it may be.
@@ -210,9 +210,11 @@ pub fn Row.is_fallback(self, photos: [Photo], screen: Screen) -> Bool {
     result == is_fallback_row(photos, screen, @start, @end)
   }
 
-  screen.fallback is not none
-    and not @is_lone(photos, screen)
-    and (@height.is_below(screen.rows.min) or @height.is_above(screen.rows.max))
+  screen.fallback is not none and not @is_lone(photos, screen) and @is_outside(screen.rows)
+}
+
+pub fn Row.is_outside(self, heights: Heights) -> Bool {
+  @height.is_below(heights.min) or @height.is_above(heights.max)
 }
 
 pub fn Row.is_short(self, photos: [Photo], screen: Screen) -> Bool {

@@ -39,9 +39,10 @@ pub spec fn row_height(photos: [Photo], screen: Screen, start: Int, end: Int) ->
   }
 }
 
-// Whether this is the row of a photo that needs a row alone, on a screen that has limits for those.
+// Whether this is the row of a photo that needs a row alone, on a screen that has limits for those:
+// its `alone` range, or else its fallback range.
 pub spec fn is_lone_row(photos: [Photo], screen: Screen, start: Int, end: Int) -> Bool {
-  screen.alone is not none
+  (screen.alone is not none or screen.fallback is not none)
     and 0 <= start < photos.size
     and end == start + 1
     and photos[start].is_alone
@@ -114,7 +115,7 @@ pub spec fn is_valid_row(photos: [Photo], screen: Screen, start: Int, end: Int) 
 }
 
 // Whether this row has a fault that no more photos could mend. A lone row's height isn't one, since
-// the longer rows have other limits.
+// the longer rows may have other limits.
 pub spec fn is_hopeless(photos: [Photo], screen: Screen, start: Int, end: Int) -> Bool {
   (is_too_short(photos, screen, start, end) and not is_lone_row(photos, screen, start, end))
     or (0 <= start

@@ -50,6 +50,10 @@ spec fn break_line(photos: [Photo], position: Int) -> List<u8> {
   "    between ".bytes + name_at(photos, position - 1) + " and " + name_at(photos, position) + "\n"
 }
 
+spec fn true_listing(listing: Listing) -> List<u8> {
+  true_layouts(listing.rows.photos, listing.rows.screen, cuts_of_each(listing.layouts))
+}
+
 spec fn true_layouts(photos: [Photo], screen: Screen, listed: [List<Int>]) -> List<u8> {
   opaque
 

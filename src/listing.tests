@@ -1,0 +1,46 @@
+import ./gallery { Heights, Photo }
+import ./model { photos_sized, samples, screen_600 }
+
+// A lone photo of this width and a height of 1, and then four squares.
+fn lone_and_squares(width: Int) -> List<Photo> {
+  var photos = photos_sized([(width, 1), (1, 1), (1, 1), (1, 1), (1, 1)])
+  photos[0].is_alone = true
+  photos
+}
+
+// Two squares are 300 high, and four are 150.
+fn borrowing() -> Screen {
+  Screen { ..screen_600(100, 300), fallback: Heights { min: 50, max: 450 } }
+}
+
+// Each listed layout's spread, and the ends of its rows.
+fn listed(photos: [Photo], screen: Screen, top: Int = 3) -> Text {
+  Listing(Rows(photos, screen), top).layouts
+    .map(layout => "{layout.spread.decimal(:down)} {layout.rows.map(row => row.end)}")
+    .join("; ")
+}
+
+test "a borrowing row is left out of the spread where the fallback range is needed" {
+  expect listed(lone_and_squares(12), borrowing()) == "0 [1, 3, 5]; 0 [1, 5]"
+}
+
+test "it's left out where the range isn't needed too, if the order stays the same" {
+  expect listed(lone_and_squares(2), screen_600(100, 300)) == "0 [1, 3, 5]; 150 [1, 5]"
+  expect listed(lone_and_squares(2), borrowing()) == "0 [1, 3, 5]; 0 [1, 5]"
+}
+
+test "it counts in the spread where a range that isn't needed would change the order" {
+  expect listed(lone_and_squares(4), screen_600(100, 300)) == "0 [1, 5]; 150 [1, 3, 5]"
+  expect listed(lone_and_squares(4), borrowing()) == "0 [1, 5]; 150 [1, 3, 5]"
+  expect listed(lone_and_squares(4), borrowing(), top: 1) == "0 [1, 5]"
+}
+
+test "a screen's own alone limits always leave the row out" {
+  screen = Screen { ..borrowing(), alone: Heights { min: 50, max: 450 } }
+  expect listed(lone_and_squares(4), screen) == "0 [1, 3, 5]; 0 [1, 5]"
+}
+
+test "the samples often have a list that borrowing would change" {
+  all = List.filled_by(30, seed => samples(u64(seed))).flat_map(list => list)
+  expect all.count(sample => sample.as_listed(3).screen != sample.screen) >= 10
+}
