@@ -208,6 +208,8 @@ pub fn Row.is_lone(self, photos: [Photo], screen: Screen) -> Bool {
 pub fn Row.is_fallback(self, photos: [Photo], screen: Screen) -> Bool {
   claim if @has_true_height(photos, screen) {
     result == is_fallback_row(photos, screen, @start, @end)
+  } by {
+    outside_compares_truly(self, photos, screen)
   }
 
   screen.fallback is not none and not @is_lone(photos, screen) and @is_outside(screen.rows)

@@ -3,7 +3,7 @@
 import ./gallery { Heights, Photo, Screen }
 import ./ratio { Ratio }
 
-part proofs/fewest, proofs/unneeded_fallback, proofs/validity
+part proofs/borrowing, proofs/fewest, proofs/unneeded_fallback, proofs/validity
 
 // A height at which each of the photos `start..end` has a whole width: the product of their
 // heights.
@@ -53,15 +53,19 @@ pub spec fn limits_of(photos: [Photo], screen: Screen, start: Int, end: Int) -> 
   screen.fallback else screen.rows
 }
 
-// Whether this row is outside `rows`, on a screen where it may be.
+pub spec fn is_outside_rows(photos: [Photo], screen: Screen, start: Int, end: Int) -> Bool {
+  above = height_numerator(photos, screen, start, end)
+  below = joint_width(photos, start, end)
+  not (screen.rows.min * below <= above <= screen.rows.max * below)
+}
+
+// Whether this row is outside `rows`, on a screen where it may be, and isn't a lone one.
 pub spec fn is_fallback_row(photos: [Photo], screen: Screen, start: Int, end: Int) -> Bool {
   opaque
 
-  above = height_numerator(photos, screen, start, end)
-  below = joint_width(photos, start, end)
   screen.fallback is not none
     and not is_lone_row(photos, screen, start, end)
-    and not (screen.rows.min * below <= above <= screen.rows.max * below)
+    and is_outside_rows(photos, screen, start, end)
 }
 
 pub spec fn is_too_short(photos: [Photo], screen: Screen, start: Int, end: Int) -> Bool {
@@ -341,8 +345,52 @@ pub spec fn skips_none_more_even(photos: [Photo], screen: Screen, listed: [List<
   }
 }
 
+// The row of a photo that needs a row alone is never a fallback row, on any screen.
+pub proof fn lone_photo_has_no_fallback_row(photos: [Photo], screen: Screen, start: Int, end: Int) {
+  require is_allowed_row(photos, screen, start, end), any at in start..end { photos[at].is_alone }
+  claim not is_fallback_row(photos, screen, start, end)
+}
+
+// Whether some lone photo has the fallback range as its limits.
+pub spec fn borrows(photos: [Photo], screen: Screen) -> Bool {
+  screen.alone is none and screen.fallback is not none and any photo in photos { photo.is_alone }
+}
+
+// How many of these rows are outside `rows`, lone or not.
+pub spec fn outside_count(photos: [Photo], screen: Screen, cuts: [Int]) -> Int {
+  claim result >= 0
+
+  if cuts.size < 2 { return 0 }
+  Int(is_outside_rows(photos, screen, cuts[0], cuts[1])) + outside_count(photos, screen, cuts[1..])
+}
+
+// The valid layouts are the same as if a borrowing row outside `rows` were a fallback row. So the
+// count, the unavoidable breaks and whether there's a layout are the same too.
+pub proof fn borrowing_keeps_the_layouts(photos: [Photo], screen: Screen, cuts: [Int]) {
+  require borrows(photos, screen), photos.size < Size.max_items()
+  claim is_layout(photos, screen, cuts)
+    == (is_allowed_from(photos, screen, cuts, 0) and every other: List<Int> {
+      if is_allowed_from(photos, screen, other, 0) {
+        outside_count(photos, screen, cuts) <= outside_count(photos, screen, other)
+      }
+    })
+
+  layouts_have_fewest_fallbacks(photos, screen, cuts)
+  if not is_allowed_from(photos, screen, cuts, 0) { return }
+  lone_rows_add_the_same(photos, screen, cuts, 0)
+  prove every other: List<Int> {
+    if is_allowed_from(photos, screen, other, 0) {
+      outside_count(photos, screen, other)
+        == fallback_count(photos, screen, other) + lone_outside_count(photos, screen, 0)
+    }
+  } by {
+    lone_rows_add_the_same(photos, screen, other, 0)
+  }
+}
+
 // If a screen has a layout without its fallback range, that range changes neither the count, nor
-// the unavoidable breaks, nor which layouts come first, and in what order.
+// the unavoidable breaks. Unless a lone photo borrows it, it doesn't change which layouts come
+// first either, or in what order. `Listing.new` claims that of what's listed, even if one does.
 pub proof fn unneeded_fallback_changes_nothing(
   photos: [Photo],
   screen: Screen,
@@ -355,11 +403,13 @@ pub proof fn unneeded_fallback_changes_nothing(
   claim all_layouts(photos, screen).size == all_layouts(photos, without).size
   claim unavoidable_positions(photos, screen, photos.size)
     == unavoidable_positions(photos, without, photos.size)
-  claim are_the_first(photos, screen, listed) == are_the_first(photos, without, listed)
+  claim if not borrows(photos, screen) {
+    are_the_first(photos, screen, listed) == are_the_first(photos, without, listed)
+  }
 
   same_count(photos, screen)
   same_breaks(photos, screen)
-  same_order(photos, screen, listed)
+  if not borrows(photos, screen) { same_order(photos, screen, listed) }
 }
 
 pub spec fn without_fallback(screen: Screen) -> Screen { Screen { ..screen, fallback: none } }

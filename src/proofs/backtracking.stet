@@ -68,7 +68,7 @@ spec fn Goal.is_trail(self, earlier: [Choice], choice: Choice, path: [Int]) -> B
     and @is_trail(earlier[..earlier.size - 1], previous, path[..earlier.size])
 }
 
-proof fn rows_make_a_run(chosen: [Row], rows: Rows, end: Int) {
+pub proof fn rows_make_a_run(chosen: [Row], rows: Rows, end: Int) {
   require lays_out(chosen, rows, end)
   decreases chosen.size
   claim validity.is_run(rows.photos, rows.screen, cuts_of(chosen), 0, end)

@@ -24,6 +24,16 @@ proof fn limits_compare_truly(row: Row, photos: [Photo], screen: Screen) {
   equal_fractions_compare_alike(row.height, above, below, limits.max)
 }
 
+pub proof fn outside_compares_truly(row: Row, photos: [Photo], screen: Screen) {
+  require row.has_true_height(photos, screen)
+  claim row.is_outside(screen.rows) == validity.is_outside_rows(photos, screen, row.start, row.end)
+
+  above = height_numerator(photos, screen, row.start, row.end)
+  below = joint_width(photos, row.start, row.end)
+  equal_fractions_compare_alike(row.height, above, below, screen.rows.min)
+  equal_fractions_compare_alike(row.height, above, below, screen.rows.max)
+}
+
 pub proof fn stays_too_short(photos: [Photo], screen: Screen, start: Int, end: Int, later: Int) {
   require 0 <= start < end <= later <= photos.size
   decreases later - end

@@ -1,15 +1,31 @@
 // Why a fallback range changes nothing for a screen that has a layout without it.
 part of validity
 
-spec fn needs_no_fallback(photos: [Photo], screen: Screen) -> Bool {
+pub spec fn needs_no_fallback(photos: [Photo], screen: Screen) -> Bool {
   screen.fallback_includes_rows() and has_layout(photos, without_fallback(screen))
+}
+
+// Whether this row is only allowed because of the fallback range.
+spec fn needs_range(photos: [Photo], screen: Screen, start: Int, end: Int) -> Bool {
+  if screen.alone is none {
+    is_outside_rows(photos, screen, start, end)
+  } else {
+    is_fallback_row(photos, screen, start, end)
+  }
+}
+
+spec fn needing_count(photos: [Photo], screen: Screen, cuts: [Int]) -> Int {
+  if screen.alone is none {
+    outside_count(photos, screen, cuts)
+  } else {
+    fallback_count(photos, screen, cuts)
+  }
 }
 
 proof fn same_rows(photos: [Photo], screen: Screen, start: Int, end: Int) {
   require screen.fallback_includes_rows()
   claim is_valid_row(photos, without_fallback(screen), start, end)
-    == (is_allowed_row(photos, screen, start, end)
-      and not is_fallback_row(photos, screen, start, end))
+    == (is_allowed_row(photos, screen, start, end) and not needs_range(photos, screen, start, end))
 }
 
 proof fn same_runs(photos: [Photo], screen: Screen, cuts: [Int], start: Int) {
@@ -19,7 +35,7 @@ proof fn same_runs(photos: [Photo], screen: Screen, cuts: [Int], start: Int) {
   decreases cuts.size
 
   claim is_run(photos, without, cuts, start, photos.size)
-    == (is_allowed_from(photos, screen, cuts, start) and fallback_count(photos, screen, cuts) == 0)
+    == (is_allowed_from(photos, screen, cuts, start) and needing_count(photos, screen, cuts) == 0)
 
   if cuts.size >= 2 and cuts[0] == start {
     same_rows(photos, screen, start, cuts[1])
@@ -27,7 +43,7 @@ proof fn same_runs(photos: [Photo], screen: Screen, cuts: [Int], start: Int) {
   }
 }
 
-proof fn same_layouts(photos: [Photo], screen: Screen, cuts: List<Int>) {
+pub proof fn same_layouts(photos: [Photo], screen: Screen, cuts: List<Int>) {
   spec without = without_fallback(screen)
 
   require needs_no_fallback(photos, screen)
@@ -40,6 +56,10 @@ proof fn same_layouts(photos: [Photo], screen: Screen, cuts: List<Int>) {
   all_layouts_is_exact(photos, without, known)
   same_runs(photos, screen, known, 0)
   valid_just_with_fewest(photos, screen, known, 0)
+  same_runs(photos, screen, cuts, 0)
+  if screen.fallback is none { return }
+  lone_rows_add_the_same(photos, screen, known, 0)
+  if is_allowed_from(photos, screen, cuts, 0) { lone_rows_add_the_same(photos, screen, cuts, 0) }
   prove fewest_fallbacks(photos, screen, 0, photos.size) == 0
   valid_just_with_fewest(photos, screen, cuts, 0)
 }
@@ -86,10 +106,23 @@ proof fn same_breaks(photos: [Photo], screen: Screen) {
   )
 }
 
+proof fn same_heights(photos: [Photo], screen: Screen, cuts: [Int]) {
+  spec without = without_fallback(screen)
+
+  require not borrows(photos, screen)
+  decreases cuts.size
+
+  claim has_counted_row(photos, screen, cuts) == has_counted_row(photos, without, cuts)
+  claim tallest_height(photos, screen, cuts) == tallest_height(photos, without, cuts)
+  claim shortest_height(photos, screen, cuts) == shortest_height(photos, without, cuts)
+
+  if cuts.size >= 2 { same_heights(photos, screen, cuts[..cuts.size - 1]) }
+}
+
 proof fn same_order(photos: [Photo], screen: Screen, listed: [List<Int>]) {
   spec without = without_fallback(screen)
 
-  require needs_no_fallback(photos, screen)
+  require needs_no_fallback(photos, screen), not borrows(photos, screen)
   decreases listed.size
 
   claim are_the_first(photos, screen, listed) == are_the_first(photos, without, listed)
@@ -100,11 +133,32 @@ proof fn same_order(photos: [Photo], screen: Screen, listed: [List<Int>]) {
       all_layouts(photos, without).has(cuts)
         and comes_before(photos, screen, cuts, last) == comes_before(photos, without, cuts, last)
     } by {
+      same_heights(photos, screen, cuts)
+      same_heights(photos, screen, last)
       same_layouts(photos, screen, cuts)
     }
 
     prove every cuts in all_layouts(photos, without) { all_layouts(photos, screen).has(cuts) } by {
       same_layouts(photos, screen, cuts)
     }
+  }
+}
+
+// On a screen with no `alone`, any one layout shows whether the fallback range is needed.
+pub proof fn one_layout_shows_the_need(photos: [Photo], screen: Screen, cuts: List<Int>) {
+  spec without = without_fallback(screen)
+
+  require screen.alone is none, screen.fallback_includes_rows(), is_layout(photos, screen, cuts)
+
+  claim has_layout(photos, without)
+    == every i in 1..cuts.size { not is_outside_rows(photos, screen, cuts[i - 1], cuts[i]) }
+
+  all_layouts_is_exact(photos, without, cuts)
+  if has_layout(photos, without) { same_layouts(photos, screen, cuts) }
+  prove every i in 1..cuts.size {
+    is_valid_row(photos, without, cuts[i - 1], cuts[i])
+      == not is_outside_rows(photos, screen, cuts[i - 1], cuts[i])
+  } by {
+    same_rows(photos, screen, cuts[i - 1], cuts[i])
   }
 }
