@@ -59,14 +59,23 @@ After `rows`, any of `gap`, `alone` and `fallback` may follow, in any order and 
 Every range includes both its ends.
 
 **`alone`** gives the row of a photo that's marked alone its own limits, in place of all the others.
-That row is shown with `(alone)`, and is left out of the spread. Without this option, it's a row like
-any other.
+That row is shown with `(alone)`, and is left out of the spread. With neither this option nor
+`fallback`, it's a row like any other.
 
 **`fallback`** lets any other row be outside `rows`, if it's within this range, which has to include
 the whole of `rows`. Such a row is shown with `(fallback)`, and counts in the spread. The valid
 layouts are just those with the fewest fallback rows that the gallery can manage, so the count, the
 unavoidable breaks and the most even layouts are all about those. A screen that needs some still has
 a layout, for the exit code. With no layout even so, a row is too tall or too short by this range.
+
+**With `fallback` and no `alone`,** a photo that's marked alone borrows the fallback range as its
+limits. Its row isn't a fallback row, is shown with `(alone)`, and is left out of the spread and of
+the tie that prefers taller rows. A photo that only happens to fill a row is treated as any other row.
+
+There's one exception, because a fallback range that isn't needed never changes which layouts are
+listed, or their order. If the screen has a layout without `fallback`, and leaving lone rows out would
+change the list that `--top` asks for, that list is printed as it is without `fallback`: lone rows
+count in the spread, and have no mark. Give the screen `alone` to leave them out even then.
 
 With `screen 390 rows 130-400 gap 4 alone 100-600 fallback 120-500`, the second report above begins:
 
@@ -107,7 +116,8 @@ line says so.
 4. Where there's a layout, a break is called unavoidable if and only if every valid layout has it.
 5. As many layouts are listed as were asked for and exist. They're valid and all different, the most
    even come first, and none that's left out is more even. Ties go as NOTES.md says. On a screen with
-   `alone`, lone rows count in neither the spread nor the tie on taller rows.
+   `alone` or `fallback`, lone rows count in neither the spread nor the tie on taller rows, except in
+   a list that this would change against rule 8 (src/listing.stet).
 6. Something is blamed if and only if there's no layout, with any number of fallback rows. Of the
    stretches that split no pair, the blamed ones are exactly those that no run of allowed rows
    covers, and that have no shorter such stretch inside them. No allowed row starts where the report
@@ -116,7 +126,12 @@ line says so.
 7. A layout is valid if and only if its rows are all allowed, and no other such layout has fewer
    fallback rows. The number that's said to be needed is the number that each valid layout has.
 8. If a screen has a layout without `fallback`, adding it changes neither the count, nor the
-   unavoidable breaks, nor which layouts come first and in what order.
+   unavoidable breaks, nor which layouts are listed and in what order.
+9. An allowed row that has a photo marked alone is never a fallback row, so it isn't counted or marked
+   as one.
+10. Where lone photos borrow the fallback range, the valid layouts are just those that they would be
+    if a lone row outside `rows` were a fallback row. The count, the unavoidable breaks and whether
+    there's a layout all follow from those.
 
 **The report** (src/wording.stet). Its text has just that count, that number of fallback rows, and
 those breaks, layouts, stretches and reasons. Each height and spread is the true one, rounded as
@@ -159,6 +174,9 @@ With `alone` and `fallback`, 10,000 photos take about 0.1 s, or 0.6 s if the fal
 row hold 60 of them. Every row in that range is measured, even if none is needed, so one that goes
 down to 1 px with no gap takes about 10 s, unless lone photos cut the rows short. If there's no layout
 even so, all those rows are kept in memory, as they would be with such a `rows` range.
+
+If lone photos borrow a fallback range that the screen doesn't need, the most even layouts are found
+twice, to compare them. That takes up to twice the time, and half as much memory again.
 
 A screen's report is built in memory before it's printed, so a `--top` in the millions can use up
 all of it. `--top 0` shows how many layouts there are.

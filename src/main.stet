@@ -22,6 +22,10 @@ import ./validity { has_layout }
 //   alone 400-1000: the heights for a lone photo's row, which is then left out of the spread
 //   fallback 120-620: a range that includes the rows range, and is used for as few rows as possible
 //
+// With fallback and no alone, a lone photo borrows the fallback range as its alone range, and its
+// row is never a fallback row. But a fallback range that isn't needed never changes which layouts
+// are listed, or their order. Where borrowing would, they're listed as they are without it.
+//
 // Exits with 1 if some screen has no layout, and with 2 if the gallery can't be read.
 data Options {
   gallery: cli.FileOrDash,  // the gallery file, or - for standard input
