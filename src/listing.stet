@@ -45,7 +45,6 @@ pub fn Listing.new(take rows: Rows, top: Int) -> Listing {
   }
 
   layouts = most_even(rows, top)
-  proof listed_are_layouts(rows, layouts, screen)
   proof if screen.fallback_includes_rows() and has_layout(photos, without) {
     validity.unneeded_fallback_changes_nothing(photos, screen, cuts_of_each(layouts))
   }
@@ -84,8 +83,6 @@ fn have_same_cuts(a: [Layout], b: [Layout]) -> Bool {
 
   if a.size != b.size { return false }
   for at in 0..a.size {
-    invariant every done in 0..at { cuts_of(a[done].rows) == cuts_of(b[done].rows) }
-
     if cut_positions(a[at]) != cut_positions(b[at]) { return false }
   }
 
@@ -96,11 +93,7 @@ fn cut_positions(layout: Layout) -> List<Int> {
   claim result == cuts_of(layout.rows)
 
   var positions: List<Int> = [0]
-  for at, row in layout.rows {
-    invariant positions == cuts_of(layout.rows[..at])
-
-    positions.push(row.end)
-  }
+  for row in layout.rows { positions.push(row.end) }
 
   positions
 }

@@ -93,8 +93,6 @@ fn layouts_section(listing: Listing) -> Text {
   Listing { rows, layouts: found } = listing
   var text = "  Most even layouts:\n"
   for index, layout in found {
-    invariant text == true_layouts(rows.photos, rows.screen, cuts_of_each(found)[..index])
-
     spec true_spread = spread_of(rows.photos, rows.screen, cuts_of(layout.rows))
     proof ratio.same_ratios_are_written_alike(layout.spread.exact(), true_spread, :half_up)
     spread = layout.spread.decimal(:half_up)

@@ -378,6 +378,8 @@ pub proof fn borrowing_keeps_the_layouts(photos: [Photo], screen: Screen, cuts: 
   layouts_have_fewest_fallbacks(photos, screen, cuts)
   if not is_allowed_from(photos, screen, cuts, 0) { return }
   lone_rows_add_the_same(photos, screen, cuts, 0)
+
+  // Every layout has the same lone rows, so counting them adds the same to each.
   prove every other: List<Int> {
     if is_allowed_from(photos, screen, other, 0) {
       outside_count(photos, screen, other)

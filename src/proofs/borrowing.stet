@@ -27,8 +27,6 @@ proof fn lone_rows_add_the_same(photos: [Photo], screen: Screen, cuts: [Int], st
     == fallback_count(photos, screen, cuts) + lone_outside_count(photos, screen, start)
 
   if cuts.size < 2 { return }
-  unfold is_allowed_row(photos, screen, start, cuts[1])
-  unfold is_fallback_row(photos, screen, start, cuts[1])
   lone_rows_add_the_same(photos, screen, cuts[1..], cuts[1])
   if not is_lone_row(photos, screen, start, cuts[1]) {
     other_photos_add_nothing(photos, screen, start, cuts[1])

@@ -1,15 +1,11 @@
 part of listing
 
-// The rows are those of the screen, with its fallback range or without one that it doesn't need.
-proof fn listed_are_layouts(rows: Rows, layouts: [Layout], screen: Screen) {
-  require every layout in layouts { lays_out(layout.rows, rows, rows.photos.size) }
-  require rows.screen == screen
-    or (rows.screen == without_fallback(screen) and validity.needs_no_fallback(rows.photos, screen))
-  claim every layout in layouts { is_layout(rows.photos, screen, cuts_of(layout.rows)) } by {
-    evenness.rows_make_a_run(layout.rows, rows, rows.photos.size)
-    if rows.screen != screen {
-      validity.same_layouts(rows.photos, screen, cuts_of(layout.rows))
-    }
+proof fn listed_are_layouts(plain: Rows, layouts: [Layout], screen: Screen) {
+  require every layout in layouts { lays_out(layout.rows, plain, plain.photos.size) }
+  require plain.screen == without_fallback(screen), validity.needs_no_fallback(plain.photos, screen)
+  claim every layout in layouts { is_layout(plain.photos, screen, cuts_of(layout.rows)) } by {
+    evenness.rows_make_a_run(layout.rows, plain, plain.photos.size)
+    validity.same_layouts(plain.photos, screen, cuts_of(layout.rows))
   }
 }
 

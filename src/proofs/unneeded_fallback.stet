@@ -60,7 +60,6 @@ pub proof fn same_layouts(photos: [Photo], screen: Screen, cuts: List<Int>) {
   if screen.fallback is none { return }
   lone_rows_add_the_same(photos, screen, known, 0)
   if is_allowed_from(photos, screen, cuts, 0) { lone_rows_add_the_same(photos, screen, cuts, 0) }
-  prove fewest_fallbacks(photos, screen, 0, photos.size) == 0
   valid_just_with_fewest(photos, screen, cuts, 0)
 }
 
