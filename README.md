@@ -115,28 +115,32 @@ line says so.
 3. The count is the number of different valid layouts.
 4. Where there's a layout, a break is called unavoidable if and only if every valid layout has it.
 5. As many layouts are listed as were asked for and exist. They're valid and all different, the most
-   even come first, and none that's left out is more even. Ties go as NOTES.md says. On a screen with
-   `alone` or `fallback`, lone rows count in neither the spread nor the tie on taller rows, except in
-   a list that this would change against rule 8 (src/listing.stet).
-6. Something is blamed if and only if there's no layout, with any number of fallback rows. Of the
-   stretches that split no pair, the blamed ones are exactly those that no run of allowed rows
-   covers, and that have no shorter such stretch inside them. No allowed row starts where the report
-   says so, and that's as far into the stretch as rows can get. Each reason is true of its row, and
-   every row from there, however long, fails for one of the reasons that are given.
+   even come first, and none that's left out has a smaller spread. Ties go as NOTES.md says.
+6. Photos are blamed if and only if there's no layout, with any number of fallback rows. A stretch is
+   blamed exactly when no run of allowed rows covers it, and that's true of no shorter stretch inside
+   it. Stretches keep pairs whole. "No row can start at" names the furthest photo in the stretch that
+   allowed rows can get to. Each reason is true of its row, and every row from that photo, however
+   long, fails for one of the reasons that are given.
 7. A layout is valid if and only if its rows are all allowed, and no other such layout has fewer
    fallback rows. The number that's said to be needed is the number that each valid layout has.
 8. If a screen has a layout without `fallback`, adding it changes neither the count, nor the
    unavoidable breaks, nor which layouts are listed and in what order.
 9. An allowed row that has a photo marked alone is never a fallback row, so it isn't counted or marked
    as one.
-10. Where lone photos borrow the fallback range, the valid layouts are just those that they would be
-    if a lone row outside `rows` were a fallback row. The count, the unavoidable breaks and whether
-    there's a layout all follow from those.
+10. Borrowing the fallback range doesn't change which layouts are valid: they'd be the same if a lone
+    photo's row outside `rows` were a fallback row. So it doesn't change the count, the unavoidable
+    breaks or whether there's a layout.
 
-**The report** (src/wording.stet). Its text has just that count, that number of fallback rows, and
-those breaks, layouts, stretches and reasons. Each height and spread is the true one, rounded as
-NOTES.md says, and just the lone and fallback rows are marked so. Unless writing fails, every screen's
-report is printed, in order.
+**The report** (src/wording.stet). It prints just that count, that number of fallback rows, and those
+breaks, layouts, stretches and reasons. Each height and spread is the true one, rounded as NOTES.md
+says. Just the fallback rows are marked `(fallback)`. Unless writing fails, every screen's report is
+printed, in order.
+
+**Lone photos** (src/listing.stet). On a screen with `alone` or `fallback`, just the rows of photos
+that are marked alone show `(alone)`, and they're left out of the spread and of the tie on taller rows.
+The one exception is a screen with no `alone` that doesn't need its `fallback`, where leaving them out
+would change which layouts are listed, or their order. There they have no mark and count like any
+other row, so the first layout may not be the one whose other rows are most even.
 
 The proofs are about runs that finish. It isn't proved that the program always finishes without a
 panic. They rely on the claims of Stet's own libraries, such as its sort and its big integers.
@@ -145,8 +149,8 @@ panic. They rely on the claims of Stet's own libraries, such as its sort and its
 
 - That a well-formed file is accepted, and how it's split into lines and words, with their quotes
   and comments.
-- How a name is quoted in the report, the line "Rules in or beside it", and which row and reason are
-  shown where several would do.
+- How a photo's name is spelled and quoted in the report, the line "Rules in or beside it", and which
+  row and reason are shown where several would do.
 - The command line, handing the file and `--top` on to the proved parts, and the exit codes 0, 1
   and 2.
 
