@@ -52,3 +52,46 @@ README.md or NOTES.md names each of these, so they aren't counted as bugs.
    `--top 1000000` takes 1.7 GB for 60.
 4. **A name can be printed differently from how it was typed.** An unquoted `C:\pics\a.jpg` is accepted
    as `C:picsa.jpg`, as in a shell. Two names that differ only in a control character print alike.
+
+## 2027-01-08, at 58adeed
+
+One small bug, about time. No wrong answer was found. The code hasn't changed since the review
+above, so its bug and its four points still stand.
+
+### What was tried
+- The reasons, which that review only read by hand. 3,718 random galleries of up to 60 photos, with 3
+  screens each, went against a new model of the whole report. Every byte and exit code agreed. About
+  9,000 screens had no layout, with 100,000 blamed stretches, their rules, reasons and rounding. Some
+  galleries had gaps wider than the page, or shapes that differ only in the 18th digit.
+- 20,000 damaged copies of a gallery: cut short, with a line repeated, or with stray quotes, escapes
+  and digits. None panicked, and each refusal was one line, with no report. Also apostrophes, Unicode
+  spaces, and photos named `to`, `alone` and `(alone)`.
+- A named pipe, `<(…)`, non-blocking pipes, a writer and a reader that stall for 70 s, closed standard
+  streams, a file name that isn't UTF-8, and a report appended to its own gallery.
+- 1,200 galleries of 3,000 to 10,000 photos, shaped to slow the search for even layouts, with rows of
+  20 px or more. The slowest took 9 s. Also 3,521 screens in one file (39 s, 14 MB), a million photos
+  (47 s, 2.2 GB), `--top 10000`, and photos of one shape in many sizes, which found the bug.
+
+### Bug: photos of one shape in many sizes take minutes, if rows may be of any length
+Input, which is 2,500 square crops:
+
+    { echo "screen 1920 rows 1-420"
+      awk 'BEGIN { for (i = 1; i <= 2500; i++) {
+        side = 3000 + i * 7919 % 3001; printf "photo p%d %dx%d\n", i, side, side } }'
+    } > gallery
+
+**Right:** a report in seconds. README.md says of a photo that "only its shape matters". With every
+size written as `1x1`, the very same report takes 8 s and 0.7 GB. The cropped photos of test/large.sh,
+whose shapes differ, take 20 s.
+
+**What it did:** took 140 s and 3.4 GB. 2,000 of them take 81 s. 1,000 take 8 s, where README.md gives
+about 3 s for 1,000 cropped photos in rows of any length. It needs very long rows, so few will meet it:
+with `gap 8` it takes 3 s, and with `rows 20-420` half a second. Unlike the first review's bug, it
+needs no `fallback`.
+
+### For the owner to decide
+1. **A fallback row can look as if it's within `rows`.** On `screen 1440 rows 240-420 fallback 180-1000`,
+   a 6000x4000 and a 5020x2603 give `420.00 px  a b  (fallback)`. The mark is right, since the row is
+   just over 420. NOTES.md says that heights are rounded to the nearest "or away from the limit that
+   they miss", but only the reasons for no layout are rounded away. The given cases also round a
+   fallback row to the nearest, so this isn't counted as a bug.
