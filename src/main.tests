@@ -555,6 +555,88 @@ test "a list that borrowing would reorder is printed as it is without the fallba
   expect_output("-", gallery, 0, output)
 }
 
+test "with --top 1 too, lone photos don't borrow a range that isn't needed" with scenarios {
+  gallery = """
+    screen 1200 rows 200-600 fallback 100-900
+    photo pano 4x1
+    photo a 3x2
+    photo b 1x1
+    photo c 1x1
+    photo d 1x1
+    photo e 1x1
+    photo f 1x1
+    alone pano
+    """
+  output = """
+    Screen 1200 px (rows 200-600 px, fallback 100-900 px): 4 layouts
+      Fallback rows needed: 0
+      Unavoidable breaks:
+        between pano and a
+      Most even layouts:
+        1. 3 rows, spread 100 px
+              300 px  pano
+           342.86 px  a b c
+              400 px  d e f
+
+    """
+  expect_output("--top 1 -", gallery, 0, output)
+}
+
+test "lone photos borrow just on a screen with no alone that needs its range" with scenarios {
+  gallery = """
+    screen 1200 rows 200-600 fallback 100-900
+    screen 1200 rows 200-600 alone 100-900 fallback 100-900
+    screen 1200 rows 301-600 fallback 100-900
+    screen 1200 rows 300-450 fallback 100-900
+    photo pano 4x1
+    photo a 3x2
+    photo b 3x2
+    photo c 2x1
+    alone pano
+    """
+  output = """
+    Screen 1200 px (rows 200-600 px, fallback 100-900 px): 2 layouts
+      Fallback rows needed: 0
+      Unavoidable breaks:
+        between pano and a
+      Most even layouts:
+        1. 2 rows, spread 60 px
+              300 px  pano
+              240 px  a b c
+
+    Screen 1200 px (rows 200-600 px, alone 100-900 px, fallback 100-900 px): 2 layouts
+      Fallback rows needed: 0
+      Unavoidable breaks:
+        between pano and a
+      Most even layouts:
+        1. 2 rows, spread 0 px
+              300 px  pano  (alone)
+              240 px  a b c
+
+    Screen 1200 px (rows 301-600 px, fallback 100-900 px): 1 layout
+      Fallback rows needed: 0
+      Unavoidable breaks:
+        between pano and a
+        between b and c
+      Most even layouts:
+        1. 3 rows, spread 200 px
+              300 px  pano  (alone)
+              400 px  a b
+              600 px  c
+
+    Screen 1200 px (rows 300-450 px, fallback 100-900 px): 3 layouts
+      Fallback rows needed: 1
+      Unavoidable breaks:
+        between pano and a
+      Most even layouts:
+        1. 2 rows, spread 0 px
+              300 px  pano  (alone)
+              240 px  a b c  (fallback)
+
+    """
+  expect_output("--top 1 -", gallery, 0, output)
+}
+
 fn refusal(message: Str) -> CommandResult {
   CommandResult { exit_code: 2, stderr: "rowbreaks: {message}\n" }
 }
