@@ -13,7 +13,7 @@ import ./rows {
 import ./ratio
 import ./validity { all_layouts, row_height, spread_of }
 
-part wording
+part proofs/top, wording
 
 pub data Report { text: Text, has_layout: Bool }
 
@@ -48,6 +48,20 @@ pub fn for_screen(photos: [Photo], screen: Screen, top: Int) -> Report {
     + breaks_section(rows)
     + if top == 0 { "" } else { layouts_section(Listing(rows, top)) }
   Report { text, has_layout: true }
+}
+
+// `top` changes only how many layouts are listed. With a smaller one, the report is the start of
+// the same text, so it has the same spreads and marks.
+pub proof fn smaller_top_gives_the_start(photos: [Photo], screen: Screen, few: Int, many: Int) {
+  require 0 <= few <= many, screen.fallback_includes_rows()
+  claim if for_screen(photos, screen, few) returns shorter
+      and for_screen(photos, screen, many) returns longer {
+    shorter.text.bytes.is_prefix_of(longer.text.bytes)
+  } by {
+    if few > 0 and validity.has_layout(photos, screen) {
+      listings_start_alike(Listing(Rows(photos, screen), few), Listing(Rows(photos, screen), many))
+    }
+  }
 }
 
 fn heading(screen: Screen, verdict: Str) -> Text {

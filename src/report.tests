@@ -96,6 +96,13 @@ test "the whole report is the model's" (seed: u64, top: u8) {
   }
 }
 
+test "a smaller --top gives the start of the same report" (seed: u64) {
+  for sample in samples(seed) {
+    reports = [0, 1, 2, 3, 10, 100].map(top => for_screen(sample.photos, sample.screen, top).text)
+    for at in 1..reports.size { expect reports[at].starts_with(reports[at - 1]) }
+  }
+}
+
 test "a count that's too large for 64 bits is printed in full" {
   expect for_screen(squares(65), screen_600(1, 600), 0).text.lines()[0]
     == "Screen 600 px (rows 1-600 px): 18,446,744,073,709,551,616 layouts"

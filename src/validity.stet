@@ -3,7 +3,7 @@
 import ./gallery { Heights, Photo, Screen }
 import ./ratio { Ratio }
 
-part proofs/borrowing, proofs/fewest, proofs/unneeded_fallback, proofs/validity
+part proofs/borrowing, proofs/fewest, proofs/order, proofs/unneeded_fallback, proofs/validity
 
 // A height at which each of the photos `start..end` has a whole width: the product of their
 // heights.
