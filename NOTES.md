@@ -1,13 +1,7 @@
 # Notes
 
 ## Open questions about the spec
-- **May borrowing the fallback range reorder the layouts of a screen that doesn't need that range?**
-  Taken as no, since rule 8 forbids it. Say `screen 1200 rows 200-600` has a lone 4x1 and then four
-  squares. Its first layout has rows of 300 and 300 px, but with the lone row left out of the spread
-  it would be 300, 600 and 600. So just where the listed layouts or their order would change, they're
-  listed as they are without `fallback`: lone rows count in the spread and the tie, and have no mark.
-  Only those that are listed are compared, so a layout's spread and marks can depend on `--top`.
-  Typing `alone` always leaves lone rows out. If the answer is yes, rule 8 needs that exception.
+None.
 
 ## Rules that must always hold
 1. Every layout shows each of my photos once, in my order.
@@ -24,11 +18,14 @@
    the whole gallery can manage on that screen. A fallback row is one that's outside `rows`, and
    isn't a lone photo's.
 8. If a screen has a layout without `fallback`, adding it changes neither the count, nor the
-   unavoidable breaks, nor the layouts and their order.
+   unavoidable breaks, nor the layouts and their order. The report only gains the option in its
+   heading, and `Fallback rows needed: 0`.
 9. The row of a photo that I marked alone is never counted or shown as a fallback row.
-10. On a screen with `fallback` and no `alone`, lone photos borrow the fallback range. That changes
-    neither the count, nor the unavoidable breaks, nor the exit code: they're what they would be if
-    a lone photo's row outside `rows` were a fallback row.
+10. On a screen with no `alone` that has no layout without its `fallback`, lone photos borrow that
+    range. That changes neither the count, nor the unavoidable breaks, nor the exit code: they're what
+    they would be if a lone photo's row outside `rows` were a fallback row.
+11. `--top` changes only how many layouts are listed. A smaller one gives the start of the same list,
+    with the same spreads and marks.
 
 ## Other rules that a user would notice
 - Each screen has its own layouts, and all of them keep the pairs together.
@@ -55,7 +52,9 @@
   If one is high enough by its own limits, "wouldn't leave it alone" follows.
 - A screen with no layout has no unavoidable breaks, and the gallery's two ends aren't breaks.
 - A printed height without decimal places is exact. Others are rounded to two places: to the
-  nearest with a half going up, or away from the limit that they miss.
+  nearest with a half going up, or in a stretch's reasons, away from the limit that they miss.
+- A fallback row's height is rounded to the nearest too, so one that's just over `rows 240-420` is
+  shown as `420.00`, with its mark.
 - Photos' names have to differ. A rule may come before the photos that it names, and may be repeated.
 - Names are compared byte by byte, so a typed "é" doesn't find an "e" with a separate accent.
 - A control character in a name, such as a tab or a direction mark, is printed as U+FFFD.

@@ -72,10 +72,9 @@ a layout, for the exit code. With no layout even so, a row is too tall or too sh
 limits. Its row isn't a fallback row, is shown with `(alone)`, and is left out of the spread and of
 the tie that prefers taller rows. A photo that only happens to fill a row is treated as any other row.
 
-There's one exception, because a fallback range that isn't needed never changes which layouts are
-listed, or their order. If the screen has a layout without `fallback`, and leaving lone rows out would
-change the list that `--top` asks for, that list is printed as it is without `fallback`: lone rows
-count in the spread, and have no mark. Give the screen `alone` to leave them out even then.
+If such a screen has a layout without `fallback`, nothing is borrowed. Its report is the one without
+`fallback`, but for the heading and `Fallback rows needed: 0`, so lone rows count in the spread, and
+have no mark. Give the screen `alone` to leave them out even then.
 
 With `screen 390 rows 130-400 gap 4 alone 100-600 fallback 120-500`, the second report above begins:
 
@@ -134,13 +133,14 @@ line says so.
 **The report** (src/wording.stet). It prints just that count, that number of fallback rows, and those
 breaks, layouts, stretches and reasons. Each height and spread is the true one, rounded as NOTES.md
 says. Just the fallback rows are marked `(fallback)`. Unless writing fails, every screen's report is
-printed, in order.
+printed, in order. A screen's report with a smaller `--top` is the start of the one with a larger
+(rule 11).
 
 **Lone photos** (src/listing.stet). On a screen with `alone` or `fallback`, just the rows of photos
 that are marked alone show `(alone)`, and they're left out of the spread and of the tie on taller rows.
-The one exception is a screen with no `alone` that doesn't need its `fallback`, where leaving them out
-would change which layouts are listed, or their order. There they have no mark and count like any
-other row, so the first layout may not be the one whose other rows are most even.
+The one exception is a screen with no `alone` that has a layout without its `fallback`. There they
+have no mark and count like any other row, so the first layout may not be the one whose other rows are
+most even.
 
 The proofs are about runs that finish. It isn't proved that the program always finishes without a
 panic. They rely on the claims of Stet's own libraries, such as its sort and its big integers.
@@ -178,9 +178,6 @@ With `alone` and `fallback`, 10,000 photos take about 0.1 s, or 0.6 s if the fal
 row hold 60 of them. Every row in that range is measured, even if none is needed, so one that goes
 down to 1 px with no gap takes about 10 s, unless lone photos cut the rows short. If there's no layout
 even so, all those rows are kept in memory, as they would be with such a `rows` range.
-
-If lone photos borrow a fallback range that the screen doesn't need, the most even layouts are found
-twice, to compare them. That takes up to twice the time, and half as much memory again.
 
 A screen's report is built in memory before it's printed, so a `--top` in the millions can use up
 all of it. `--top 0` shows how many layouts there are.

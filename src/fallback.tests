@@ -54,11 +54,6 @@ fn answers(photos: [Photo], screen: Screen) -> Text {
   report.for_screen(photos, screen, 50).text.cut_text("): ").1 else panic("there's a heading")
 }
 
-fn without_spreads(text: Str) -> Text {
-  text.lines().map(line => line.cut_text(", spread ").0).join("\n")
-}
-
-// Lone photos that borrow the range may still be marked, and be left out of the spread.
 test "a fallback range changes nothing for a screen that has a layout without it" (seed: u64) {
   for sample in samples(seed) {
     without = Screen { ..sample.screen, fallback: none }
@@ -67,12 +62,7 @@ test "a fallback range changes nothing for a screen that has a layout without it
     }
 
     found = answers(sample.photos, sample.screen).replace("  Fallback rows needed: 0\n", "")
-    expected = answers(sample.photos, without)
-    if sample.screen.alone is none and sample.photos.any(photo => photo.is_alone) {
-      expect without_spreads(found.replace("  (alone)", "")) == without_spreads(expected)
-    } else {
-      expect found == expected
-    }
+    expect found == answers(sample.photos, without)
   }
 }
 

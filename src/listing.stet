@@ -1,11 +1,11 @@
 // Chooses the layouts that a report lists.
 //
-// A fallback range that isn't needed mustn't change them or their order (rule 8 in NOTES.md). But
-// lone photos that borrow it are left out of the spread, which can. Just where it would, the
-// layouts are listed as they are without that range.
+// A fallback range that isn't needed mustn't change them or their order (rule 8 in NOTES.md). Lone
+// photos that borrowed it would be left out of the spread, which could. So on a screen that has a
+// layout without that range, they don't borrow it.
 import ./evenness { Layout, cuts_of, cuts_of_each, lays_out, most_even }
 import ./gallery { Screen }
-import ./rows { Row, Rows, outside_compares_truly }
+import ./rows { Rows, candidates, outside_compares_truly }
 import ./validity {
   all_layouts, are_the_first, borrows, has_layout, is_layout, is_outside_rows, without_fallback,
 }
@@ -25,12 +25,10 @@ pub fn Listing.new(take rows: Rows, top: Int) -> Listing {
 
   claim result.rows.photos == photos and result.layouts == most_even(result.rows, top)
 
-  // The screen is only changed if it has a layout without its range, and the list would differ.
-  claim if screen.fallback_includes_rows() and result.rows.screen != screen {
-    result.rows.screen == without
-      and borrows(photos, screen)
-      and has_layout(photos, without)
-      and cuts_of_each(result.layouts) != cuts_of_each(most_even(old rows, top))
+  // Lone photos that could borrow the range do so just if the screen has no layout without it.
+  claim if screen.fallback_includes_rows() {
+    result.rows.screen
+      == if borrows(photos, screen) and has_layout(photos, without) { without } else { screen }
   }
 
   // Either way, they're valid layouts of the screen that was asked about, and none is missing.
@@ -44,16 +42,20 @@ pub fn Listing.new(take rows: Rows, top: Int) -> Listing {
     are_the_first(photos, without, cuts_of_each(result.layouts))
   }
 
+  if is_borrowing(rows) and fits_without_fallback(rows) {
+    plain = Rows(rows.photos, Screen { ..rows.screen, fallback: none })
+    layouts = most_even(plain, top)
+    proof if screen.fallback_includes_rows() {
+      validity.unneeded_fallback_changes_nothing(photos, screen, cuts_of_each(layouts))
+      listed_are_layouts(plain, layouts, screen)
+    }
+
+    return Listing { rows: plain, layouts }
+  }
+
   layouts = most_even(rows, top)
   proof if screen.fallback_includes_rows() and has_layout(photos, without) {
     validity.unneeded_fallback_changes_nothing(photos, screen, cuts_of_each(layouts))
-  }
-
-  if is_borrowing(rows) and layouts.first() is some(first) and fits_rows(rows, first) {
-    plain = Rows(rows.photos, Screen { ..rows.screen, fallback: none })
-    kept = most_even(plain, top)
-    proof if screen.fallback_includes_rows() { listed_are_layouts(plain, kept, screen) }
-    if not have_same_cuts(kept, layouts) { return Listing { rows: plain, layouts: kept } }
   }
 
   Listing { rows, layouts }
@@ -67,33 +69,28 @@ fn is_borrowing(rows: Rows) -> Bool {
     and rows.photos.any(photo => photo.is_alone)
 }
 
-// Whether all of a valid layout's rows are within `rows`. If one layout's are, all of theirs are.
-fn fits_rows(rows: Rows, layout: Layout) -> Bool {
-  proved require rows.screen.alone is none, lays_out(layout.rows, rows, rows.photos.size)
+// Whether the screen has a layout without its fallback range.
+fn fits_without_fallback(rows: Rows) -> Bool {
+  proved require borrows(rows.photos, rows.screen)
   claim if rows.screen.fallback_includes_rows() {
     result == has_layout(rows.photos, without_fallback(rows.screen))
+  } by {
+    validity.range_is_for_fallback_and_lone_rows(rows.photos, rows.screen)
   }
 
-  proof fitting_rows_need_no_range(layout.rows, rows)
-  layout.rows.all(row => not row.is_outside(rows.screen.rows))
-}
+  if rows.fallbacks_needed != 0 { return false }
+  for at, photo in rows.photos {
+    invariant every done in 0..at {
+      if rows.photos[done].is_alone {
+        not is_outside_rows(rows.photos, rows.screen, done, done + 1)
+      }
+    }
 
-fn have_same_cuts(a: [Layout], b: [Layout]) -> Bool {
-  claim result == (cuts_of_each(a) == cuts_of_each(b))
-
-  if a.size != b.size { return false }
-  for at in 0..a.size {
-    if cut_positions(a[at]) != cut_positions(b[at]) { return false }
+    if not photo.is_alone { continue }
+    row = candidates(rows.photos, rows.screen, at)[0]
+    proof outside_compares_truly(row, rows.photos, rows.screen)
+    if row.is_outside(rows.screen.rows) { return false }
   }
 
   true
-}
-
-fn cut_positions(layout: Layout) -> List<Int> {
-  claim result == cuts_of(layout.rows)
-
-  var positions: List<Int> = [0]
-  for row in layout.rows { positions.push(row.end) }
-
-  positions
 }

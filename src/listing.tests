@@ -1,5 +1,5 @@
 import ./gallery { Heights, Photo }
-import ./model { photos_sized, samples, screen_600 }
+import ./model { Sample, photos_sized, samples, screen_600 }
 
 // A lone photo of this width and a height of 1, and then four squares.
 fn lone_and_squares(width: Int) -> List<Photo> {
@@ -24,9 +24,9 @@ test "a borrowing row is left out of the spread where the fallback range is need
   expect listed(lone_and_squares(12), borrowing()) == "0 [1, 3, 5]; 0 [1, 5]"
 }
 
-test "it's left out where the range isn't needed too, if the order stays the same" {
+test "it counts in the spread where the range isn't needed, even if the order would stay the same" {
   expect listed(lone_and_squares(2), screen_600(100, 300)) == "0 [1, 3, 5]; 150 [1, 5]"
-  expect listed(lone_and_squares(2), borrowing()) == "0 [1, 3, 5]; 0 [1, 5]"
+  expect listed(lone_and_squares(2), borrowing()) == "0 [1, 3, 5]; 150 [1, 5]"
 }
 
 test "it counts in the spread where a range that isn't needed would change the order" {
@@ -40,7 +40,11 @@ test "a screen's own alone limits always leave the row out" {
   expect listed(lone_and_squares(4), screen) == "0 [1, 3, 5]; 0 [1, 5]"
 }
 
+fn first_three(sample: Sample) -> List<List<Int>> {
+  sample.layouts_by_evenness().first_items(3).map(layout => layout.cuts)
+}
+
 test "the samples often have a list that borrowing would change" {
   all = List.filled_by(30, seed => samples(u64(seed))).flat_map(list => list)
-  expect all.count(sample => sample.as_listed(3).screen != sample.screen) >= 10
+  expect all.count(sample => first_three(sample.as_listed()) != first_three(sample)) >= 10
 }

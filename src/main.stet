@@ -23,8 +23,8 @@ import ./validity { has_layout }
 //   fallback 120-620: a range that includes the rows range, and is used for as few rows as possible
 //
 // With fallback and no alone, a lone photo borrows the fallback range as its alone range, and its
-// row is never a fallback row. But a fallback range that isn't needed never changes which layouts
-// are listed, or their order. Where borrowing would, they're listed as they are without it.
+// row is never a fallback row. But if such a screen has a layout without fallback, nothing is
+// borrowed, and its layouts are listed just as they are without it.
 //
 // Exits with 1 if some screen has no layout, and with 2 if the gallery can't be read.
 data Options {

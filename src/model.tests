@@ -292,16 +292,11 @@ pub fn Sample.layouts_by_evenness(self) -> List<Measured> {
   all
 }
 
-// This sample, or the one without its fallback range if that has other layouts among its first
-// `top`, or has them in another order.
-pub fn Sample.as_listed(self, top: Int) -> Sample {
+// This sample, or the one without its fallback range if it has no `alone` and doesn't need that
+// range.
+pub fn Sample.as_listed(self) -> Sample {
   without = Sample(@photos, Screen { ..@screen, fallback: none })
-  is_changed = not without.layouts().is_empty() and without.first_cuts(top) != @first_cuts(top)
-  if is_changed { without } else { self }
-}
-
-fn Sample.first_cuts(self, top: Int) -> List<List<Int>> {
-  @layouts_by_evenness().first_items(top).map(layout => layout.cuts)
+  if @screen.alone is none and not without.layouts().is_empty() { without } else { self }
 }
 
 // The stretches that no run of accepted rows covers, and that have no other such stretch inside.

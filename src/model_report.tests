@@ -15,7 +15,7 @@ pub fn expected_report(sample: Sample, names: [Text], top: Int) -> Text {
 
   if count > 0 { lines.append(named.break_lines()) }
   if count > 0 and top > 0 {
-    lines.append(Named { sample: sample.as_listed(top), names }.layout_lines(top))
+    lines.append(Named { sample: sample.as_listed(), names }.layout_lines(top))
   }
 
   for (start, end) in sample.blocked_stretches() { lines.append(named.stretch_lines(start, end)) }

@@ -52,14 +52,14 @@ sed 1d out > with_alone
 expect_whole_layout
 sed 1d out | cmp - with_alone
 
-echo "lone photos that borrow a fallback range that isn't needed"
+echo "lone photos and a fallback range that isn't needed"
 {
   cropped_photos 10000 | sed 's/^\(photo p[0-9]*50\) .*/\1 4x1/'
   awk 'BEGIN { for (i = 50; i <= 10000; i += 100) printf "alone p%d\n", i }'
 } > photos
 { echo "screen 1440 rows 150-400 gap 8"; cat photos; } > gallery
 expect_whole_layout
-sed -n 's/.* px  //p' out > without_fallback
+sed 1d out > without_fallback
 { echo "screen 1440 rows 150-400 gap 8 fallback 100-2200"; cat photos; } > gallery
 expect_whole_layout
-sed -n 's/  (alone)$//; s/.* px  //p' out | cmp - without_fallback
+sed '1d; /^  Fallback rows needed: 0$/d' out | cmp - without_fallback

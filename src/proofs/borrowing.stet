@@ -12,6 +12,16 @@ spec fn lone_outside_count(photos: [Photo], screen: Screen, start: Int) -> Int {
     + lone_outside_count(photos, screen, start + 1)
 }
 
+proof fn no_lone_row_is_outside(photos: [Photo], screen: Screen, start: Int) {
+  require 0 <= start
+  decreases photos.size - start
+  claim (lone_outside_count(photos, screen, start) == 0) == every at in start..photos.size {
+    if photos[at].is_alone { not is_outside_rows(photos, screen, at, at + 1) }
+  }
+
+  if start < photos.size { no_lone_row_is_outside(photos, screen, start + 1) }
+}
+
 proof fn other_photos_add_nothing(photos: [Photo], screen: Screen, start: Int, end: Int) {
   require 0 <= start <= end <= photos.size, every at in start..end { not photos[at].is_alone }
   decreases end - start

@@ -143,21 +143,30 @@ proof fn same_order(photos: [Photo], screen: Screen, listed: [List<Int>]) {
   }
 }
 
-// On a screen with no `alone`, any one layout shows whether the fallback range is needed.
-pub proof fn one_layout_shows_the_need(photos: [Photo], screen: Screen, cuts: List<Int>) {
+// A range that's borrowed is needed just if there's a fallback row, or a lone row outside `rows`.
+pub proof fn range_is_for_fallback_and_lone_rows(photos: [Photo], screen: Screen) {
   spec without = without_fallback(screen)
 
-  require screen.alone is none, screen.fallback_includes_rows(), is_layout(photos, screen, cuts)
+  require borrows(photos, screen), screen.fallback_includes_rows()
 
   claim has_layout(photos, without)
-    == every i in 1..cuts.size { not is_outside_rows(photos, screen, cuts[i - 1], cuts[i]) }
+    == (fallbacks_needed(photos, screen) == 0 and every at in 0..photos.size {
+      if photos[at].is_alone { not is_outside_rows(photos, screen, at, at + 1) }
+    })
 
-  all_layouts_is_exact(photos, without, cuts)
-  if has_layout(photos, without) { same_layouts(photos, screen, cuts) }
-  prove every i in 1..cuts.size {
-    is_valid_row(photos, without, cuts[i - 1], cuts[i])
-      == not is_outside_rows(photos, screen, cuts[i - 1], cuts[i])
-  } by {
-    same_rows(photos, screen, cuts[i - 1], cuts[i])
+  no_lone_row_is_outside(photos, screen, 0)
+  if has_layout(photos, without) {
+    known = all_layouts(photos, without)[0]
+    all_layouts_is_exact(photos, without, known)
+    same_runs(photos, screen, known, 0)
+    valid_just_with_fewest(photos, screen, known, 0)
+    lone_rows_add_the_same(photos, screen, known, 0)
+  } else if fallbacks_needed(photos, screen) == 0 {
+    cuts = route(photos, screen, 0, photos.size)
+    fewest_is_reached(photos, screen, 0)
+    valid_just_with_fewest(photos, screen, cuts, 0)
+    lone_rows_add_the_same(photos, screen, cuts, 0)
+    same_runs(photos, screen, cuts, 0)
+    all_layouts_is_exact(photos, without, cuts)
   }
 }
