@@ -637,6 +637,38 @@ test "lone photos borrow just on a screen with no alone that needs its range" wi
   expect_output("--top 1 -", gallery, 0, output)
 }
 
+test "a name's backslashes are printed as they are" with scenarios {
+  gallery = """
+    screen 1200 rows 300-450  # from C:\\pics
+    photo 'C:\\pics\\a.jpg' 3x2
+    photo "C:\\pics\\b.jpg" 3x2
+    photo old\\ pier 3x2
+    photo 'Ann'\\''s\\c.jpg' 3x2
+    pair C:\\\\pics\\\\a.jpg 'C:\\pics\\b.jpg'
+    """
+  output = """
+    Screen 1200 px (rows 300-450 px): 1 layout
+      Unavoidable breaks:
+        between 'C:\\pics\\b.jpg' and 'old pier'
+      Most even layouts:
+        1. 2 rows, spread 0 px
+              400 px  'C:\\pics\\a.jpg' 'C:\\pics\\b.jpg'
+              400 px  'old pier' 'Ann'\\''s\\c.jpg'
+
+    """
+  expect_output("-", gallery, 0, output)
+}
+
+test "a Windows name that isn't quoted is refused, in a photo's line or a rule's" with scenarios {
+  advice = "a backslash would be dropped here, so put the name in single quotes"
+  with_tool(() => {
+    expect run_command("-", input: "screen 1200 rows 200-900\nphoto C:\\pics\\a.jpg 3x2\n")
+      == refusal("line 2: {advice}")
+    gallery = "screen 1200 rows 200-900\nphoto pics_DSC1.jpg 3x2\nalone pics\\_DSC1.jpg\n"
+    expect run_command("-", input: gallery) == refusal("line 3: {advice}")
+  })
+}
+
 fn refusal(message: Str) -> CommandResult {
   CommandResult { exit_code: 2, stderr: "rowbreaks: {message}\n" }
 }
