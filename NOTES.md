@@ -26,6 +26,8 @@ None.
     they would be if a lone photo's row outside `rows` were a fallback row.
 11. `--top` changes only how many layouts are listed. A smaller one gives the start of the same list,
     with the same spreads and marks.
+12. A name that has no control character can be copied from a report into my gallery, and names the
+    same photo.
 
 ## Other rules that a user would notice
 - Each screen has its own layouts, and all of them keep the pairs together.
@@ -57,7 +59,8 @@ None.
   shown as `420.00`, with its mark.
 - Photos' names have to differ. A rule may come before the photos that it names, and may be repeated.
 - Names are compared byte by byte, so a typed "é" doesn't find an "e" with a separate accent.
-- A control character in a name, such as a tab or a direction mark, is printed as U+FFFD.
+- A control character in a name, such as a tab, a direction mark or U+2028, is printed as U+FFFD.
+- A shell's `$'…'` counts as quotes, so a backslash in it is an escape, as in C, and isn't refused.
 - `--top` has no limit.
 - Lines end with LF or CR LF. Any other line break inside a line, such as a lone CR, is refused, even
   in a comment or in quotes.

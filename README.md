@@ -49,7 +49,10 @@ with 141.
 | `alone bay` | This photo has a row to itself. |
 
 Numbers are whole pixels. `#` starts a comment. Quote a name that has spaces, quotes or backslashes
-as you would in a shell.
+as you would in a shell. A Windows name goes in single quotes, as in `'C:\pics\a.jpg'`, and a report
+prints it that way too. Outside quotes and comments, a backslash is refused if it comes before an ASCII
+letter, a digit, `_` or any character outside ASCII. Before anything else it's an escape, as in
+`old\ pier`.
 
 ### Lone rows and fallback rows
 
@@ -148,9 +151,9 @@ panic. They rely on the claims of Stet's own libraries, such as its sort and its
 ## What's only tested
 
 - That a well-formed file is accepted, and how it's split into lines and words, with their quotes
-  and comments.
-- How a photo's name is spelled and quoted in the report, the line "Rules in or beside it", and which
-  row and reason are shown where several would do.
+  and comments, and which backslashes are refused.
+- How a photo's name is spelled and quoted in the report, and that it reads back the same (rule 12).
+- The line "Rules in or beside it", and which row and reason are shown where several would do.
 - The command line, handing the file and `--top` on to the proved parts, and the exit codes 0, 1
   and 2.
 

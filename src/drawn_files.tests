@@ -13,12 +13,12 @@ table Name   | actual: Str  | printed: Str | also_written: Str {
   padded     | "a "         | "'a '"       | `"a "`
   spaced     | "a b"        | "'a b'"      | `a\ b`
   keyword    | "pair"       | "pair"       | `'pair'`
-  number     | "2"          | "2"          | `\2`
+  number     | "2"          | "2"          | `'2'`
   shape      | "3x2"        | "3x2"        | `"3x2"`
   hash       | "#1"         | "'#1'"       | `\#1`
   inner_hash | "a#1"        | "'a#1'"      | `a#1`
   apostrophe | "Ann's"      | `'Ann'\''s'` | `"Ann's"`
-  backslash  | `a\b`        | `'a'\\'b'`   | `a\\b`
+  backslash  | `a\b`        | `'a\b'`      | `a\\b`
   accented   | "été"        | "'été'"      | `été`
   file       | "IMG_01.jpg" | "IMG_01.jpg" | `"IMG_01.jpg"`
 }

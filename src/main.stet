@@ -16,6 +16,8 @@ import ./validity { has_layout }
 //   pair dunes pier
 //   alone panorama
 //
+// Put a name that has spaces or backslashes in single quotes, as in 'C:\pics\old pier.jpg'.
+//
 // After its rows, a screen may have any of these, in any order:
 //
 //   gap 8: the space between neighbors in a row

@@ -5,6 +5,7 @@ import ./file_meaning {
   says_alone, says_pair, spells_both, spells_heights, words_of,
 }
 import ./gallery { Gallery, Gap, Heights, Photo, Pixels, Screen }
+import ./quoting
 
 part proofs/parser
 
@@ -86,6 +87,10 @@ fn parse_line(line: Str) -> Line {
       code = Int(char).hex(4).upper_ascii()
       fail BadLine { message: "there's a line break here (U+{code}) that isn't LF or CR LF" }
     }
+  }
+
+  if quoting.has_stray_backslash(line) {
+    fail BadLine { message: "a backslash would be dropped here, so put the name in single quotes" }
   }
 
   words = shlex.split(line, skip_comments: true)

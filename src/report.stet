@@ -1,11 +1,10 @@
 // Puts what's found about a screen into words.
-import printf
-import shlex
 import ./blocked { Stretch }
 import ./evenness { Layout, cuts_of, cuts_of_each, lays_out }
 import ./gallery { Heights, Photo, Screen }
 import ./layouts
 import ./listing { Listing }
+import ./quoting
 import ./rows {
   Fault, Row, Rows, candidates, fault, height_has_true_sign, height_is_written_truly,
   stays_too_short,
@@ -284,5 +283,4 @@ fn span(photos: [Photo], start: Size, end: Size) -> Text {
   "{name(photos[start])} to {name(photos[end - 1])}"
 }
 
-// Quotes a name as the gallery file would have to, so that it's clear where each one ends.
-fn name(photo: Photo) -> Text { shlex.quote(printf.replace_control_chars(photo.name)) }
+fn name(photo: Photo) -> Text { quoting.quoted(photo.name) }

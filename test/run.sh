@@ -38,4 +38,5 @@ expect_exit 0 "$PROGRAM" --help
 expect_text out usage
 expect_text out 'alone 400-1000'
 expect_text out 'fallback 120-620'
+expect_text out "'C:\\pics\\old pier.jpg'"
 expect_text out 'borrows the fallback range'
