@@ -669,6 +669,32 @@ test "a Windows name that isn't quoted is refused, in a photo's line or a rule's
   })
 }
 
+test "squares of different sizes are all just squares" with scenarios {
+  gallery = """
+    screen 1200 rows 1-600
+    photo a 3001x3001
+    photo b 4918x4918
+    photo c 3834x3834
+    photo d 5751x5751
+    photo e 4667x4667
+    """
+  output = """
+    Screen 1200 px (rows 1-600 px): 3 layouts
+      Unavoidable breaks: none
+      Most even layouts:
+        1. 1 row, spread 0 px
+              240 px  a b c d e
+        2. 2 rows, spread 200 px
+              600 px  a b
+              400 px  c d e
+        3. 2 rows, spread 200 px
+              400 px  a b c
+              600 px  d e
+
+    """
+  expect_output("-", gallery, 0, output)
+}
+
 fn refusal(message: Str) -> CommandResult {
   CommandResult { exit_code: 2, stderr: "rowbreaks: {message}\n" }
 }

@@ -119,6 +119,20 @@ test "a whole report takes memory in proportion to the photos, with or without a
   expect report.has_layout == (last_width == 1)
 }
 
+test "one shape in many sizes takes no more memory than in one size" {
+  has_many_sizes = each(false, true)
+  var text = "screen 1920 rows 1-420\n"
+  for number in 1..=200 {
+    side = if has_many_sizes { 3000 + 7919 * number % 3001 } else { 1 }
+    text.add("photo p{number} {side}x{side}\n")
+  }
+
+  gallery = parser.parse(text)
+  limits = tasks.Limits { memory: 8 << 20 }
+  report = tasks.isolated(limits: limits, () => for_screen(gallery.photos, gallery.screens[0], 1))
+  expect report.text.contains("spread 0 px")
+}
+
 fn shown(written: Str) -> Text { name(Photo { name: written, width: 1, height: 1 }) }
 
 test shown {

@@ -63,3 +63,8 @@ sed 1d out > without_fallback
 { echo "screen 1440 rows 150-400 gap 8 fallback 100-2200"; cat photos; } > gallery
 expect_whole_layout
 sed '1d; /^  Fallback rows needed: 0$/d' out | cmp - without_fallback
+
+echo "one shape in many sizes"
+{ echo "screen 1920 rows 1-420"; cropped_photos 2500 | sed 's/ \([0-9]*\)x.*/ \1x\1/'; } > gallery
+timeout 60 "$PROGRAM" gallery > out
+[ "$(grep -c 'spread 0 px$' out)" = 3 ]
