@@ -1,25 +1,28 @@
 // What a gallery file means, in the terms that the parser's claims use. None of this runs. It
 // shares `shlex.split` with the code, so splitting a line into words is only tested.
 import shlex
-import ./gallery { Heights, Photo, Screen }
+import ./gallery { Heights, Photo, Pixels, Screen }
 
 pub spec fn words_of(line: Str) -> List<Text> { shlex.split(line, skip_comments: true) else [] }
 
 pub spec fn is_kind(words: [Text], kind: Str) -> Bool { words.size > 0 and words[0] == kind }
 
-// Whether the word is these two numbers with this between them, as in 6000x4000.
-pub spec fn spells_both(word: Str, first: Int, between: u8, second: Int) -> Bool {
-  (left, some(right)) = word.bytes.cut(between) else return false
-  parsed_int(left) == first and parsed_int(right) == second
-}
-
 pub spec fn spells_heights(word: Str, heights: Heights) -> Bool {
-  spells_both(word, heights.min, '-', heights.max)
+  (left, some(right)) = word.bytes.cut('-') else return false
+  parsed_int(left) == heights.min and parsed_int(right) == heights.max
 }
 
-pub spec fn gives_photo(words: [Text], name: Str, width: Int, height: Int) -> Bool {
+// Whether the word is a size that has this shape, and the shape is in lowest terms. So nothing is
+// left to tell two sizes of one shape apart.
+pub spec fn spells_shape(word: Str, width: Pixels, height: Pixels) -> Bool {
+  (left, some(right)) = word.bytes.cut('x') else return false
+  (some(full_width), some(full_height)) = (parsed_int(left), parsed_int(right)) else return false
+  full_height > 0 and full_width * height == full_height * width and width.gcd(height) == 1
+}
+
+pub spec fn gives_photo(words: [Text], name: Str, width: Pixels, height: Pixels) -> Bool {
   opaque
-  words.size == 3 and words[1] == name and spells_both(words[2], width, 'x', height)
+  words.size == 3 and words[1] == name and spells_shape(words[2], width, height)
 }
 
 pub spec fn gives_screen(words: [Text], screen: Screen) -> Bool {

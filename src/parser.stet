@@ -2,7 +2,7 @@
 import shlex
 import ./file_meaning {
   gives_options, gives_photo, gives_photos, gives_rules, gives_screen, gives_screens, is_kind,
-  says_alone, says_pair, spells_both, spells_heights, words_of,
+  says_alone, says_pair, spells_heights, spells_shape, words_of,
 }
 import ./gallery { Gallery, Gap, Heights, Photo, Pixels, Screen }
 import ./quoting
@@ -21,7 +21,7 @@ type Line = blank | photo(Photo) | screen(Screen) | rule(Rule)
 pub fn parse(text: Str) -> Gallery {
   spec lines = text.trim_prefix("\u{FEFF}").lines().map(line => words_of(line))
 
-  // If the file is accepted, each size, screen, pair and lone photo is where the file put it.
+  // If the file is accepted, each shape, screen, pair and lone photo is where the file put it.
   claim if succeeds {
     gives_photos(lines, result.photos)
       and gives_screens(lines, result.screens)
@@ -116,7 +116,7 @@ fn expected(what: Str) -> BadLine { BadLine { message: "expected {what}" } }
 
 fn parse_photo(name: Str, size: Str) -> Photo {
   claim if succeeds {
-    result.name == name and spells_both(size, result.width, 'x', result.height)
+    result.name == name and spells_shape(size, result.width, result.height)
   }
 
   claim if succeeds { not (result.is_alone or result.is_paired_with_next) }

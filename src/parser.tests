@@ -40,6 +40,13 @@ test "each size, rule and screen ends up where the file put it" (seed: u64) {
   for file in drawn_files(seed) { expect parse(file.text) == file.gallery }
 }
 
+type Side = Int where 1 <= it <= 3_000_000_000
+
+test "only a photo's shape is kept, whatever its size" (width: Side, height: Side, scale: Side) {
+  expect parse("{three_photos}photo d {width * scale}x{height * scale}")
+    == parse("{three_photos}photo d {width}x{height}")
+}
+
 test "whichever of Unicode's line breaks ends a line, nothing is silently lost" (seed: u64) {
   for file in drawn_files(seed) {
     lines = file.text.lines()
