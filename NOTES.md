@@ -57,6 +57,7 @@ None.
   nearest with a half going up, or in a stretch's reasons, away from the limit that they miss.
 - A fallback row's height is rounded to the nearest too, so one that's just over `rows 240-420` is
   shown as `420.00`, with its mark.
+- Only a photo's shape matters, for time and memory too.
 - Photos' names have to differ. A rule may come before the photos that it names, and may be repeated.
 - Names are compared byte by byte, so a typed "é" doesn't find an "e" with a separate accent.
 - A control character in a name, such as a tab, a direction mark or U+2028, is printed as U+FFFD.

@@ -105,9 +105,9 @@ Screen 390 px (rows 130-400 px, gap 4 px, alone 100-600 px, fallback 120-500 px)
 These hold for every gallery and every screen. The numbers are those of the rules in NOTES.md.
 
 **Reading the file** (src/file_meaning.stet has the definitions). If a file is accepted, its photos
-and screens are the ones that its lines give, in order and with their numbers and options, and each
-fallback range includes its `rows`. A photo is alone, or is paired with the next, exactly when some
-line says so.
+and screens are the ones that its lines give, in order. A screen has its line's numbers and options,
+and each fallback range includes its `rows`. A photo has its size's shape, and nothing else of that size
+is kept. It's alone, or is paired with the next, exactly when some line says so.
 
 **The answers** (src/validity.stet).
 1. Each layout that's listed has every photo once, in order.

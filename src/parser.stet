@@ -124,7 +124,17 @@ fn parse_photo(name: Str, size: Str) -> Photo {
   if name.is_blank() { fail BadLine { message: "a photo's name can't be blank" } }
   (width, some(height)) =
     size.cut('x') else fail expected("a size such as 6000x4000, and not \"{size}\"")
-  Photo { name, width: parse_pixels(width), height: parse_pixels(height) }
+  shape = lowest_terms(parse_pixels(width), parse_pixels(height))
+  Photo { name, width: shape.0, height: shape.1 }
+}
+
+// A row's fractions grow with each different height, so one shape mustn't have several.
+fn lowest_terms(width: Pixels, height: Pixels) -> (Pixels, Pixels) {
+  claim width * result.1 == height * result.0 and result.0.gcd(result.1) == 1
+
+  divisor = width.gcd(height)
+  proof nothing_else_divides(width, height)
+  (width / divisor, height / divisor)
 }
 
 // Whether the words are names of a screen's options, each followed by a value.

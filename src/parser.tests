@@ -18,8 +18,8 @@ const every_feature = """
 test "reads every kind of line" {
   gallery = parse(every_feature)
   expect gallery.photos == [
-    Photo { name: "dunes", width: 6000, height: 4000, is_paired_with_next: true },
-    Photo { name: "old pier", width: 4000, height: 6000 },
+    Photo { name: "dunes", width: 3, height: 2, is_paired_with_next: true },
+    Photo { name: "old pier", width: 2, height: 3 },
     Photo { name: "bay", width: 3, height: 1, is_alone: true },
   ]
   expect gallery.screens == [
@@ -36,8 +36,17 @@ test "spare carriage returns at a line's ends do no harm" {
   expect parse(three_photos.replace("\n", each("\r\r\n", "\n\r"))) == parse(three_photos)
 }
 
-test "each size, rule and screen ends up where the file put it" (seed: u64) {
-  for file in drawn_files(seed) { expect parse(file.text) == file.gallery }
+fn with_shapes(gallery: Gallery) -> Gallery {
+  photos = gallery.photos.map(photo => {
+    divisor = photo.width.gcd(photo.height)
+    Photo { ..photo, width: photo.width / divisor, height: photo.height / divisor }
+  })
+
+  Gallery { ..gallery, photos }
+}
+
+test "each shape, rule and screen ends up where the file put it" (seed: u64) {
+  for file in drawn_files(seed) { expect parse(file.text) == with_shapes(file.gallery) }
 }
 
 type Side = Int where 1 <= it <= 3_000_000_000
@@ -57,7 +66,7 @@ test "whichever of Unicode's line breaks ends a line, nothing is silently lost" 
           continue
         }
 
-        expect gallery == file.gallery
+        expect gallery == with_shapes(file.gallery)
       }
     }
   }

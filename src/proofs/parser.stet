@@ -104,3 +104,14 @@ proof fn rules_are_given(
   require lists_rules(lines, rules), obey(photos, rules, rules.size)
   claim gives_photos(lines, photos) and gives_rules(lines, photos)
 }
+
+proof fn nothing_else_divides(a: Pixels, b: Pixels) {
+  spec divisor = a.gcd(b)
+  spec rest = (a / divisor).gcd(b / divisor)
+
+  claim rest == 1
+
+  prove a == rest * divisor * (a / divisor / rest) and b == rest * divisor * (b / divisor / rest)
+  prove a % (rest * divisor) == 0 and b % (rest * divisor) == 0
+  prove divisor % (rest * divisor) == 0
+}
