@@ -1,6 +1,6 @@
 import tasks
 import ./gallery { Heights }
-import ./model { Sample, samples, screen_600, squares }
+import ./model { Sample, crops, samples, screen_600, squares }
 import ./report
 
 // Rows of three are ordinary, and rows of one or two are fallback rows.
@@ -47,6 +47,17 @@ test "a wide fallback range takes little time or memory for 10,000 photos" {
   limits = tasks.Limits { cpu: :total(5s), memory: 40 << 20 }
   found = tasks.isolated(limits: limits, () => report.for_screen(photos, screen, 3))
   expect found.text.lines()[1] == "  Fallback rows needed: 2"
+}
+
+test "a slip among 3,000 crops is blamed in little time and memory, with a range from 1 px" {
+  var photos = crops(3000)
+  photos[0].is_alone = true
+  photos[0].is_paired_with_next = true
+  rows = Heights { min: 240, max: 420 }
+  screen = Screen { width: 1440, rows, fallback: Heights { min: 1, max: 3000 } }
+  limits = tasks.Limits { cpu: :total(5s), memory: 20 << 20 }
+  found = tasks.isolated(limits: limits, () => report.for_screen(photos, screen, 3))
+  expect found.text.lines()[1] == "  No valid rows can cover p0 to p1 (photos 1-2)"
 }
 
 // The report's count, and its lines after the heading.

@@ -695,6 +695,64 @@ test "squares of different sizes are all just squares" with scenarios {
   expect_output("-", gallery, 0, output)
 }
 
+test "a fallback range from 1 px is used for as few rows as any other" with scenarios {
+  gallery = """
+    screen 1200 rows 240-420 alone 200-1000 fallback 1-1200
+    photo a 3x2
+    photo b 3x2
+    photo hero 6x1
+    photo last 1x1
+    alone hero
+    """
+  output = """
+    Screen 1200 px (rows 240-420 px, alone 200-1000 px, fallback 1-1200 px): 1 layout
+      Fallback rows needed: 1
+      Unavoidable breaks:
+        between b and hero
+        between hero and last
+      Most even layouts:
+        1. 3 rows, spread 800 px
+              400 px  a b
+              200 px  hero  (alone)
+             1200 px  last  (fallback)
+
+    """
+  expect_output("-", gallery, 0, output)
+}
+
+test "a row that's just 1 px high is found, and one that's shorter is blamed" with scenarios {
+  gallery = """
+    screen 300 rows 240-420 fallback 1-500
+    screen 299 rows 240-420 fallback 1-500
+    photo a 100x1
+    photo b 100x1
+    photo c 100x1
+    photo d 3x4
+    pair a b
+    pair b c
+    """
+  output = """
+    Screen 300 px (rows 240-420 px, fallback 1-500 px): 1 layout
+      Fallback rows needed: 1
+      Unavoidable breaks:
+        between c and d
+      Most even layouts:
+        1. 2 rows, spread 399 px
+                1 px  a b c  (fallback)
+              400 px  d
+
+    Screen 299 px (rows 240-420 px, fallback 1-500 px): no layout
+      No valid rows can cover a to c (photos 1-3)
+        Rules in or beside it: pair a b; pair b c
+        No row can start at a:
+          a would split the pair a b
+          a to b would split the pair b c
+          a to c would be too short, at 0.99 px
+
+    """
+  expect_output("-", gallery, 1, output)
+}
+
 fn refusal(message: Str) -> CommandResult {
   CommandResult { exit_code: 2, stderr: "rowbreaks: {message}\n" }
 }

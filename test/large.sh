@@ -64,6 +64,24 @@ sed 1d out > without_fallback
 expect_whole_layout
 sed '1d; /^  Fallback rows needed: 0$/d' out | cmp - without_fallback
 
+# Checks that the file photos soon gets the same report with a fallback range from 1 px as from 100.
+expect_same_from_1_px() {
+  screen="screen 3840 rows 240-420 alone 400-1000"
+  { echo "$screen fallback 100-4500"; cat photos; } | "$PROGRAM" - | sed 's/100-4500/1-4500/' > expected
+  { echo "$screen fallback 1-4500"; cat photos; } | timeout 20 "$PROGRAM" - > out
+  cmp expected out
+}
+
+echo "a fallback range from 1 px that isn't needed"
+cropped_photos 10000 > photos
+expect_same_from_1_px
+grep -qx "  Fallback rows needed: 0" out
+
+echo "a fallback range from 1 px that's needed once"
+printf 'photo hero 6x1\nphoto last 1x1\nalone hero\n' >> photos
+expect_same_from_1_px
+grep -qx "  Fallback rows needed: 1" out
+
 echo "one shape in many sizes"
 { echo "screen 1920 rows 1-420"; cropped_photos 2500 | sed 's/ \([0-9]*\)x.*/ \1x\1/'; } > gallery
 timeout 60 "$PROGRAM" gallery > out
