@@ -61,8 +61,43 @@ test "a slip among 3,000 crops is blamed in little time and memory, with a range
 }
 
 // The report's count, and its lines after the heading.
-fn answers(photos: [Photo], screen: Screen) -> Text {
-  report.for_screen(photos, screen, 50).text.cut_text("): ").1 else panic("there's a heading")
+fn answers(photos: [Photo], screen: Screen, top: Int) -> Text {
+  report.for_screen(photos, screen, top).text.cut_text("): ").1 else panic("there's a heading")
+}
+
+// Something that's put among photos that could otherwise be laid out with no fallback row.
+type Trouble = nothing | stranded_square | lone_pair | too_wide
+
+fn Trouble.photos(self) -> List<Photo> {
+  lone = Photo { name: "lone", width: 6, height: 1, is_alone: true }
+  square = Photo { name: "square", width: 1, height: 1 }
+  match self {
+    :nothing => []
+    :stranded_square => [lone, square, lone]
+    :lone_pair => [Photo { ..lone, is_paired_with_next: true }, square]
+    :too_wide => [Photo { name: "wide", width: 5000, height: 1 }]
+  }
+}
+
+// Squares have to go eight to a row, so most runs of them would need a fallback row.
+test "a range from 1 px costs little, wherever no valid layout has a very short row" {
+  (plain, rows) = each(
+    (crops(1600), Heights { min: 240, max: 420 }),
+    (squares(1600), Heights { min: 480, max: 480 }),
+  )
+
+  trouble = each(Trouble.all)
+  place = each(0, 800, 1600)
+  photos = plain[..place] + trouble.photos() + plain[place..]
+  screen = Screen { width: 3840, rows, fallback: Heights { min: 100, max: 4500 } }
+  from_1 = Heights { min: 1, max: 4500 }
+  var screens: List<Screen> = [Screen { ..screen, fallback: from_1 }]
+  if trouble is :lone_pair | :too_wide { screens.push(Screen { width: 3840, rows: from_1 }) }
+  limits = tasks.Limits { cpu: :total(5s), memory: 8 << 20 }
+  for wide in screens {
+    expect tasks.isolated(limits: limits, () => answers(photos, wide, 1))
+      == answers(photos, screen, 1)
+  }
 }
 
 test "a fallback range changes nothing for a screen that has a layout without it" (seed: u64) {
@@ -72,8 +107,8 @@ test "a fallback range changes nothing for a screen that has a layout without it
       continue
     }
 
-    found = answers(sample.photos, sample.screen).replace("  Fallback rows needed: 0\n", "")
-    expect found == answers(sample.photos, without)
+    found = answers(sample.photos, sample.screen, 50).replace("  Fallback rows needed: 0\n", "")
+    expect found == answers(sample.photos, without, 50)
   }
 }
 

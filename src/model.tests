@@ -61,7 +61,7 @@ pub fn with_options(screen: Screen, edit rng: Rng) -> Screen {
   }
 
   if rng.chance(0.7) {
-    low = max(screen.rows.min / rng.between(1, 3), 1)
+    low = if rng.chance(0.2) { 1 } else { max(screen.rows.min / rng.between(1, 3), 1) }
     changed.fallback = Heights { min: low, max: screen.rows.max.saturating_mul(rng.between(1, 6)) }
   }
 
