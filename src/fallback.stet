@@ -3,8 +3,9 @@
 // A layout has the fewest just when each of its rows, with the fewest after it, adds up to the
 // fewest from its start. So once the other rows are left out, every way to join the rest is a valid
 // layout, and nothing that counts or compares layouts has to know about fallback rows.
+import ./allowed { Allowed }
 import ./gallery { Photo, Screen }
-import ./rows { Row, candidates, fault, may_break }
+import ./rows { Row }
 import ./validity { fallbacks_needed, fewest_fallbacks, is_wasteful }
 
 // For each position, the fewest fallback rows with which the photos from there on can be laid out,
@@ -22,7 +23,8 @@ pub spec fn Budget.is_for(self, photos: [Photo], screen: Screen) -> Bool {
 }
 
 // Returns none if the screen has no fallback range, or no layout even with it.
-pub fn budget_for(photos: [Photo], screen: Screen) -> Budget? {
+pub fn budget_for(photos: [Photo], screen: Screen, allowed: Allowed) -> Budget? {
+  proved require allowed.is_for(photos, screen)
   claim result?.total() == fallbacks_needed(photos, screen)
   claim if result is some(budget) { budget.is_for(photos, screen) }
 
@@ -35,7 +37,7 @@ pub fn budget_for(photos: [Photo], screen: Screen) -> Budget? {
       fewest_from[later] == fewest_fallbacks(photos, screen, later, photos.size)
     }
 
-    fewest_from[start] = fewest_at(photos, screen, start, fewest_from)
+    fewest_from[start] = fewest_at(photos, screen, allowed, start, fewest_from)
   }
 
   if fewest_from[0] is none { return none }
@@ -43,31 +45,33 @@ pub fn budget_for(photos: [Photo], screen: Screen) -> Budget? {
 }
 
 // The fewest fallback rows from `start` on, given those from each later position.
-fn fewest_at(photos: [Photo], screen: Screen, start: Size, fewest_from: [Size?]) -> Size? {
+fn fewest_at(
+  photos: [Photo],
+  screen: Screen,
+  allowed: Allowed,
+  start: Size,
+  fewest_from: [Size?],
+) -> Size? {
   require start < photos.size, fewest_from.size == photos.size + 1
+  proved require allowed.is_for(photos, screen)
   proved require every later in start + 1..=photos.size {
     fewest_from[later] == fewest_fallbacks(photos, screen, later, photos.size)
   }
 
   claim result == fewest_fallbacks(photos, screen, start, photos.size)
 
-  if not may_break(photos, start) {
-    proof validity.refused_rows_save_nothing(photos, screen, start, start, photos.size)
-    return none
-  }
-
-  tried = candidates(photos, screen, start)
+  last = allowed.last_end(start)
   var fewest: Size? = none
-  for at, row in tried {
-    invariant fewest == fewest_fallbacks(photos, screen, start, start + at)
+  for end in start + 1..last + 1 {
+    invariant fewest == fewest_fallbacks(photos, screen, start, end - 1)
 
-    rest = fewest_from[row.end] else continue
-    if fault(photos, screen, row) is not none { continue }
-    total = rest + Int(row.is_fallback(photos, screen))
+    rest = fewest_from[end] else continue
+    if not allowed.has(photos, start, end) { continue }
+    total = rest + Int(allowed.is_fallback(start, end))
     fewest = min(total, fewest else total)
   }
 
-  proof validity.refused_rows_save_nothing(photos, screen, start, start + tried.size, photos.size)
+  proof validity.refused_rows_save_nothing(photos, screen, start, last, photos.size)
   fewest
 }
 

@@ -8,7 +8,11 @@ fn threes() -> Screen {
   Screen { ..screen_600(200, 200), fallback: Heights { min: 200, max: 600 } }
 }
 
-fn needed(count: Size) -> Size? { budget_for(squares(count), threes())?.total() }
+fn budget(photos: [Photo], screen: Screen) -> Budget? {
+  budget_for(photos, screen, Allowed(photos, screen))
+}
+
+fn needed(count: Size) -> Size? { budget(squares(count), threes())?.total() }
 
 test needed {
   3 => 0
@@ -17,10 +21,10 @@ test needed {
 }
 
 test "there's no budget without a fallback range, or without a layout" {
-  expect budget_for(squares(3), screen_600(200, 200)) is none
+  expect budget(squares(3), screen_600(200, 200)) is none
   var photos = squares(4)
   for edit photo in photos { photo.is_paired_with_next = true }
-  expect budget_for(photos, threes()) is none
+  expect budget(photos, threes()) is none
 }
 
 test "only the layouts with the fewest fallback rows are counted" {

@@ -4,6 +4,7 @@
 // A *position* is a place between photos: 0 is before the first, and the number of photos is after
 // the last. A row goes from one position to a later one.
 import big { Integer }
+import ./allowed { Allowed }
 import ./fallback { Budget, budget_for }
 import ./fraction { Fraction }
 import ./gallery { Heights, Photo, Screen }
@@ -72,7 +73,7 @@ pub spec fn Row.has_true_height(self, photos: [Photo], screen: Screen) -> Bool {
 pub fn Rows.new(photos: [Photo], screen: Screen) -> Rows {
   claim result.photos == photos and result.screen == screen
 
-  budget = budget_for(photos, screen)
+  budget = budget_for(photos, screen, Allowed(photos, screen))
   var starting_at = List<List<Row>>()
   for start in 0..photos.size { starting_at.push(valid_rows(photos, screen, budget, start)) }
   Rows { photos, screen, starting_at, fallbacks_needed: budget?.total() }

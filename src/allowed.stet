@@ -1,0 +1,110 @@
+// Finds which rows are allowed, and which of those are fallback rows, without measuring each one.
+//
+// A range that goes down to 1 px allows thousands of rows from each position, whose heights are
+// fractions with thousands of digits. But a row only gets shorter as photos are added, so the rows
+// from one position that are within a range are next to each other, and two numbers describe them.
+import big { Integer }
+import ./gallery { Heights, Photo, Pixels, Screen }
+import ./rows { candidates, fault, may_break }
+import ./validity { common_height, is_allowed_row, is_fallback_row }
+
+part proofs/allowed
+
+// The rows from some position that end after `after`, and no later than `last`.
+type Ends { after: Size, last: Size }
+
+fn Ends.has(self, end: Size) -> Bool { @after < end <= @last }
+
+// Each list has an item for each position that a row could start at. They take no account of pairs.
+pub type Allowed { within_limits: List<Ends>, not_fallback: List<Ends> }
+
+pub fn Allowed.new(photos: [Photo], screen: Screen) -> Allowed {
+  claim result.is_for(photos, screen)
+
+  var not_fallback = ends_within(photos, screen, screen.rows)
+  var within_limits = if screen.fallback is some(range) {
+    ends_within(photos, screen, range)
+  } else {
+    not_fallback
+  }
+
+  for start, photo in photos {
+    if not photo.is_alone { continue }
+    fits = fault(photos, screen, candidates(photos, screen, start)[0]) is none
+    within_limits[start] = Ends { after: start, last: start + Int(fits) }
+    not_fallback[start] = within_limits[start]
+  }
+
+  Allowed { within_limits, not_fallback }
+}
+
+// No allowed row from `start` ends after this.
+pub fn Allowed.last_end(self, start: Size) -> Size { @within_limits[start].last }
+
+pub fn Allowed.has(self, photos: [Photo], start: Size, end: Size) -> Bool {
+  @within_limits[start].has(end) and may_break(photos, start) and may_break(photos, end)
+}
+
+// The row has to be an allowed one.
+pub fn Allowed.is_fallback(self, start: Size, end: Size) -> Bool {
+  not @not_fallback[start].has(end)
+}
+
+// For each start, the rows that are within these heights, and put nothing beside a lone photo.
+fn ends_within(photos: [Photo], screen: Screen, heights: Heights) -> List<Ends> {
+  too_tall = longest_rows(photos, screen, heights.max, least_spare: 1)
+  tall_enough = longest_rows(photos, screen, heights.min, least_spare: 0)
+  List.filled_by(photos.size, start => Ends { after: too_tall[start], last: tall_enough[start] })
+}
+
+// For each start, where the longest row ends that puts nothing beside a lone photo, and is at least
+// this high. With a `least_spare` of 1, it has to be higher. If there's no such row, it's the
+// start.
+//
+// A later start never has an earlier end, so each photo joins the strip once, and leaves it once.
+fn longest_rows(photos: [Photo], screen: Screen, height: Pixels, least_spare: Int) -> List<Size> {
+  var found = List<Size>(), strip = Strip(screen, height), end: Size = 0
+  for start in 0..photos.size {
+    while end < photos.size and strip.spare.sign() >= least_spare {
+      if end > start and (photos[start].is_alone or photos[end].is_alone) { break }
+      strip.add(photos[end])
+      end += 1
+    }
+
+    found.push(if strip.spare.sign() >= least_spare { end } else { end - 1 })
+    strip.remove(photos[start])
+  }
+
+  found
+}
+
+// Photos side by side at one height, which leave `spare / scale` of the screen's width. If that's
+// positive their row is higher than this, and if it's negative their row is lower.
+type Strip { height: Pixels, gap: Int, spare: Integer, scale: Integer }
+
+// Each photo takes a gap, and the first needs none.
+fn Strip.new(screen: Screen, height: Pixels) -> Strip {
+  spare = Integer.from_int(screen.width).add_int(screen.gap)
+  Strip { height, gap: screen.gap, spare, scale: Integer.from_int(1) }
+}
+
+fn Strip.add(edit self, photo: Photo) {
+  @spare = @spare.mul_int(photo.height).sub(@scale.mul(@room_for(photo)))
+  @scale = @scale.mul_int(photo.height)
+}
+
+// This undoes `add` exactly, so the numbers are only as long as the photos in the strip make them.
+fn Strip.remove(edit self, photo: Photo) {
+  @scale = divided(@scale, photo.height)
+  @spare = divided(@spare.add(@scale.mul(@room_for(photo))), photo.height)
+}
+
+// The width that a photo and its gap take, times the photo's own height.
+fn Strip.room_for(self, photo: Photo) -> Integer {
+  Integer.from_i128(i128(@height) * photo.width + i128(@gap) * photo.height)
+}
+
+fn divided(multiple: Integer, divisor: Pixels) -> Integer {
+  division = multiple.div_rem_truncated(Integer.from_int(divisor)) else panic("a height isn't 0")
+  division.quotient
+}
