@@ -3,7 +3,8 @@
 // A stretch of photos is *blocked* if no run of valid rows covers it, even one that takes in photos
 // on either side. So moving breaks elsewhere can't help.
 import ./gallery { Photo, Screen }
-import ./rows { Rows, may_break }
+import ./rows { may_break }
+import ./spans { Spans }
 import ./validity {
   connects, has_layout, is_blocked, is_dead_end, is_inside_pair, is_stretch, is_to_blame, stops_by,
 }
@@ -41,59 +42,62 @@ pub spec fn lists_the_blame(list: [Stretch], photos: [Photo], screen: Screen) ->
 
 // Returns, in order, each blocked stretch that has no shorter one inside it. Pairs are kept whole,
 // so that a pair that doesn't fit is one problem and not two.
-pub fn stretches(rows: Rows) -> List<Stretch> {
-  claim result.is_empty() == has_layout(rows.photos, rows.screen)
-  claim lists_the_blame(result, rows.photos, rows.screen)
+pub fn stretches(spans: Spans) -> List<Stretch> {
+  claim result.is_empty() == has_layout(spans.photos, spans.screen)
+  claim lists_the_blame(result, spans.photos, spans.screen)
 
-  proof validity.layout_connects_the_ends(rows.photos, rows.screen)
-  furthest = furthest_ends(rows)
+  proof validity.layout_connects_the_ends(spans.photos, spans.screen)
+  furthest = furthest_ends(spans)
 
   // `reach` is how far rows can get from `start` or any position before it.
   var found = List<Stretch>(), reach: Size = 0
-  for start in 0..rows.photos.size {
+  for start in 0..spans.photos.size {
     invariant if start == 0 {
       found.is_empty() and reach == 0
     } else {
       not found.is_empty()
-        and not has_layout(rows.photos, rows.screen)
-        and reach == reach_by(rows, start - 1)
+        and not has_layout(spans.photos, spans.screen)
+        and reach == reach_by(spans, start - 1)
     }
 
-    invariant is_scanned_to(found, rows, start)
+    invariant is_scanned_to(found, spans, start)
 
     reach = max(reach, furthest[start])
-    prove reach == reach_by(rows, start)
-    if reach == rows.photos.size { break }
-    if not may_break(rows.photos, start) { continue }
+    prove reach == reach_by(spans, start)
+    if reach == spans.photos.size { break }
+    if not may_break(spans.photos, start) { continue }
     if found.last()?.dead_end == reach { found.pop() }
-    found.push(Stretch { start, dead_end: reach, end: next_break(rows, reach) })
+    found.push(Stretch { start, dead_end: reach, end: next_break(spans, reach) })
   }
 
-  proof scan_finds_the_blame(found, rows)
+  proof scan_finds_the_blame(found, spans)
   found
 }
 
-spec fn is_furthest(rows: Rows, from: Int, to: Int) -> Bool {
-  to <= rows.photos.size
-    and connects(rows.photos, rows.screen, from, to)
-    and stops_by(rows.photos, rows.screen, from, to)
+spec fn is_furthest(spans: Spans, from: Int, to: Int) -> Bool {
+  to <= spans.photos.size
+    and connects(spans.photos, spans.screen, from, to)
+    and stops_by(spans.photos, spans.screen, from, to)
 }
 
 // For each position, the furthest that a run of valid rows from there can get.
-fn furthest_ends(rows: Rows) -> List<Size> {
-  claim result.size == rows.photos.size + 1
-  claim every from in 0..result.size { is_furthest(rows, from, result[from]) }
+fn furthest_ends(spans: Spans) -> List<Size> {
+  claim result.size == spans.photos.size + 1
+  claim every from in 0..result.size { is_furthest(spans, from, result[from]) }
 
-  var furthest = List<Size>.filled(rows.photos.size + 1, rows.photos.size)
-  for start in reverse 0..rows.photos.size {
-    invariant every later in start..=rows.photos.size { is_furthest(rows, later, furthest[later]) }
+  var furthest = List<Size>.filled(spans.photos.size + 1, spans.photos.size)
+  for start in reverse 0..spans.photos.size {
+    invariant every later in start..=spans.photos.size {
+      is_furthest(spans, later, furthest[later])
+    }
 
     var reach: Size = start
-    for at, row in rows.starting_at[start] {
-      invariant reach <= rows.photos.size and connects(rows.photos, rows.screen, start, reach)
-      invariant every i in 0..at { furthest[rows.starting_at[start][i].end] <= reach }
+    ends = spans.valid_ends(start)
+    for at, end in ends {
+      invariant reach <= spans.photos.size and connects(spans.photos, spans.screen, start, reach)
+      invariant every i in 0..at { furthest[ends[i]] <= reach }
 
-      reach = max(reach, furthest[row.end])
+      reach = max(reach, furthest[end])
     }
 
     furthest[start] = reach
@@ -103,11 +107,11 @@ fn furthest_ends(rows: Rows) -> List<Size> {
 }
 
 // Returns the first position after this one that isn't in the middle of a pair.
-fn next_break(rows: Rows, position: Size) -> Size {
-  require position < rows.photos.size
-  claim is_next_break(rows, position, result)
+fn next_break(spans: Spans, position: Size) -> Size {
+  require position < spans.photos.size
+  claim is_next_break(spans, position, result)
 
   var next = position + 1
-  while not may_break(rows.photos, next) { next += 1 }
+  while not may_break(spans.photos, next) { next += 1 }
   next
 }

@@ -5,8 +5,7 @@
 // layout, and nothing that counts or compares layouts has to know about fallback rows.
 import ./allowed { Allowed }
 import ./gallery { Photo, Screen }
-import ./rows { Row }
-import ./validity { fallbacks_needed, fewest_fallbacks, is_wasteful }
+import ./validity { fallbacks_needed, fewest_fallbacks }
 
 // For each position, the fewest fallback rows with which the photos from there on can be laid out,
 // or none if they can't be.
@@ -79,11 +78,7 @@ pub fn Budget.total(self) -> Size { @fewest_from[0] else panic("a budget is for 
 
 // Whether the photos from this row's start can't be laid out with their fewest fallback rows, if it
 // comes first.
-pub fn Budget.is_wasted_by(self, row: Row, photos: [Photo], screen: Screen) -> Bool {
-  claim if @is_for(photos, screen) and row.has_true_height(photos, screen) {
-    result == is_wasteful(photos, screen, row.start, row.end)
-  }
-
-  rest = @fewest_from[row.end] else return true
-  @fewest_from[row.start] != rest + Int(row.is_fallback(photos, screen))
+pub fn Budget.is_wasted_by(self, allowed: Allowed, start: Size, end: Size) -> Bool {
+  rest = @fewest_from[end] else return true
+  @fewest_from[start] != rest + Int(allowed.is_fallback(start, end))
 }

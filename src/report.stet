@@ -10,6 +10,7 @@ import ./rows {
   stays_too_short,
 }
 import ./ratio
+import ./spans { Spans }
 import ./validity { all_layouts, row_height, spread_of }
 
 part proofs/top, wording
@@ -32,15 +33,18 @@ pub fn for_screen(photos: [Photo], screen: Screen, top: Int) -> Report {
 
   // Or else it has a section for each stretch that's to blame.
   claim if not result.has_layout {
-    result.text == true_heading(photos, screen) + blame_section(Rows(photos, screen))
+    result.text == true_heading(photos, screen) + blame_section(Spans(photos, screen))
   }
 
-  rows = Rows(photos, screen)
+  // With no layout, a wide range may allow far more rows than there's time or memory to measure.
+  spans = Spans(photos, screen)
+  blame = blame_section(spans)
+  if not blame.is_empty() {
+    return Report { text: heading(screen, "no layout") + blame, has_layout: false }
+  }
+
+  rows = Rows.of(spans)
   count = layouts.count(rows)
-  if count.is_zero() {
-    return Report { text: heading(screen, "no layout") + blame_section(rows), has_layout: false }
-  }
-
   noun = if count.to_u64() == 1 { "layout" } else { "layouts" }
   text = heading(screen, "{count.decimal().with_commas()} {noun}")
     + fallbacks_line(rows)
@@ -145,24 +149,30 @@ fn mark(rows: Rows, row: Row) -> Str {
   if row.is_fallback(rows.photos, rows.screen) { "  (fallback)" } else { "" }
 }
 
-fn blame_section(rows: Rows) -> Text {
-  claim result == blocked.stretches(rows).flat_map(stretch => stretch_section(rows, stretch).bytes)
+fn blame_section(spans: Spans) -> Text {
+  claim result
+    == blocked.stretches(spans).flat_map(stretch => stretch_section(spans, stretch).bytes)
 
   var text = ""
-  for stretch in blocked.stretches(rows) { text.add(stretch_section(rows, stretch)) }
+  for stretch in blocked.stretches(spans) { text.add(stretch_section(spans, stretch)) }
   text
 }
 
-fn stretch_section(rows: Rows, stretch: Stretch) -> Text {
+fn stretch_section(spans: Spans, stretch: Stretch) -> Text {
   claim result
-    == stretch_line(rows.photos, stretch.start, stretch.end)
-      + rules_line(rows.photos, stretch)
-      + true_dead_end(rows.photos, rows.screen, stretch.dead_end, refusals(rows, stretch.dead_end))
+    == stretch_line(spans.photos, stretch.start, stretch.end)
+      + rules_line(spans.photos, stretch)
+      + true_dead_end(
+        spans.photos,
+        spans.screen,
+        stretch.dead_end,
+        refusals(spans, stretch.dead_end),
+      )
 
   Stretch { start, dead_end, end } = stretch
   numbers = if end == start + 1 { "photo {end}" } else { "photos {start + 1}-{end}" }
-  line = "  No valid rows can cover {span(rows.photos, start, end)} ({numbers})\n"
-  line + rules_line(rows.photos, stretch) + dead_end_lines(rows, dead_end)
+  line = "  No valid rows can cover {span(spans.photos, start, end)} ({numbers})\n"
+  line + rules_line(spans.photos, stretch) + dead_end_lines(spans, dead_end)
 }
 
 fn rules_line(photos: [Photo], stretch: Stretch) -> Text {
@@ -181,15 +191,15 @@ fn rules_near(photos: [Photo], stretch: Stretch) -> List<Text> {
   rules
 }
 
-fn dead_end_lines(rows: Rows, dead_end: Size) -> Text {
-  claim result == true_dead_end(rows.photos, rows.screen, dead_end, refusals(rows, dead_end))
+fn dead_end_lines(spans: Spans, dead_end: Size) -> Text {
+  claim result == true_dead_end(spans.photos, spans.screen, dead_end, refusals(spans, dead_end))
 
-  shown = refusals(rows, dead_end)
-  var text = "    No row can start at {name(rows.photos[dead_end])}:\n"
+  shown = refusals(spans, dead_end)
+  var text = "    No row can start at {name(spans.photos[dead_end])}:\n"
   for refusal in shown {
     Refusal { row, reason } = refusal
-    line = "      {span(rows.photos, row.start, row.end)} {explain(rows, row, reason)}\n"
-    prove line == refusal_line(rows.photos, rows.screen, dead_end, row.end, reason)
+    line = "      {span(spans.photos, row.start, row.end)} {explain(spans, row, reason)}\n"
+    prove line == refusal_line(spans.photos, spans.screen, dead_end, row.end, reason)
     text.add(line)
   }
 
@@ -198,49 +208,51 @@ fn dead_end_lines(rows: Rows, dead_end: Size) -> Text {
 
 type Refusal { row: Row, reason: Fault }
 
-spec fn Refusal.is_true(self, rows: Rows, start: Int) -> Bool {
+spec fn Refusal.is_true(self, spans: Spans, start: Int) -> Bool {
   @row.start == start
-    and @row.start < @row.end <= rows.photos.size
-    and @row.has_true_height(rows.photos, rows.screen)
-    and @reason.is_true_of(rows.photos, rows.screen, start, @row.end)
+    and @row.start < @row.end <= spans.photos.size
+    and @row.has_true_height(spans.photos, spans.screen)
+    and @reason.is_true_of(spans.photos, spans.screen, start, @row.end)
 }
 
 // Returns what's wrong with the rows that start at a dead end. Of a run with the same fault, it has
 // only the one that comes closest to being valid.
-fn refusals(rows: Rows, dead_end: Size) -> List<Refusal> {
+fn refusals(spans: Spans, dead_end: Size) -> List<Refusal> {
   claim not result.is_empty()
-  claim every refusal in result { refusal.is_true(rows, dead_end) }
+  claim every refusal in result { refusal.is_true(spans, dead_end) }
 
   // No row is left unexplained: however long it is, it has one of the faults that are shown.
-  claim every end in dead_end + 1..=rows.photos.size {
+  claim every end in dead_end + 1..=spans.photos.size {
     any refusal in result {
-      refusal.reason.is_true_of(rows.photos, rows.screen, dead_end, end)
+      refusal.reason.is_true_of(spans.photos, spans.screen, dead_end, end)
     }
   }
 
   var found = List<Refusal>()
-  for at, row in candidates(rows.photos, rows.screen, dead_end) {
-    invariant every end in dead_end + 1..=rows.photos.size {
+  for at, row in candidates(spans.photos, spans.screen, dead_end) {
+    invariant every end in dead_end + 1..=spans.photos.size {
       if end <= dead_end + at
-          or (at > 0 and validity.is_hopeless(rows.photos, rows.screen, dead_end, dead_end + at)) {
+          or (at > 0
+            and validity.is_hopeless(spans.photos, spans.screen, dead_end, dead_end + at)) {
         any refusal in found {
-          refusal.reason.is_true_of(rows.photos, rows.screen, dead_end, end)
+          refusal.reason.is_true_of(spans.photos, spans.screen, dead_end, end)
         }
       }
     }
 
     // Only a lone row is followed by another when it's too short. That may explain the rest too.
-    if found.last()?.reason == :too_short and row.is_short(rows.photos, rows.screen) {
-      prove every end in row.end..=rows.photos.size {
-        validity.is_too_short(rows.photos, rows.screen, dead_end, end)
+    if found.last()?.reason == :too_short and row.is_short(spans.photos, spans.screen) {
+      prove every end in row.end..=spans.photos.size {
+        validity.is_too_short(spans.photos, spans.screen, dead_end, end)
       } by {
-        stays_too_short(rows.photos, rows.screen, dead_end, row.end, end)
+        stays_too_short(spans.photos, spans.screen, dead_end, row.end, end)
       }
 
       break
     }
 
-    reason = fault(rows.photos, rows.screen, row) else panic("an allowed row starts at a dead end")
+    reason =
+      fault(spans.photos, spans.screen, row) else panic("an allowed row starts at a dead end")
     if found.last()?.reason != reason {
       found.push(Refusal { row, reason })
     } else if reason is :too_tall {
@@ -252,14 +264,14 @@ fn refusals(rows: Rows, dead_end: Size) -> List<Refusal> {
 }
 
 // Heights are rounded away from the limit, so that a near miss never looks like a fit.
-fn explain(rows: Rows, row: Row, reason: Fault) -> Text {
-  proved require row.has_true_height(rows.photos, rows.screen)
-  claim result == true_reason(rows.photos, rows.screen, row.start, row.end, reason)
+fn explain(spans: Spans, row: Row, reason: Fault) -> Text {
+  proved require row.has_true_height(spans.photos, spans.screen)
+  claim result == true_reason(spans.photos, spans.screen, row.start, row.end, reason)
 
-  photos = rows.photos
-  proof height_is_written_truly(row, photos, rows.screen, :up)
-  proof height_is_written_truly(row, photos, rows.screen, :down)
-  proof height_has_true_sign(row, photos, rows.screen)
+  photos = spans.photos
+  proof height_is_written_truly(row, photos, spans.screen, :up)
+  proof height_is_written_truly(row, photos, spans.screen, :down)
+  proof height_has_true_sign(row, photos, spans.screen)
   match reason {
     :splits_pair(first) => "would split the {pair(photos, first)}"
     :crowds(loner) => "wouldn't leave {name(photos[loner])} alone"

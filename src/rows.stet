@@ -4,11 +4,10 @@
 // A *position* is a place between photos: 0 is before the first, and the number of photos is after
 // the last. A row goes from one position to a later one.
 import big { Integer }
-import ./allowed { Allowed }
-import ./fallback { Budget, budget_for }
 import ./fraction { Fraction }
 import ./gallery { Heights, Photo, Screen }
 import ./ratio
+import ./spans { Spans }
 import ./validity {
   common_height, fallbacks_needed, height_numerator, is_allowed_row, is_fallback_row, is_hopeless,
   is_inside_pair, is_lone_row, is_too_short, is_too_tall, is_valid_row, joint_width, limits_of,
@@ -73,44 +72,60 @@ pub spec fn Row.has_true_height(self, photos: [Photo], screen: Screen) -> Bool {
 pub fn Rows.new(photos: [Photo], screen: Screen) -> Rows {
   claim result.photos == photos and result.screen == screen
 
-  budget = budget_for(photos, screen, Allowed(photos, screen))
-  var starting_at = List<List<Row>>()
-  for start in 0..photos.size { starting_at.push(valid_rows(photos, screen, budget, start)) }
-  Rows { photos, screen, starting_at, fallbacks_needed: budget?.total() }
+  Rows.of(Spans(photos, screen))
 }
 
-fn valid_rows(photos: [Photo], screen: Screen, budget: Budget?, start: Size) -> List<Row> {
-  require start < photos.size
-  proved require match budget {
-    some(known) => known.is_for(photos, screen)
-    none => fallbacks_needed(photos, screen) is none
-  }
+pub fn Rows.of(take spans: Spans) -> Rows {
+  claim result.photos == (old spans).photos and result.screen == (old spans).screen
 
-  claim lists_valid_rows(result, photos, screen, start)
-  claim if is_inside_pair(photos, start) { candidates never called }
+  var starting_at = List<List<Row>>()
+  for start in 0..spans.photos.size { starting_at.push(valid_rows(spans, start)) }
+  fallbacks_needed = spans.fallback_total()
+  Rows { photos: spans.photos, screen: spans.screen, starting_at, fallbacks_needed }
+}
 
-  if not may_break(photos, start) { return [] }
-  tried = candidates(photos, screen, start)
-  var valid = List<Row>()
-  for at, row in tried {
-    invariant every each in valid {
-      each.start == start
-        and each.end <= start + at
-        and is_valid_row(photos, screen, start, each.end)
-        and each.has_true_height(photos, screen)
+fn valid_rows(spans: Spans, start: Size) -> List<Row> {
+  require start < spans.photos.size
+  claim lists_valid_rows(result, spans.photos, spans.screen, start)
+
+  photos = spans.photos
+  var valid = List<Row>(), aspect_ratio = Fraction.zero(), next = start
+  for end in spans.valid_ends(start) {
+    while next < end {
+      aspect_ratio = aspect_ratio.plus_ratio(photos[next].width, photos[next].height)
+      next += 1
     }
 
-    invariant every end in 0..=start + at {
-      if is_valid_row(photos, screen, start, end) {
-        any each in valid { each.end == end }
-      }
-    }
-
-    if budget is some(known) and known.is_wasted_by(row, photos, screen) { continue }
-    if fault(photos, screen, row) is none { valid.push(row) }
+    valid.push(measured(photos, spans.screen, start, end, aspect_ratio))
   }
 
   valid
+}
+
+// The row `start..end`, given the sum of its photos' aspect ratios.
+fn measured(
+  photos: [Photo],
+  screen: Screen,
+  start: Size,
+  end: Size,
+  aspect_ratio: Fraction,
+) -> Row {
+  proved require start < end <= photos.size
+  proved require aspect_ratio.equals(
+    joint_width(photos, start, end),
+    common_height(photos, start, end),
+  )
+  claim result.start == start and result.end == end and result.has_true_height(photos, screen)
+
+  room = Integer.from_int(screen.width).sub(Integer.from_int(screen.gap).mul_int(end - start - 1))
+  proof dividing_inverts(
+    room.value(),
+    aspect_ratio,
+    joint_width(photos, start, end),
+    common_height(photos, start, end),
+  )
+
+  Row { start, end, height: Fraction.quotient(room, aspect_ratio) }
 }
 
 // Returns the rows of one photo, two photos and so on from `start`, up to and including the first
@@ -140,17 +155,7 @@ pub fn candidates(photos: [Photo], screen: Screen, start: Size) -> List<Row> {
     )
 
     aspect_ratio = aspect_ratio.plus_ratio(photos[last].width, photos[last].height)
-    room = Integer.from_int(screen.width).sub(Integer.from_int(screen.gap).mul_int(last - start))
-    row = Row { start, end: last + 1, height: Fraction.quotient(room, aspect_ratio) }
-    prove row.has_true_height(photos, screen) by {
-      dividing_inverts(
-        room.value(),
-        aspect_ratio,
-        joint_width(photos, start, last + 1),
-        common_height(photos, start, last + 1),
-      )
-    }
-
+    row = measured(photos, screen, start, last + 1, aspect_ratio)
     is_crowded = last > start and (photos[start].is_alone or photos[last].is_alone)
     is_last = is_crowded or (row.is_short(photos, screen) and not row.is_lone(photos, screen))
     found.push(row)
