@@ -5,20 +5,36 @@
 // layout, and nothing that counts or compares layouts has to know about fallback rows.
 import ./allowed { Allowed }
 import ./gallery { Photo, Screen }
-import ./validity { fallbacks_needed, fewest_fallbacks }
+import ./validity { fallbacks_needed, fewest_fallbacks, is_thrifty }
 
-// For each position, the fewest fallback rows with which the photos from there on can be laid out,
-// or none if they can't be.
-pub type Budget { fewest_from: List<Size?> }
+// Each list has an item for each position.
+pub type Budget {
+  // The fewest fallback rows with which the photos from there on can be laid out, or none if they
+  // can't be.
+  fewest_from: List<Size?>,
+
+  // Whether a valid layout has a break there. From anywhere else, the fewest may take rows of
+  // thousands of photos, which nobody needs to have measured.
+  is_reached: List<Bool>,
+}
 
 pub spec fn Budget.is_for(self, photos: [Photo], screen: Screen) -> Bool {
   opaque
 
   fallbacks_needed(photos, screen) is not none
-    and @fewest_from.size == photos.size + 1
-    and every start in 0..=photos.size {
-      @fewest_from[start] == fewest_fallbacks(photos, screen, start, photos.size)
-    }
+    and are_the_fewest(@fewest_from, photos, screen)
+    and are_reached(@is_reached, photos, screen)
+}
+
+spec fn are_the_fewest(list: [Size?], photos: [Photo], screen: Screen) -> Bool {
+  list.size == photos.size + 1 and every start in 0..=photos.size {
+    list[start] == fewest_fallbacks(photos, screen, start, photos.size)
+  }
+}
+
+spec fn are_reached(list: [Bool], photos: [Photo], screen: Screen) -> Bool {
+  list.size == photos.size + 1
+    and every at in 0..=photos.size { list[at] == validity.is_reached(photos, screen, at) }
 }
 
 // Returns none if the screen has no fallback range, or no layout even with it.
@@ -40,7 +56,8 @@ pub fn budget_for(photos: [Photo], screen: Screen, allowed: Allowed) -> Budget? 
   }
 
   if fewest_from[0] is none { return none }
-  Budget { fewest_from }
+  is_reached = reached_positions(photos, screen, allowed, fewest_from)
+  Budget { fewest_from, is_reached }
 }
 
 // The fewest fallback rows from `start` on, given those from each later position.
@@ -74,11 +91,44 @@ fn fewest_at(
   fewest
 }
 
+fn reached_positions(
+  photos: [Photo],
+  screen: Screen,
+  allowed: Allowed,
+  fewest_from: [Size?],
+) -> List<Bool> {
+  proved require allowed.is_for(photos, screen), are_the_fewest(fewest_from, photos, screen)
+  claim are_reached(result, photos, screen)
+
+  var is_reached = List.filled(photos.size + 1, false)
+  is_reached[0] = true
+  for start in 0..photos.size {
+    if not is_reached[start] { continue }
+    for end in start + 1..allowed.last_end(start) + 1 {
+      if keeps_to_fewest(photos, allowed, fewest_from, start, end) { is_reached[end] = true }
+    }
+  }
+
+  is_reached
+}
+
+// Whether the row is allowed, and the photos from its start can be laid out with their fewest
+// fallback rows if it comes first.
+fn keeps_to_fewest(
+  photos: [Photo],
+  allowed: Allowed,
+  fewest_from: [Size?],
+  start: Size,
+  end: Size,
+) -> Bool {
+  rest = fewest_from[end] else return false
+  fewest_from[start] == rest + Int(allowed.is_fallback(start, end))
+    and allowed.has(photos, start, end)
+}
+
 pub fn Budget.total(self) -> Size { @fewest_from[0] else panic("a budget is for a layout") }
 
-// Whether the photos from this row's start can't be laid out with their fewest fallback rows, if it
-// comes first.
-pub fn Budget.is_wasted_by(self, allowed: Allowed, start: Size, end: Size) -> Bool {
-  rest = @fewest_from[end] else return true
-  @fewest_from[start] != rest + Int(allowed.is_fallback(start, end))
+// Whether some layout with the fewest fallback rows has this row.
+pub fn Budget.affords(self, photos: [Photo], allowed: Allowed, start: Size, end: Size) -> Bool {
+  @is_reached[start] and keeps_to_fewest(photos, allowed, @fewest_from, start, end)
 }

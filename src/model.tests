@@ -239,18 +239,11 @@ pub fn Sample.fallback_count(self, cuts: [Int]) -> Int {
   List.filled_by(cuts.size - 1, i => Int(@is_fallback(cuts[i], cuts[i + 1]))).sum()
 }
 
-pub fn Sample.layouts(self) -> List<List<Int>> { @with_fewest_fallbacks(0) }
-
-// Of the cuttings from here to the gallery's end, those that have the fewest fallback rows.
-fn Sample.with_fewest_fallbacks(self, from: Int) -> List<List<Int>> {
-  all = @cuttings(from, @photos.size)
+// The cuttings of the whole gallery that have the fewest fallback rows.
+pub fn Sample.layouts(self) -> List<List<Int>> {
+  all = @cuttings(0, @photos.size)
   fewest = all.map(cuts => @fallback_count(cuts)).min()
   all.filter(cuts => @fallback_count(cuts) == fewest)
-}
-
-// Whether this row begins one of the cuttings from `start` on that have the fewest fallback rows.
-pub fn Sample.is_thrifty(self, start: Int, end: Int) -> Bool {
-  @with_fewest_fallbacks(start).any(cuts => cuts[1] == end)
 }
 
 pub fn whole(number: Int) -> Ratio {

@@ -83,11 +83,13 @@ test "a long chain of pairs keeps the work small" {
 
 test "the rows and their heights are the model's" (seed: u64) {
   for sample in samples(seed) {
-    is_budgeted = sample.screen.fallback is not none and not sample.layouts().is_empty()
+    layouts = sample.layouts()
+    is_budgeted = sample.screen.fallback is not none and not layouts.is_empty()
+    used = layouts.flat_map(cuts => List.filled_by(cuts.size - 1, i => (cuts[i], cuts[i + 1])))
     for start, list in Rows(sample.photos, sample.screen).starting_at {
       for end in start + 1..=sample.photos.size {
         expect list.any(row => row.end == end)
-          == (sample.accepts(start, end) and (not is_budgeted or sample.is_thrifty(start, end)))
+          == if is_budgeted { used.has((start, end)) } else { sample.accepts(start, end) }
       }
 
       for row in list {

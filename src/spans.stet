@@ -48,8 +48,12 @@ pub fn Spans.valid_ends(self, start: Size) -> List<Size> {
   if not may_break(@photos, start) { return [] }
   var ends = List<Size>()
   for end in start + 1..@allowed.last_end(start) + 1 {
-    if @budget is some(known) and known.is_wasted_by(@allowed, start, end) { continue }
-    if @allowed.has(@photos, start, end) { ends.push(end) }
+    is_valid = match @budget {
+      some(known) => known.affords(@photos, @allowed, start, end)
+      none => @allowed.has(@photos, start, end)
+    }
+
+    if is_valid { ends.push(end) }
   }
 
   ends

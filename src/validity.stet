@@ -101,13 +101,29 @@ pub spec fn fallbacks_needed(photos: [Photo], screen: Screen) -> Int? {
   if screen.fallback is none { none } else { fewest_fallbacks(photos, screen, 0, photos.size) }
 }
 
-// Whether the photos from `start` on can't be laid out with their fewest fallback rows, if this row
-// comes first. No row is wasteful on a screen that has no layout.
+// Whether the photos from `start` on can be laid out with their fewest fallback rows, if this row
+// comes first.
+pub spec fn is_thrifty(photos: [Photo], screen: Screen, start: Int, end: Int) -> Bool {
+  rest = fewest_fallbacks(photos, screen, end, photos.size) else return false
+  is_allowed_row(photos, screen, start, end)
+    and fewest_fallbacks(photos, screen, start, photos.size)
+      == rest + Int(is_fallback_row(photos, screen, start, end))
+}
+
+// Whether thrifty rows lead from the gallery's start to this position.
+pub spec fn is_reached(photos: [Photo], screen: Screen, position: Int) -> Bool {
+  decreases position
+
+  position == 0 or any start in 0..position {
+    is_reached(photos, screen, start) and is_thrifty(photos, screen, start, position)
+  }
+}
+
+// Whether no layout with the fewest fallback rows has this row. No row is wasteful on a screen that
+// has no fallback range, or no layout.
 pub spec fn is_wasteful(photos: [Photo], screen: Screen, start: Int, end: Int) -> Bool {
-  if fallbacks_needed(photos, screen) is none { return false }
-  rest = fewest_fallbacks(photos, screen, end, photos.size) else return true
-  fewest_fallbacks(photos, screen, start, photos.size)
-    != rest + Int(is_fallback_row(photos, screen, start, end))
+  fallbacks_needed(photos, screen) is not none
+    and not (is_reached(photos, screen, start) and is_thrifty(photos, screen, start, end))
 }
 
 pub spec fn is_valid_row(photos: [Photo], screen: Screen, start: Int, end: Int) -> Bool {
