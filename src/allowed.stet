@@ -6,7 +6,7 @@
 import big { Integer }
 import ./gallery { Heights, Photo, Pixels, Screen }
 import ./rows { candidates, fault, may_break }
-import ./validity { common_height, is_allowed_row, is_fallback_row }
+import ./validity { common_height, height_numerator, is_allowed_row, is_fallback_row, joint_width }
 
 part proofs/allowed
 
@@ -29,6 +29,13 @@ pub fn Allowed.new(photos: [Photo], screen: Screen) -> Allowed {
   }
 
   for start, photo in photos {
+    invariant within_limits.size == photos.size and not_fallback.size == photos.size
+    invariant every at in 0..photos.size {
+      if at < start or not photos[at].is_alone {
+        tells_the_rows(within_limits[at], not_fallback[at], photos, screen, at)
+      }
+    }
+
     if not photo.is_alone { continue }
     fits = fault(photos, screen, candidates(photos, screen, start)[0]) is none
     within_limits[start] = Ends { after: start, last: start + Int(fits) }
@@ -52,6 +59,9 @@ pub fn Allowed.is_fallback(self, start: Size, end: Size) -> Bool {
 
 // For each start, the rows that are within these heights, and put nothing beside a lone photo.
 fn ends_within(photos: [Photo], screen: Screen, heights: Heights) -> List<Ends> {
+  claim result.size == photos.size
+  claim every start, ends in result { ends.are_within(photos, screen, heights, start) }
+
   too_tall = longest_rows(photos, screen, heights.max, least_spare: 1)
   tall_enough = longest_rows(photos, screen, heights.min, least_spare: 0)
   List.filled_by(photos.size, start => Ends { after: too_tall[start], last: tall_enough[start] })
@@ -63,16 +73,31 @@ fn ends_within(photos: [Photo], screen: Screen, heights: Heights) -> List<Ends> 
 //
 // A later start never has an earlier end, so each photo joins the strip once, and leaves it once.
 fn longest_rows(photos: [Photo], screen: Screen, height: Pixels, least_spare: Int) -> List<Size> {
+  spec goal = Goal { photos, screen, height, least_spare }
+  proved require 0 <= least_spare <= 1
+  claim result.size == photos.size and every start, end in result { goal.is_longest(start, end) }
+
   var found = List<Size>(), strip = Strip(screen, height), end: Size = 0
   for start in 0..photos.size {
+    invariant found.size == start and every at, last in found { goal.is_longest(at, last) }
+    invariant goal.is_strip(strip, start, end) and goal.is_on_the_way(start, end)
+
     while end < photos.size and strip.spare.sign() >= least_spare {
+      invariant goal.is_strip(strip, start, end) and goal.is_on_the_way(start, end)
+
       if end > start and (photos[start].is_alone or photos[end].is_alone) { break }
+      spec before = strip
       strip.add(photos[end])
+      proof strip_grows(goal, before, strip, start, end)
       end += 1
     }
 
     found.push(if strip.spare.sign() >= least_spare { end } else { end - 1 })
+    proof longest_is_found(goal, start, end)
+    proof next_is_on_the_way(goal, start, end)
+    spec full = strip
     strip.remove(photos[start])
+    proof strip_shrinks(goal, full, strip, start, end)
   }
 
   found
@@ -89,12 +114,16 @@ fn Strip.new(screen: Screen, height: Pixels) -> Strip {
 }
 
 fn Strip.add(edit self, photo: Photo) {
+  claim @is_with(old self, photo)
+
   @spare = @spare.mul_int(photo.height).sub(@scale.mul(@room_for(photo)))
   @scale = @scale.mul_int(photo.height)
 }
 
 // This undoes `add` exactly, so the numbers are only as long as the photos in the strip make them.
 fn Strip.remove(edit self, photo: Photo) {
+  claim @is_without(old self, photo)
+
   @scale = divided(@scale, photo.height)
   @spare = divided(@spare.add(@scale.mul(@room_for(photo))), photo.height)
 }
@@ -105,6 +134,8 @@ fn Strip.room_for(self, photo: Photo) -> Integer {
 }
 
 fn divided(multiple: Integer, divisor: Pixels) -> Integer {
-  division = multiple.div_rem_truncated(Integer.from_int(divisor)) else panic("a height isn't 0")
+  claim result.value() == multiple.value().floor_div(divisor)
+
+  division = multiple.div_rem_floor(Integer.from_int(divisor)) else panic("a height isn't 0")
   division.quotient
 }

@@ -33,14 +33,17 @@ pub fn for_screen(photos: [Photo], screen: Screen, top: Int) -> Report {
 
   // Or else it has a section for each stretch that's to blame.
   claim if not result.has_layout {
-    result.text == true_heading(photos, screen) + blame_section(Spans(photos, screen))
+    result.text
+      == true_heading(photos, screen)
+        + blame_section(Spans(photos, screen), blocked.stretches(Spans(photos, screen)))
   }
 
   // With no layout, a wide range may allow far more rows than there's time or memory to measure.
   spans = Spans(photos, screen)
-  blame = blame_section(spans)
-  if not blame.is_empty() {
-    return Report { text: heading(screen, "no layout") + blame, has_layout: false }
+  blamed = blocked.stretches(spans)
+  if not blamed.is_empty() {
+    text = heading(screen, "no layout") + blame_section(spans, blamed)
+    return Report { text, has_layout: false }
   }
 
   rows = Rows.of(spans)
@@ -149,12 +152,11 @@ fn mark(rows: Rows, row: Row) -> Str {
   if row.is_fallback(rows.photos, rows.screen) { "  (fallback)" } else { "" }
 }
 
-fn blame_section(spans: Spans) -> Text {
-  claim result
-    == blocked.stretches(spans).flat_map(stretch => stretch_section(spans, stretch).bytes)
+fn blame_section(spans: Spans, blamed: [Stretch]) -> Text {
+  claim result == blamed.flat_map(stretch => stretch_section(spans, stretch).bytes)
 
   var text = ""
-  for stretch in blocked.stretches(spans) { text.add(stretch_section(spans, stretch)) }
+  for stretch in blamed { text.add(stretch_section(spans, stretch)) }
   text
 }
 

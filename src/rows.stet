@@ -90,8 +90,25 @@ fn valid_rows(spans: Spans, start: Size) -> List<Row> {
 
   photos = spans.photos
   var valid = List<Row>(), aspect_ratio = Fraction.zero(), next = start
-  for end in spans.valid_ends(start) {
+  ends = spans.valid_ends(start)
+  for at, end in ends {
+    invariant valid.size == at and next == if at == 0 { start } else { ends[at - 1] }
+    invariant every i, row in valid {
+      row.start == start and row.end == ends[i] and row.has_true_height(photos, spans.screen)
+    }
+
+    invariant aspect_ratio.equals(
+      joint_width(photos, start, next),
+      common_height(photos, start, next),
+    )
+
     while next < end {
+      invariant start <= next <= end
+      invariant aspect_ratio.equals(
+        joint_width(photos, start, next),
+        common_height(photos, start, next),
+      )
+
       aspect_ratio = aspect_ratio.plus_ratio(photos[next].width, photos[next].height)
       next += 1
     }
