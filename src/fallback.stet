@@ -103,7 +103,6 @@ fn reached_positions(
   var is_reached = List.filled(photos.size + 1, false)
   is_reached[0] = true
   for start in 0..photos.size {
-    invariant is_reached.size == photos.size + 1
     invariant every end in 0..=photos.size {
       is_reached[end]
         == (end == 0 or any last in 0..start {
@@ -111,15 +110,8 @@ fn reached_positions(
         })
     }
 
-    prove is_reached[start] == validity.is_reached(photos, screen, start)
     if not is_reached[start] { continue }
-    spec before = is_reached
     for end in start + 1..allowed.last_end(start) + 1 {
-      invariant is_reached.size == photos.size + 1
-      invariant every at in 0..=photos.size {
-        is_reached[at] == (before[at] or (at < end and is_thrifty(photos, screen, start, at)))
-      }
-
       if keeps_to_fewest(photos, allowed, fewest_from, start, end) { is_reached[end] = true }
     }
   }

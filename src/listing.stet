@@ -54,9 +54,6 @@ pub fn Listing.new(take rows: Rows, top: Int) -> Listing {
   }
 
   layouts = most_even(rows, top)
-  proof if screen.fallback_includes_rows() and has_layout(photos, without) {
-    validity.unneeded_fallback_changes_nothing(photos, screen, cuts_of_each(layouts))
-  }
 
   Listing { rows, layouts }
 }
@@ -80,12 +77,6 @@ fn fits_without_fallback(rows: Rows) -> Bool {
 
   if rows.fallbacks_needed != 0 { return false }
   for at, photo in rows.photos {
-    invariant every done in 0..at {
-      if rows.photos[done].is_alone {
-        not is_outside_rows(rows.photos, rows.screen, done, done + 1)
-      }
-    }
-
     if not photo.is_alone { continue }
     row = candidates(rows.photos, rows.screen, at)[0]
     proof outside_compares_truly(row, rows.photos, rows.screen)

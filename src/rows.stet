@@ -135,12 +135,6 @@ fn measured(
   claim result.start == start and result.end == end and result.has_true_height(photos, screen)
 
   room = Integer.from_int(screen.width).sub(Integer.from_int(screen.gap).mul_int(end - start - 1))
-  proof dividing_inverts(
-    room.value(),
-    aspect_ratio,
-    joint_width(photos, start, end),
-    common_height(photos, start, end),
-  )
 
   Row { start, end, height: Fraction.quotient(room, aspect_ratio) }
 }
@@ -165,7 +159,6 @@ pub fn candidates(photos: [Photo], screen: Screen, start: Size) -> List<Row> {
 
   var found = List<Row>(), aspect_ratio = Fraction.zero()
   for last in start..photos.size {
-    invariant found.size == last - start
     invariant aspect_ratio.equals(
       joint_width(photos, start, last),
       common_height(photos, start, last),

@@ -49,9 +49,6 @@ pub fn Spans.valid_ends(self, start: Size) -> List<Size> {
   var ends = List<Size>()
   for end in start + 1..@allowed.last_end(start) + 1 {
     invariant every each in ends { each < end and is_valid_row(@photos, @screen, start, each) }
-    invariant every each in 0..end {
-      if is_valid_row(@photos, @screen, start, each) { ends.has(each) }
-    }
 
     is_valid = match @budget {
       some(known) => known.affords(@photos, @allowed, start, end)

@@ -401,8 +401,6 @@ pub proof fn borrowing_keeps_the_layouts(photos: [Photo], screen: Screen, cuts: 
       outside_count(photos, screen, other)
         == fallback_count(photos, screen, other) + lone_outside_count(photos, screen, 0)
     }
-  } by {
-    lone_rows_add_the_same(photos, screen, other, 0)
   }
 }
 

@@ -181,7 +181,6 @@ proof fn longest_is_found(goal: Goal, start: Int, end: Int) {
 
   claim start < end and goal.is_longest(start, last)
 
-  prove goal.spare(start, start) > 0
   prove every other in start + 1..=goal.photos.size {
     goal.is_met_by(start, other) == (other <= last)
   } by {

@@ -77,7 +77,6 @@ proof fn fewest_is_reached(photos: [Photo], screen: Screen, start: Int) {
 
   if start < photos.size and fewest_fallbacks(photos, screen, start, photos.size) is not none {
     end = best_end(photos, screen, start, photos.size)
-    prove is_thrifty(photos, screen, start, end)
     fewest_is_reached(photos, screen, end)
   }
 }
@@ -105,9 +104,6 @@ proof fn valid_just_with_fewest(photos: [Photo], screen: Screen, cuts: [Int], st
   if cuts.size >= 2 and is_allowed_from(photos, screen, cuts, start) {
     valid_just_with_fewest(photos, screen, cuts[1..], cuts[1])
     no_row_saves_more(photos, screen, start, cuts[1], photos.size)
-    prove if is_reached(photos, screen, start) and is_thrifty(photos, screen, start, cuts[1]) {
-      is_reached(photos, screen, cuts[1])
-    }
 
     prove is_run(photos, screen, cuts, start, photos.size)
       == (is_valid_row(photos, screen, start, cuts[1])

@@ -39,5 +39,4 @@ pub proof fn first_are_a_prefix(
   first_are_a_prefix(photos, screen, few[..last], many[..last])
   one_comes_before(photos, screen, few[last], many[last])
   one_comes_before(photos, screen, few[last], few[last])
-  one_comes_before(photos, screen, many[last], many[last])
 }

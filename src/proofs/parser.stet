@@ -111,7 +111,5 @@ proof fn nothing_else_divides(a: Pixels, b: Pixels) {
 
   claim rest == 1
 
-  prove a == rest * divisor * (a / divisor / rest) and b == rest * divisor * (b / divisor / rest)
   prove a % (rest * divisor) == 0 and b % (rest * divisor) == 0
-  prove divisor % (rest * divisor) == 0
 }

@@ -45,12 +45,6 @@ pub proof fn stays_too_short(photos: [Photo], screen: Screen, start: Int, end: I
   if later > end { stays_too_short(photos, screen, start, end, later - 1) }
 }
 
-proof fn dividing_inverts(dividend: Int, divisor: Fraction, above: Int, below: Int) {
-  require divisor.equals(above, below)
-  claim dividend * divisor.denominator.value() * above
-    == dividend * below * divisor.numerator.value()
-}
-
 pub proof fn true_height_is_exact(row: Row, photos: [Photo], screen: Screen) {
   require row.has_true_height(photos, screen)
   claim row.height.exact().is_same(validity.row_height(photos, screen, row.start, row.end))

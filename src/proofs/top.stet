@@ -22,7 +22,5 @@ proof fn layouts_start_alike(photos: [Photo], screen: Screen, few: [List<Int>], 
 
   if few.size < many.size {
     layouts_start_alike(photos, screen, few, many[..many.size - 1])
-  } else {
-    prove few == many
   }
 }

@@ -167,6 +167,5 @@ pub proof fn range_is_for_fallback_and_lone_rows(photos: [Photo], screen: Screen
     valid_just_with_fewest(photos, screen, cuts, 0)
     lone_rows_add_the_same(photos, screen, cuts, 0)
     same_runs(photos, screen, cuts, 0)
-    all_layouts_is_exact(photos, without, cuts)
   }
 }
