@@ -36,6 +36,7 @@ pub fn Allowed.new(photos: [Photo], screen: Screen) -> Allowed {
       }
     }
 
+    // A lone photo has just one row, which may have limits of its own and is never a fallback row.
     if not photo.is_alone { continue }
     fits = fault(photos, screen, candidates(photos, screen, start)[0]) is none
     within_limits[start] = Ends { after: start, last: start + Int(fits) }

@@ -6,9 +6,7 @@
 import ./evenness { Layout, cuts_of, cuts_of_each, lays_out, most_even }
 import ./gallery { Screen }
 import ./rows { Rows, candidates, outside_compares_truly }
-import ./validity {
-  all_layouts, are_the_first, borrows, has_layout, is_layout, is_outside_rows, without_fallback,
-}
+import ./validity { all_layouts, are_the_first, borrows, has_layout, is_layout, without_fallback }
 
 part proofs/listing
 
@@ -54,7 +52,6 @@ pub fn Listing.new(take rows: Rows, top: Int) -> Listing {
   }
 
   layouts = most_even(rows, top)
-
   Listing { rows, layouts }
 }
 

@@ -41,6 +41,7 @@ pub fn parse(text: Str) -> Gallery {
 
     line_number = index + 1
     parsed = parse_line(line) catch e { fail Mistake { line_number, message: e.message } }
+    prove lines[index] == words_of(line)
     proof one_more_line(lines[..index], lines[index], parsed, photos, screens, rules, line_number)
     prove lines[..index + 1] == lines[..index] + [lines[index]]
     match take parsed {

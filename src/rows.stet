@@ -135,7 +135,6 @@ fn measured(
   claim result.start == start and result.end == end and result.has_true_height(photos, screen)
 
   room = Integer.from_int(screen.width).sub(Integer.from_int(screen.gap).mul_int(end - start - 1))
-
   Row { start, end, height: Fraction.quotient(room, aspect_ratio) }
 }
 
