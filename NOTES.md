@@ -28,6 +28,7 @@ None.
     with the same spreads and marks.
 12. A name that has no control character can be copied from a report into my gallery, and names the
     same photo.
+13. No allowed row is overlooked to save time or memory, however short it is.
 
 ## Other rules that a user would notice
 - Each screen has its own layouts, and all of them keep the pairs together.
@@ -57,7 +58,6 @@ None.
   nearest with a half going up, or in a stretch's reasons, away from the limit that they miss.
 - A fallback row's height is rounded to the nearest too, so one that's just over `rows 240-420` is
   shown as `420.00`, with its mark.
-- Only a photo's shape matters, for time and memory too.
 - Photos' names have to differ. A rule may come before the photos that it names, and may be repeated.
 - Names are compared byte by byte, so a typed "é" doesn't find an "e" with a separate accent.
 - A control character in a name, such as a tab, a direction mark or U+2028, is printed as U+FFFD.

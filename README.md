@@ -113,7 +113,7 @@ is kept. It's alone, or is paired with the next, exactly when some line says so.
 1. Each layout that's listed has every photo once, in order.
 2. A row is allowed exactly when its true height is within its limits or on one, it splits no pair,
    and it puts nothing beside a photo that needs a row alone. Its limits are `alone` where that
-   applies, or else `fallback`, or else `rows`.
+   applies, or else `fallback`, or else `rows`. None is overlooked, however short it is (rule 13).
 3. The count is the number of different valid layouts.
 4. Where there's a layout, a break is called unavoidable if and only if every valid layout has it.
 5. As many layouts are listed as were asked for and exist. They're valid and all different, the most
@@ -163,7 +163,8 @@ are compared with a model that tries every way of cutting a gallery. Single repo
 it for up to 30 photos, with sides and screens of up to 2^63 - 1 px.
 
 That a file with a mistake is refused, such as one with a pair that isn't side by side, is tested by
-examples, with each message. A script tests exit code 3, by writing to a full device. Time and
+examples, with each message. Drawn lines of quotes and backslashes are tried too, and every character
+is printed in a name and read back. A script tests exit code 3, by writing to a full device. Time and
 memory are tested on a few large galleries.
 
 ## What's checked at run time
@@ -173,14 +174,37 @@ fraction checks that its two numbers take less than 8 TB, which the proof of sor
 
 ## Size
 
-There's no limit on the number of photos. With ordinary row heights, 10,000 take about 0.2 s for
-each screen, and 100,000 about 3 s and 230 MB. The cost also grows with how many photos a row may
-hold, so 1,000 differently cropped photos whose rows may be of any length take about 3 s and 600 MB.
+There's no limit on the number of photos. These figures are for one screen, and for photos that are
+nearly all cropped differently. Only a photo's shape matters, for time and memory too.
 
-With `alone` and `fallback`, 10,000 photos take about 0.1 s, or 0.6 s if the fallback range lets a
-row hold 60 of them. Every row in that range is measured, even if none is needed, so one that goes
-down to 1 px with no gap takes about 10 s, unless lone photos cut the rows short. If there's no layout
-even so, all those rows are kept in memory, as they would be with such a `rows` range.
+A range that allows very short rows costs little in itself, since only the rows that may be in a
+layout are measured.
 
-A screen's report is built in memory before it's printed, so a `--top` in the millions can use up
-all of it. `--top 0` shows how many layouts there are.
+| Gallery | Time | Memory |
+|-|-|-|
+| 10,000 photos on `screen 1920 rows 150-400 gap 8` | 0.1 s | 20 MB |
+| 100,000 on that screen | 1.5 s | 230 MB |
+| 10,000 on `screen 3840 rows 240-420 fallback 1-4500`, where no valid layout has a long row | 0.4 s | 20 MB |
+| 100,000 on that screen | 7 s | 210 MB |
+| 3,000 with a slip in their rules, on `screen 1440 rows 240-420 fallback 1-3000` | under 0.1 s | 20 MB |
+
+**Where the valid layouts can have rows of hundreds of photos,** every such row is measured exactly and
+kept, which can use up all of the memory.
+
+| Gallery | Time | Memory |
+|-|-|-|
+| 2,500 squares of any sizes on `screen 1920 rows 1-420` | 3 s | 0.7 GB |
+| 2,500 cropped photos on that screen | 12 s | 5 GB |
+| 1,000 on `screen 3840 rows 1-10000` | 2 s | 0.7 GB |
+| 2,000 on that screen | 9 s | 3.7 GB |
+| 10,000 with a 30x1 in the middle, on `screen 3840 rows 240-420 fallback 1-4500` | 16 s | 13 GB |
+| 10,000 on `screen 3840 rows 300-310 fallback 1-4500` | 29 s | 18 GB |
+
+In the last two, a fallback row is needed, and is free to take in thousands of its neighbors. With
+`fallback 100-4500` it can't, and each takes 0.1 s.
+
+If even a row of thousands of photos is too tall, explaining that for each of them takes a while: 6 s
+for 3,000 photos on `screen 3840 rows 1-1`.
+
+**A huge `--top`** is costly too, since a screen's report is built in memory before it's printed.
+`--top 1000000` takes 6 s and 1.6 GB for 60 photos. `--top 0` shows how many layouts there are.

@@ -17,6 +17,7 @@ import ./validity { has_layout }
 //   alone panorama
 //
 // Put a name that has spaces or backslashes in single quotes, as in 'C:\pics\old pier.jpg'.
+// Outside quotes, a backslash is refused before a letter, a digit, _ or anything that isn't ASCII.
 //
 // After its rows, a screen may have any of these, in any order:
 //
@@ -27,6 +28,9 @@ import ./validity { has_layout }
 // With fallback and no alone, a lone photo borrows the fallback range as its alone range, and its
 // row is never a fallback row. But if such a screen has a layout without fallback, nothing is
 // borrowed, and its layouts are listed just as they are without it.
+//
+// A range may start at 1 px. A run can take much time and memory if the valid layouts themselves
+// can have rows of hundreds of photos, or if --top is huge.
 //
 // Exits with 1 if some screen has no layout, and with 2 if the gallery can't be read.
 data Options {
