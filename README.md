@@ -1,8 +1,8 @@
 # Photo Row Breaks
 
 `rowbreaks` counts the ways that photos in a fixed order can break into full-width, uncropped rows.
-For each screen it shows the unavoidable breaks and the most even layouts. If there's no layout, it
-shows the photos that are responsible.
+Each screen has its own layouts, whose last row fills the page like any other. For each, it shows the
+unavoidable breaks and the most even layouts, or else the photos that no run of rows can cover.
 
     stet build -o tmp/rowbreaks
     tmp/rowbreaks --top 2 examples/coast.txt
@@ -113,31 +113,28 @@ is kept. It's alone, or is paired with the next, exactly when some line says so.
 1. Each layout that's listed has every photo once, in order.
 2. A row is allowed exactly when its true height is within its limits or on one, it splits no pair,
    and it puts nothing beside a photo that needs a row alone. Its limits are `alone` where that
-   applies, or else `fallback`, or else `rows`. None is overlooked, however short it is (rule 13).
-3. The count is the number of different valid layouts.
-4. Where there's a layout, a break is called unavoidable if and only if every valid layout has it.
-5. As many layouts are listed as were asked for and exist. They're valid and all different, the most
+   applies, or else `fallback`, or else `rows`. None is overlooked, however short it is.
+3. A layout is valid if and only if its rows are all allowed, and no other such layout has fewer
+   fallback rows. The number that's said to be needed is the number that each valid layout has. An
+   allowed row that has a photo marked alone is never a fallback row, and the same layouts would be
+   valid if a borrowing row outside `rows` were one.
+4. The count is the number of different valid layouts.
+5. Where there's a layout, a break is called unavoidable if and only if every valid layout has it.
+6. As many layouts are listed as were asked for and exist. They're valid and all different, the most
    even come first, and none that's left out has a smaller spread. Ties go as NOTES.md says.
-6. Photos are blamed if and only if there's no layout, with any number of fallback rows. A stretch is
+7. Photos are blamed if and only if there's no layout, with any number of fallback rows. A stretch is
    blamed exactly when no run of allowed rows covers it, and that's true of no shorter stretch inside
    it. Stretches keep pairs whole. "No row can start at" names the furthest photo in the stretch that
    allowed rows can get to. Each reason is true of its row, and every row from that photo, however
    long, fails for one of the reasons that are given.
-7. A layout is valid if and only if its rows are all allowed, and no other such layout has fewer
-   fallback rows. The number that's said to be needed is the number that each valid layout has.
 8. If a screen has a layout without `fallback`, adding it changes neither the count, nor the
    unavoidable breaks, nor which layouts are listed and in what order.
-9. An allowed row that has a photo marked alone is never a fallback row, so it isn't counted or marked
-   as one.
-10. Borrowing the fallback range doesn't change which layouts are valid: they'd be the same if a lone
-    photo's row outside `rows` were a fallback row. So it doesn't change the count, the unavoidable
-    breaks or whether there's a layout.
 
 **The report** (src/wording.stet). It prints just that count, that number of fallback rows, and those
 breaks, layouts, stretches and reasons. Each height and spread is the true one, rounded as NOTES.md
 says. Just the fallback rows are marked `(fallback)`. Unless writing fails, every screen's report is
 printed, in order. A screen's report with a smaller `--top` is the start of the one with a larger
-(rule 11).
+(rule 6).
 
 **Lone photos** (src/listing.stet). On a screen with `alone` or `fallback`, just the rows of photos
 that are marked alone show `(alone)`, and they're left out of the spread and of the tie on taller rows.
@@ -152,7 +149,7 @@ panic. They rely on the claims of Stet's own libraries, such as its sort and its
 
 - That a well-formed file is accepted, and how it's split into lines and words, with their quotes
   and comments, and which backslashes are refused.
-- How a photo's name is spelled and quoted in the report, and that it reads back the same (rule 12).
+- How a photo's name is spelled and quoted in the report, and that it reads back the same (rule 9).
 - The line "Rules in or beside it", and which row and reason are shown where several would do.
 - The command line, handing the file and `--top` on to the proved parts, and the exit codes 0, 1
   and 2.
