@@ -4,8 +4,9 @@
 // fractions with thousands of digits. But a row only gets shorter as photos are added, so the rows
 // from one position that are within a range are next to each other, and two numbers describe them.
 import big { Integer }
-import ./gallery { Heights, Photo, Pixels, Screen }
-import ./rows { candidates, fault, may_break }
+import ./faults { fault }
+import ./gallery { Heights, Photo, Pixels, Screen, may_break }
+import ./measuring { row_of_one }
 import ./validity { common_height, height_numerator, is_allowed_row, is_fallback_row, joint_width }
 
 part proofs/allowed
@@ -38,7 +39,7 @@ pub fn Allowed.new(photos: [Photo], screen: Screen) -> Allowed {
 
     // A lone photo has just one row, which may have limits of its own and is never a fallback row.
     if not photo.is_alone { continue }
-    fits = fault(photos, screen, candidates(photos, screen, start)[0]) is none
+    fits = fault(photos, screen, row_of_one(photos, screen, start)) is none
     within_limits[start] = Ends { after: start, last: start + Int(fits) }
     not_fallback[start] = within_limits[start]
   }

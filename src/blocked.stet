@@ -2,8 +2,7 @@
 //
 // A stretch of photos is *blocked* if no run of valid rows covers it, even one that takes in photos
 // on either side. So moving breaks elsewhere can't help.
-import ./gallery { Photo, Screen }
-import ./rows { may_break }
+import ./gallery { Photo, Screen, may_break }
 import ./spans { Spans }
 import ./validity {
   connects, has_layout, is_blocked, is_dead_end, is_inside_pair, is_stretch, is_to_blame, stops_by,

@@ -8,8 +8,9 @@
 // exact, so the layouts that meet it are the next most even.
 import big { Integer }
 import ./fraction { Fraction }
+import ./measuring { Row, true_height_is_exact }
 import ./ratio { Ratio }
-import ./rows { Row, Rows, true_height_is_exact }
+import ./rows { Rows }
 import ./validity {
   all_layouts, are_the_first, breaks_earlier, comes_before, has_counted_row, is_better, is_layout,
   is_lone_row, is_valid_row, row_height, shortest_height, skips_none_more_even, spread_of,

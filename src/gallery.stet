@@ -1,4 +1,7 @@
 // What the photographer supplies.
+//
+// A *position* is a place between photos: 0 is before the first, and the number of photos is after
+// the last. A row goes from one position to a later one.
 
 pub type Pixels = Int where it >= 1
 pub type Gap = Int where it >= 0
@@ -31,3 +34,10 @@ pub spec fn Screen.fallback_includes_rows(self) -> Bool {
 }
 
 pub data Gallery { photos: List<Photo>, screens: List<Screen> }
+
+// Returns false for a position in the middle of a pair.
+pub fn may_break(photos: [Photo], position: Size) -> Bool {
+  require position <= photos.size
+
+  position == 0 or position == photos.size or not photos[position - 1].is_paired_with_next
+}

@@ -5,7 +5,8 @@
 // layout without that range, they don't borrow it.
 import ./evenness { Layout, cuts_of, cuts_of_each, lays_out, most_even }
 import ./gallery { Screen }
-import ./rows { Rows, candidates, outside_compares_truly }
+import ./measuring { outside_compares_truly, row_of_one }
+import ./rows { Rows }
 import ./validity { all_layouts, are_the_first, borrows, has_layout, is_layout, without_fallback }
 
 part proofs/listing
@@ -75,7 +76,7 @@ fn fits_without_fallback(rows: Rows) -> Bool {
   if rows.fallbacks_needed != 0 { return false }
   for at, photo in rows.photos {
     if not photo.is_alone { continue }
-    row = candidates(rows.photos, rows.screen, at)[0]
+    row = row_of_one(rows.photos, rows.screen, at)
     proof outside_compares_truly(row, rows.photos, rows.screen)
     if row.is_outside(rows.screen.rows) { return false }
   }

@@ -1,15 +1,14 @@
 // Puts what's found about a screen into words.
 import ./blocked { Stretch }
 import ./evenness { Layout, cuts_of, cuts_of_each, lays_out }
+import ./faults { Fault, candidates, fault }
 import ./gallery { Heights, Photo, Screen }
 import ./layouts
 import ./listing { Listing }
+import ./measuring { Row, height_has_true_sign, height_is_written_truly, stays_too_short }
 import ./quoting
-import ./rows {
-  Fault, Row, Rows, candidates, fault, height_has_true_sign, height_is_written_truly,
-  stays_too_short,
-}
 import ./ratio
+import ./rows { Rows }
 import ./spans { Spans }
 import ./validity { all_layouts, row_height, spread_of }
 

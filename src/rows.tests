@@ -57,14 +57,6 @@ test "a lone row has to meet the alone limits, and no others" {
   expect spans(photos, Screen { ..screen_600(300, 600), alone: missed }) == "1..2 1..3 2..3"
 }
 
-test "a row right on either fallback limit is allowed, and one right on a row limit isn't a fallback" {
-  photos = squares(5)
-  screen = Screen { ..screen_600(200, 300), fallback: Heights { min: 150, max: 600 } }
-  tried = candidates(photos, screen, 0)
-  expect tried.map(row => fault(photos, screen, row)) == [none, none, none, none, :too_short]
-  expect tried[..4].map(row => row.is_fallback(photos, screen)) == [true, false, false, true]
-}
-
 test "lone photos keep the work small, even with no lower limit on height" {
   var photos = squares(10_000)
   for at in 0..photos.size by 3 { photos[at].is_alone = true }

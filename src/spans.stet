@@ -4,8 +4,7 @@
 // there's a layout, and what's to blame if there isn't, are worked out from this alone.
 import ./allowed { Allowed }
 import ./fallback { Budget, budget_for }
-import ./gallery { Photo, Screen }
-import ./rows { may_break }
+import ./gallery { Photo, Screen, may_break }
 import ./validity { fallbacks_needed, is_valid_row }
 
 pub type Spans {

@@ -1,4 +1,4 @@
-part of rows
+part of measuring
 
 proof fn equal_fractions_compare_alike(fraction: Fraction, above: Int, below: Int, limit: Int) {
   require fraction.equals(above, below)

@@ -1,0 +1,97 @@
+// Says why a row isn't allowed.
+import ./fraction { Fraction }
+import ./gallery { Photo, Screen, may_break }
+import ./measuring { Row, measured, stays_too_short }
+import ./validity {
+  common_height, is_allowed_row, is_hopeless, is_inside_pair, is_too_short, is_too_tall,
+  joint_width,
+}
+
+// Why a row isn't allowed. Each number is a photo's index.
+pub type Fault = splits_pair(first: Size) | crowds(loner: Size) | too_tall | too_short
+
+// Whether the row `start..end` really has this fault.
+pub spec fn Fault.is_true_of(self, photos: [Photo], screen: Screen, start: Int, end: Int) -> Bool {
+  opaque
+
+  match self {
+    :splits_pair(first) =>
+      (first + 1 == start or first + 1 == end) and is_inside_pair(photos, first + 1)
+    :crowds(loner) =>
+      end - start > 1 and start <= loner < end <= photos.size and photos[loner].is_alone
+    :too_tall => is_too_tall(photos, screen, start, end)
+    :too_short => is_too_short(photos, screen, start, end)
+  }
+}
+
+// Of a row's faults, those that no more photos could mend come first, since they explain the longer
+// rows too.
+pub fn fault(photos: [Photo], screen: Screen, row: Row) -> Fault? {
+  require row.start < row.end <= photos.size
+  claim if row.has_true_height(photos, screen) {
+    (result is none) == is_allowed_row(photos, screen, row.start, row.end)
+      and if result is some(found) { found.is_true_of(photos, screen, row.start, row.end) }
+  }
+
+  claim every end in row.end..=photos.size {
+    if row.has_true_height(photos, screen) and is_hopeless(photos, screen, row.start, row.end) {
+      result is some(found) and found.is_true_of(photos, screen, row.start, end)
+    }
+  } by {
+    stays_too_short(photos, screen, row.start, row.end, end)
+  }
+
+  if row.end - row.start > 1 {
+    for at in row.start..row.end {
+      if photos[at].is_alone { return :crowds(at) }
+    }
+  }
+
+  if row.is_short(photos, screen) { return :too_short }
+  if not may_break(photos, row.start) { return :splits_pair(row.start - 1) }
+  if not may_break(photos, row.end) { return :splits_pair(row.end - 1) }
+  if row.is_tall(photos, screen) { return :too_tall }
+  none
+}
+
+// Returns the rows of one photo, two photos and so on from `start`, up to and including the first
+// that crowds a lone photo, or is too short and isn't a lone row. More photos couldn't mend that.
+pub fn candidates(photos: [Photo], screen: Screen, start: Size) -> List<Row> {
+  require start < photos.size
+  claim not result.is_empty() and start + result.size <= photos.size
+  claim every i, row in result {
+    row.start == start and row.end == start + i + 1 and row.has_true_height(photos, screen)
+  }
+
+  claim start + result.size == photos.size
+    or is_hopeless(photos, screen, start, start + result.size)
+  claim every end in start + result.size + 1..=photos.size {
+    is_hopeless(photos, screen, start, end)
+  }
+
+  // No time is spent past a row that's hopeless.
+  claim every end in start + 1..start + result.size { not is_hopeless(photos, screen, start, end) }
+
+  var found = List<Row>(), aspect_ratio = Fraction.zero()
+  for last in start..photos.size {
+    invariant aspect_ratio.equals(
+      joint_width(photos, start, last),
+      common_height(photos, start, last),
+    )
+
+    aspect_ratio = aspect_ratio.plus_ratio(photos[last].width, photos[last].height)
+    row = measured(photos, screen, start, last + 1, aspect_ratio)
+    is_crowded = last > start and (photos[start].is_alone or photos[last].is_alone)
+    is_last = is_crowded or (row.is_short(photos, screen) and not row.is_lone(photos, screen))
+    found.push(row)
+    if is_last {
+      prove every end in last + 1..=photos.size { is_hopeless(photos, screen, start, end) } by {
+        stays_too_short(photos, screen, start, last + 1, end)
+      }
+
+      break
+    }
+  }
+
+  found
+}
