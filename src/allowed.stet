@@ -64,19 +64,24 @@ fn ends_within(photos: [Photo], screen: Screen, heights: Heights) -> List<Ends> 
   claim result.size == photos.size
   claim every start, ends in result { ends.are_within(photos, screen, heights, start) }
 
-  too_tall = longest_rows(photos, screen, heights.max, least_spare: 1)
-  tall_enough = longest_rows(photos, screen, heights.min, least_spare: 0)
+  too_tall = longest_rows(photos, screen, :higher_than, heights.max)
+  tall_enough = longest_rows(photos, screen, :at_least, heights.min)
   List.filled_by(photos.size, start => Ends { after: too_tall[start], last: tall_enough[start] })
 }
 
-// For each start, where the longest row ends that puts nothing beside a lone photo, and is at least
-// this high. With a `least_spare` of 1, it has to be higher. If there's no such row, it's the
-// start.
+type Comparison = at_least | higher_than
+
+// For each start, where the longest row ends that puts nothing beside a lone photo, and compares
+// like this with the height. If there's no such row, it's the start.
 //
 // A later start never has an earlier end, so each photo joins the strip once, and leaves it once.
-fn longest_rows(photos: [Photo], screen: Screen, height: Pixels, least_spare: Int) -> List<Size> {
-  spec goal = Goal { photos, screen, height, least_spare }
-  proved require 0 <= least_spare <= 1
+fn longest_rows(
+  photos: [Photo],
+  screen: Screen,
+  comparison: Comparison,
+  height: Pixels,
+) -> List<Size> {
+  spec goal = Goal { photos, screen, comparison, height }
   claim result.size == photos.size and every start, end in result { goal.is_longest(start, end) }
 
   var found = List<Size>(), strip = Strip(screen, height), end: Size = 0
@@ -84,7 +89,7 @@ fn longest_rows(photos: [Photo], screen: Screen, height: Pixels, least_spare: In
     invariant found.size == start and every at, last in found { goal.is_longest(at, last) }
     invariant goal.is_strip(strip, start, end) and goal.is_on_the_way(start, end)
 
-    while end < photos.size and strip.spare.sign() >= least_spare {
+    while end < photos.size and strip.is_high_enough(comparison) {
       invariant goal.is_strip(strip, start, end) and goal.is_on_the_way(start, end)
 
       if end > start and (photos[start].is_alone or photos[end].is_alone) { break }
@@ -94,7 +99,7 @@ fn longest_rows(photos: [Photo], screen: Screen, height: Pixels, least_spare: In
       end += 1
     }
 
-    found.push(if strip.spare.sign() >= least_spare { end } else { end - 1 })
+    found.push(if strip.is_high_enough(comparison) { end } else { end - 1 })
     proof longest_is_found(goal, start, end)
     proof next_is_on_the_way(goal, start, end)
     spec full = strip
@@ -113,6 +118,13 @@ type Strip { height: Pixels, gap: Int, spare: Integer, scale: Integer }
 fn Strip.new(screen: Screen, height: Pixels) -> Strip {
   spare = Integer.from_int(screen.width).add_int(screen.gap)
   Strip { height, gap: screen.gap, spare, scale: Integer.from_int(1) }
+}
+
+fn Strip.is_high_enough(self, comparison: Comparison) -> Bool {
+  match comparison {
+    :at_least => @spare.sign() >= 0
+    :higher_than => @spare.sign() > 0
+  }
 }
 
 fn Strip.add(edit self, photo: Photo) {

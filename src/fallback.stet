@@ -40,7 +40,7 @@ spec fn are_reached(list: [Bool], photos: [Photo], screen: Screen) -> Bool {
 // Returns none if the screen has no fallback range, or no layout even with it.
 pub fn budget_for(photos: [Photo], screen: Screen, allowed: Allowed) -> Budget? {
   proved require allowed.is_for(photos, screen)
-  claim result?.total() == fallbacks_needed(photos, screen)
+  claim result?.fallbacks_needed() == fallbacks_needed(photos, screen)
   claim if result is some(budget) { budget.is_for(photos, screen) }
 
   if screen.fallback is none { return none }
@@ -133,7 +133,9 @@ fn keeps_to_fewest(
     and allowed.has(photos, start, end)
 }
 
-pub fn Budget.total(self) -> Size { @fewest_from[0] else panic("a budget is for a layout") }
+pub fn Budget.fallbacks_needed(self) -> Size {
+  @fewest_from[0] else panic("a budget is for a layout")
+}
 
 // Whether some layout with the fewest fallback rows has this row.
 pub fn Budget.affords(self, photos: [Photo], allowed: Allowed, start: Size, end: Size) -> Bool {

@@ -12,7 +12,7 @@ fn budget(photos: [Photo], screen: Screen) -> Budget? {
   budget_for(photos, screen, Allowed(photos, screen))
 }
 
-fn needed(count: Size) -> Size? { budget(squares(count), threes())?.total() }
+fn needed(count: Size) -> Size? { budget(squares(count), threes())?.fallbacks_needed() }
 
 test needed {
   3 => 0

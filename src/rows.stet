@@ -43,7 +43,7 @@ pub fn Rows.of(take spans: Spans) -> Rows {
 
   var starting_at = List<List<Row>>()
   for start in 0..spans.photos.size { starting_at.push(valid_rows(spans, start)) }
-  fallbacks_needed = spans.fallback_total()
+  fallbacks_needed = spans.fallbacks_needed()
   Rows { photos: spans.photos, screen: spans.screen, starting_at, fallbacks_needed }
 }
 

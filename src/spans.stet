@@ -14,7 +14,7 @@ pub type Spans {
   budget: Budget?,
 }
   claim @allowed.is_for(@photos, @screen)
-  claim @budget?.total() == fallbacks_needed(@photos, @screen)
+  claim @budget?.fallbacks_needed() == fallbacks_needed(@photos, @screen)
   claim if @budget is some(known) { known.is_for(@photos, @screen) }
 
 pub fn Spans.new(photos: [Photo], screen: Screen) -> Spans {
@@ -26,10 +26,10 @@ pub fn Spans.new(photos: [Photo], screen: Screen) -> Spans {
 }
 
 // It's none without a fallback range or a layout.
-pub fn Spans.fallback_total(self) -> Size? {
+pub fn Spans.fallbacks_needed(self) -> Size? {
   claim result == fallbacks_needed(@photos, @screen)
 
-  @budget?.total()
+  @budget?.fallbacks_needed()
 }
 
 // Where each valid row from `start` ends, in order.

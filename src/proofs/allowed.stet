@@ -54,15 +54,19 @@ spec fn Ends.are_within(
 }
 
 // The rows that `longest_rows` is looking for.
-spec data Goal { photos: [Photo], screen: Screen, height: Pixels, least_spare: Int }
+spec data Goal { photos: [Photo], screen: Screen, comparison: Comparison, height: Pixels }
 
 spec fn Goal.spare(self, start: Int, end: Int) -> Int {
   opaque
   spare_at(@photos, @screen, @height, start, end)
 }
 
+spec fn Goal.is_high_enough(self, start: Int, end: Int) -> Bool {
+  @spare(start, end) > 0 or (@comparison is :at_least and @spare(start, end) == 0)
+}
+
 spec fn Goal.is_met_by(self, start: Int, end: Int) -> Bool {
-  is_uncrowded(@photos, start, end) and @spare(start, end) >= @least_spare
+  is_uncrowded(@photos, start, end) and @is_high_enough(start, end)
 }
 
 spec fn Goal.is_longest(self, start: Int, last: Int) -> Bool {
@@ -74,7 +78,7 @@ spec fn Goal.is_longest(self, start: Int, last: Int) -> Bool {
 
 // Whether the strip is at most one photo past the longest row from `start`.
 spec fn Goal.is_on_the_way(self, start: Int, end: Int) -> Bool {
-  is_uncrowded(@photos, start, end) and (end == start or @spare(start, end - 1) >= @least_spare)
+  is_uncrowded(@photos, start, end) and (end == start or @is_high_enough(start, end - 1))
 }
 
 spec fn Goal.is_strip(self, strip: Strip, start: Int, end: Int) -> Bool {
@@ -167,16 +171,16 @@ proof fn fewer_photos_leave_room(goal: Goal, start: Int, end: Int, later: Int) {
 }
 
 proof fn next_is_on_the_way(goal: Goal, start: Int, end: Int) {
-  require 0 <= goal.least_spare <= 1, start < end, goal.is_on_the_way(start, end)
+  require start < end, goal.is_on_the_way(start, end)
   claim goal.is_on_the_way(start + 1, end)
 
   if end > start + 1 { first_photo_takes_room(goal, start, end - 1) }
 }
 
 proof fn longest_is_found(goal: Goal, start: Int, end: Int) {
-  spec last = if goal.spare(start, end) >= goal.least_spare { end } else { end - 1 }
+  spec last = if goal.is_high_enough(start, end) { end } else { end - 1 }
 
-  require 0 <= goal.least_spare <= 1, start < goal.photos.size, goal.is_on_the_way(start, end)
+  require start < goal.photos.size, goal.is_on_the_way(start, end)
   require not (goal.is_met_by(start, end) and is_uncrowded(goal.photos, start, end + 1))
 
   claim start < end and goal.is_longest(start, last)
