@@ -41,7 +41,6 @@ pub spec fn gives_options(words: [Text], screen: Screen) -> Bool {
     and (screen.gap == 0 or names_option(words, "gap"))
     and (screen.alone is none or names_option(words, "alone"))
     and (screen.fallback is none or names_option(words, "fallback"))
-    and screen.fallback_includes_rows()
 }
 
 spec fn gives_option(name: Str, value: Str, screen: Screen) -> Bool {

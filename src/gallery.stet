@@ -23,15 +23,11 @@ pub data Screen {
   gap: Gap = 0,               // It goes between neighbors in a row, and isn't scaled.
   alone: Heights? = none,     // The limits for the row of a photo that needs a row alone.
   fallback: Heights? = none,  // How far any other row may go outside `rows`, if it has to.
-}
+} where if fallback is some(range) { range.min <= rows.min and rows.max <= range.max }
 
 // Whether a photo that needs a row alone has a *lone row*. Without `alone`, that row borrows the
 // fallback range as its limits.
 pub fn Screen.has_lone_rows(self) -> Bool { @alone is not none or @fallback is not none }
-
-pub spec fn Screen.fallback_includes_rows(self) -> Bool {
-  if @fallback is some(range) { range.min <= @rows.min and @rows.max <= range.max }
-}
 
 pub data Gallery { photos: List<Photo>, screens: List<Screen> }
 

@@ -25,30 +25,23 @@ pub fn Listing.new(take rows: Rows, top: Int) -> Listing {
   claim result.rows.photos == photos and result.layouts == most_even(result.rows, top)
 
   // Lone photos that could borrow the range do so just if the screen has no layout without it.
-  claim if screen.fallback_includes_rows() {
-    result.rows.screen
-      == if borrows(photos, screen) and has_layout(photos, without) { without } else { screen }
-  }
+  claim result.rows.screen
+    == if borrows(photos, screen) and has_layout(photos, without) { without } else { screen }
 
   // Either way, they're valid layouts of the screen that was asked about, and none is missing.
-  claim if screen.fallback_includes_rows() {
-    result.layouts.size == min(max(top, 0), all_layouts(photos, screen).size)
-      and every layout in result.layouts { is_layout(photos, screen, cuts_of(layout.rows)) }
-  }
+  claim result.layouts.size == min(max(top, 0), all_layouts(photos, screen).size)
+    and every layout in result.layouts { is_layout(photos, screen, cuts_of(layout.rows)) }
 
   // A range that isn't needed changes neither which layouts are listed, nor their order.
-  claim if screen.fallback_includes_rows() and has_layout(photos, without) {
+  claim if has_layout(photos, without) {
     are_the_first(photos, without, cuts_of_each(result.layouts))
   }
 
   if is_borrowing(rows) and fits_without_fallback(rows) {
     plain = Rows(rows.photos, Screen { ..rows.screen, fallback: none })
     layouts = most_even(plain, top)
-    proof if screen.fallback_includes_rows() {
-      validity.unneeded_fallback_changes_nothing(photos, screen, cuts_of_each(layouts))
-      listed_are_layouts(plain, layouts, screen)
-    }
-
+    proof validity.unneeded_fallback_changes_nothing(photos, screen, cuts_of_each(layouts))
+    proof listed_are_layouts(plain, layouts, screen)
     return Listing { rows: plain, layouts }
   }
 
@@ -67,9 +60,7 @@ fn is_borrowing(rows: Rows) -> Bool {
 // Whether the screen has a layout without its fallback range.
 fn fits_without_fallback(rows: Rows) -> Bool {
   proved require borrows(rows.photos, rows.screen)
-  claim if rows.screen.fallback_includes_rows() {
-    result == has_layout(rows.photos, without_fallback(rows.screen))
-  } by {
+  claim result == has_layout(rows.photos, without_fallback(rows.screen)) by {
     validity.range_is_for_fallback_and_lone_rows(rows.photos, rows.screen)
   }
 

@@ -58,7 +58,7 @@ pub fn for_screen(photos: [Photo], screen: Screen, top: Int) -> Report {
 // `top` changes only how many layouts are listed. With a smaller one, the report is the start of
 // the same text, so it has the same spreads and marks.
 pub proof fn smaller_top_gives_the_start(photos: [Photo], screen: Screen, few: Int, many: Int) {
-  require 0 <= few <= many, screen.fallback_includes_rows()
+  require 0 <= few <= many
   claim if for_screen(photos, screen, few) returns shorter
       and for_screen(photos, screen, many) returns longer {
     shorter.text.bytes.is_prefix_of(longer.text.bytes)

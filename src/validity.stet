@@ -414,7 +414,7 @@ pub proof fn unneeded_fallback_changes_nothing(
 ) {
   spec without = without_fallback(screen)
 
-  require screen.fallback_includes_rows(), has_layout(photos, without)
+  require has_layout(photos, without)
 
   claim all_layouts(photos, screen).size == all_layouts(photos, without).size
   claim unavoidable_positions(photos, screen, photos.size)

@@ -2,7 +2,7 @@
 part of validity
 
 pub spec fn needs_no_fallback(photos: [Photo], screen: Screen) -> Bool {
-  screen.fallback_includes_rows() and has_layout(photos, without_fallback(screen))
+  has_layout(photos, without_fallback(screen))
 }
 
 // Whether this row is only allowed because of the fallback range.
@@ -23,7 +23,6 @@ spec fn needing_count(photos: [Photo], screen: Screen, cuts: [Int]) -> Int {
 }
 
 proof fn same_rows(photos: [Photo], screen: Screen, start: Int, end: Int) {
-  require screen.fallback_includes_rows()
   claim is_valid_row(photos, without_fallback(screen), start, end)
     == (is_allowed_row(photos, screen, start, end) and not needs_range(photos, screen, start, end))
 }
@@ -31,7 +30,6 @@ proof fn same_rows(photos: [Photo], screen: Screen, start: Int, end: Int) {
 proof fn same_runs(photos: [Photo], screen: Screen, cuts: [Int], start: Int) {
   spec without = without_fallback(screen)
 
-  require screen.fallback_includes_rows()
   decreases cuts.size
 
   claim is_run(photos, without, cuts, start, photos.size)
@@ -147,7 +145,7 @@ proof fn same_order(photos: [Photo], screen: Screen, listed: [List<Int>]) {
 pub proof fn range_is_for_fallback_and_lone_rows(photos: [Photo], screen: Screen) {
   spec without = without_fallback(screen)
 
-  require borrows(photos, screen), screen.fallback_includes_rows()
+  require borrows(photos, screen)
 
   claim has_layout(photos, without)
     == (fallbacks_needed(photos, screen) == 0 and every at in 0..photos.size {
