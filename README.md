@@ -136,7 +136,7 @@ says. Just the fallback rows are marked `(fallback)`. Unless writing fails, ever
 printed, in order. A screen's report with a smaller `--top` is the start of the one with a larger
 (rule 6).
 
-**Lone photos** (src/listing.stet). On a screen with `alone` or `fallback`, just the rows of photos
+**Lone photos** (src/borrowing.stet). On a screen with `alone` or `fallback`, just the rows of photos
 that are marked alone show `(alone)`, and they're left out of the spread and of the tie on taller rows.
 The one exception is a screen with no `alone` that has a layout without its `fallback`. There they
 have no mark and count like any other row, so the first layout may not be the one whose other rows are

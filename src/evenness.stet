@@ -1,6 +1,7 @@
 // Finds the most even layouts, out of far too many to look at one by one.
 //
-// A layout's *spread* is its tallest row's height minus its shortest row's, leaving out lone rows.
+// A layout's *spread* is its tallest row's height minus its shortest row's, leaving out any
+// that are set apart.
 //
 // The search is a branch and bound. It keeps the layouts that it hasn't listed in disjoint groups,
 // each with a lower bound on their spreads, and always takes the group whose bound is least. If
@@ -13,7 +14,7 @@ import ./ratio { Ratio }
 import ./rows { Rows }
 import ./validity {
   all_layouts, are_the_first, breaks_earlier, comes_before, has_counted_row, is_better, is_layout,
-  is_lone_row, is_valid_row, row_height, shortest_height, skips_none_more_even, spread_of,
+  is_set_apart, is_valid_row, row_height, shortest_height, skips_none_more_even, spread_of,
   tallest_height,
 }
 
@@ -83,7 +84,7 @@ pub fn most_even(rows: Rows, wanted: Int) -> List<Layout> {
   claim are_the_first(rows.photos, rows.screen, cuts_of_each(result))
 
   if wanted <= 0 { return [] }
-  if rows.screen.has_lone_rows() and rows.photos.all(photo => photo.is_alone) {
+  if rows.sets_lone_rows_apart and rows.photos.all(photo => photo.is_alone) {
     return all_lone_layouts(rows)
   }
 
@@ -129,7 +130,7 @@ pub fn most_even(rows: Rows, wanted: Int) -> List<Layout> {
   found
 }
 
-// When every row is a lone one, there's at most one layout, and it has no heights to rank.
+// When every row is set apart, there's at most one layout, and it has no heights to rank.
 fn all_lone_layouts(rows: Rows) -> List<Layout> {
   proved require not has_counted_photo(rows)
   claim every layout in result {
@@ -154,7 +155,7 @@ fn all_lone_layouts(rows: Rows) -> List<Layout> {
 // A height's index in `Ranking.heights`. Ranks compare just as their heights do, and much faster.
 type Rank = Int
 
-type RankedRow { end: Size, rank: Rank? }  // A lone row has no rank.
+type RankedRow { end: Size, rank: Rank? }  // A row that's set apart has no rank.
 
 type Ranking {
   heights: List<Fraction>,             // The rows' distinct heights, from the least.
@@ -173,7 +174,7 @@ fn Ranking.new(rows: Rows) -> Ranking {
     rows.starting_at.map(list => list.map(row => RankedRow { end: row.end, rank: none }))
   for at, entry in entries {
     invariant has_same_rows(starting_at, rows) and is_rising(heights)
-    invariant ranks_no_lone_row(starting_at, rows)
+    invariant ranks_none_set_apart(starting_at, rows)
     invariant at == 0 or heights[heights.size - 1].exact().is_same(entries[at - 1].height(rows))
     invariant every i in 0..at {
       has_true_rank(heights, starting_at, rows, entries[i].start, entries[i].index)
@@ -189,12 +190,12 @@ fn Ranking.new(rows: Rows) -> Ranking {
   Ranking { heights, starting_at }
 }
 
-// Returns an entry for each row that isn't a lone one, from the shortest.
+// Returns an entry for each row that isn't set apart, from the shortest.
 fn sorted_entries(rows: Rows) -> List<Entry> {
   claim every entry in result { entry.is_of(rows) }
   claim every start, list in rows.starting_at {
     every index in 0..list.size {
-      is_lone_at(rows, start, index) or has_entry(result, start, index)
+      is_set_apart_at(rows, start, index) or has_entry(result, start, index)
     }
   }
 
@@ -207,7 +208,7 @@ fn sorted_entries(rows: Rows) -> List<Entry> {
     invariant every entry in entries { entry.is_of(rows) }
     invariant every done in 0..start {
       every index in 0..rows.starting_at[done].size {
-        is_lone_at(rows, done, index) or has_entry(entries, done, index)
+        is_set_apart_at(rows, done, index) or has_entry(entries, done, index)
       }
     }
 
@@ -215,13 +216,15 @@ fn sorted_entries(rows: Rows) -> List<Entry> {
       invariant every entry in entries { entry.is_of(rows) }
       invariant every done in 0..start {
         every i in 0..rows.starting_at[done].size {
-          is_lone_at(rows, done, i) or has_entry(entries, done, i)
+          is_set_apart_at(rows, done, i) or has_entry(entries, done, i)
         }
       }
 
-      invariant every i in 0..index { is_lone_at(rows, start, i) or has_entry(entries, start, i) }
+      invariant every i in 0..index {
+        is_set_apart_at(rows, start, i) or has_entry(entries, start, i)
+      }
 
-      if row.is_lone(rows.photos, rows.screen) { continue }
+      if rows.is_set_apart(row) { continue }
       entries.push(Entry { start, index, rough_height: row.height.fixed_point(64) })
     }
   }

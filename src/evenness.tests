@@ -60,7 +60,7 @@ test "finds the few even layouts among an astronomical number" {
 test "the layouts, their order and their spreads are the model's" (seed: u64, few: u8) {
   for sample in samples(seed) {
     rows = Rows(sample.photos, sample.screen)
-    expected = sample.layouts_by_evenness()
+    expected = sample.as_listed().layouts_by_evenness()
     for wanted in [Int(few), Int.max_value()] {
       found = most_even(rows, wanted)
       expect found.map(layout => layout.cuts())

@@ -55,7 +55,7 @@ pub fn fault(photos: [Photo], screen: Screen, row: Row) -> Fault? {
 }
 
 // Returns the rows of one photo, two photos and so on from `start`, up to and including the first
-// that crowds a lone photo, or is too short and isn't a lone row. More photos couldn't mend that.
+// that's hopeless: it crowds a lone photo, or it's too short for the limits of the longer rows.
 pub fn candidates(photos: [Photo], screen: Screen, start: Size) -> List<Row> {
   require start < photos.size
   claim not result.is_empty() and start + result.size <= photos.size
@@ -82,7 +82,8 @@ pub fn candidates(photos: [Photo], screen: Screen, start: Size) -> List<Row> {
     aspect_ratio = aspect_ratio.plus_ratio(photos[last].width, photos[last].height)
     row = measured(photos, screen, start, last + 1, aspect_ratio)
     is_crowded = last > start and (photos[start].is_alone or photos[last].is_alone)
-    is_last = is_crowded or (row.is_short(photos, screen) and not row.is_lone(photos, screen))
+    has_alone_limits = screen.alone is not none and row.is_lone(photos)
+    is_last = is_crowded or (row.is_short(photos, screen) and not has_alone_limits)
     found.push(row)
     if is_last {
       prove every end in last + 1..=photos.size { is_hopeless(photos, screen, start, end) } by {

@@ -25,10 +25,6 @@ pub data Screen {
   fallback: Heights? = none,  // How far any other row may go outside `rows`, if it has to.
 } where if fallback is some(range) { range.min <= rows.min and rows.max <= range.max }
 
-// Whether a photo that needs a row alone has a *lone row*. Without `alone`, that row borrows the
-// fallback range as its limits.
-pub fn Screen.has_lone_rows(self) -> Bool { @alone is not none or @fallback is not none }
-
 pub data Gallery { photos: List<Photo>, screens: List<Screen> }
 
 // Returns false for a position in the middle of a pair.

@@ -526,7 +526,7 @@ test "the fallback rows needed leave out borrowing rows, even with --top 0" with
   expect_output("--top 0 -", gallery, 0, output)
 }
 
-test "a list that borrowing would reorder is printed as it is without the fallback range"
+test "where the fallback range isn't needed, a lone row has no mark and counts in the spread"
     with scenarios {
   gallery = """
     screen 1200 rows 200-600 fallback 100-900

@@ -84,11 +84,10 @@ pub fn measured(
   Row { start, end, height: Fraction.quotient(room, aspect_ratio) }
 }
 
-// Whether this is the row of a photo that needs a row alone, on a screen that has limits for those.
-pub fn Row.is_lone(self, photos: [Photo], screen: Screen) -> Bool {
-  claim result == is_lone_row(photos, screen, @start, @end)
+pub fn Row.is_lone(self, photos: [Photo]) -> Bool {
+  claim result == is_lone_row(photos, @start, @end)
 
-  screen.has_lone_rows() and @end - @start == 1 and photos[@start].is_alone
+  @end - @start == 1 and photos[@start].is_alone
 }
 
 // Whether this row is outside `rows`, on a screen where it may be.
@@ -99,7 +98,7 @@ pub fn Row.is_fallback(self, photos: [Photo], screen: Screen) -> Bool {
     outside_compares_truly(self, photos, screen)
   }
 
-  screen.fallback is not none and not @is_lone(photos, screen) and @is_outside(screen.rows)
+  screen.fallback is not none and not @is_lone(photos) and @is_outside(screen.rows)
 }
 
 pub fn Row.is_outside(self, heights: Heights) -> Bool {
@@ -129,6 +128,6 @@ pub fn Row.is_tall(self, photos: [Photo], screen: Screen) -> Bool {
 fn Row.limits(self, photos: [Photo], screen: Screen) -> Heights {
   claim result == limits_of(photos, screen, @start, @end)
 
-  if screen.alone is some(heights) and @is_lone(photos, screen) { return heights }
+  if screen.alone is some(heights) and @is_lone(photos) { return heights }
   screen.fallback else screen.rows
 }

@@ -1,10 +1,9 @@
 // Puts what's found about a screen into words.
 import ./blocked { Stretch }
-import ./evenness { Layout, cuts_of, cuts_of_each, lays_out }
+import ./evenness { Layout, cuts_of, cuts_of_each, lays_out, most_even }
 import ./faults { Fault, candidates, fault }
 import ./gallery { Heights, Photo, Screen }
 import ./layouts
-import ./listing { Listing }
 import ./measuring { Row, height_has_true_sign, height_is_written_truly, stays_too_short }
 import ./quoting
 import ./ratio
@@ -27,7 +26,11 @@ pub fn for_screen(photos: [Photo], screen: Screen, top: Int) -> Report {
       == true_heading(photos, screen)
         + true_fallbacks(photos, screen)
         + true_breaks(photos, screen)
-        + if top == 0 { [] } else { true_listing(Listing(Rows(photos, screen), top)) }
+        + if top == 0 {
+          []
+        } else {
+          true_layouts(photos, screen, cuts_of_each(most_even(Rows(photos, screen), top)))
+        }
   }
 
   // Or else it has a section for each stretch that's to blame.
@@ -51,7 +54,7 @@ pub fn for_screen(photos: [Photo], screen: Screen, top: Int) -> Report {
   text = heading(screen, "{count.decimal().with_commas()} {noun}")
     + fallbacks_line(rows)
     + breaks_section(rows)
-    + if top == 0 { "" } else { layouts_section(Listing(rows, top)) }
+    + if top == 0 { "" } else { layouts_section(rows, most_even(rows, top)) }
   Report { text, has_layout: true }
 }
 
@@ -64,7 +67,13 @@ pub proof fn smaller_top_gives_the_start(photos: [Photo], screen: Screen, few: I
     shorter.text.bytes.is_prefix_of(longer.text.bytes)
   } by {
     if few > 0 and validity.has_layout(photos, screen) {
-      listings_start_alike(Listing(Rows(photos, screen), few), Listing(Rows(photos, screen), many))
+      rows = Rows(photos, screen)
+      listings_start_alike(
+        photos,
+        screen,
+        cuts_of_each(most_even(rows, few)),
+        cuts_of_each(most_even(rows, many)),
+      )
     }
   }
 }
@@ -106,10 +115,13 @@ fn breaks_section(rows: Rows) -> Text {
   text
 }
 
-fn layouts_section(listing: Listing) -> Text {
-  claim result == true_listing(listing)
+fn layouts_section(rows: Rows, found: [Layout]) -> Text {
+  proved require every layout in found {
+    lays_out(layout.rows, rows, rows.photos.size) and layout.has_true_spread(rows)
+  }
 
-  Listing { rows, layouts: found } = listing
+  claim result == true_layouts(rows.photos, rows.screen, cuts_of_each(found))
+
   var text = "  Most even layouts:\n"
   for index, layout in found {
     spec true_spread = spread_of(rows.photos, rows.screen, cuts_of(layout.rows))
@@ -147,7 +159,7 @@ fn mark(rows: Rows, row: Row) -> Str {
   proved require row.has_true_height(rows.photos, rows.screen)
   claim result == true_mark(rows.photos, rows.screen, row.start, row.end)
 
-  if row.is_lone(rows.photos, rows.screen) { return "  (alone)" }
+  if rows.is_set_apart(row) { return "  (alone)" }
   if row.is_fallback(rows.photos, rows.screen) { "  (fallback)" } else { "" }
 }
 

@@ -1,15 +1,18 @@
 // The table of a screen's valid rows, with their heights. `Spans` says which rows those are.
+import ./borrowing
 import ./gallery { Photo, Screen }
 import ./measuring { Row, rows_from }
 import ./spans { Spans }
-import ./validity { fallbacks_needed, is_valid_row }
+import ./validity { fallbacks_needed, is_valid_row, sets_lone_rows_apart }
 
 pub type Rows {
   pub readonly photos: List<Photo>,
   pub readonly screen: Screen,
   pub readonly starting_at: List<List<Row>>,  // Each list has the row with fewest photos first.
   pub readonly fallbacks_needed: Size?,       // It's none without a fallback range or a layout.
+  pub readonly sets_lone_rows_apart: Bool,
 }
+  claim @sets_lone_rows_apart == sets_lone_rows_apart(@photos, @screen)
   claim @fallbacks_needed == fallbacks_needed(@photos, @screen)
   claim @starting_at.size == @photos.size
   claim every start in 0..@photos.size {
@@ -44,7 +47,14 @@ pub fn Rows.of(take spans: Spans) -> Rows {
   var starting_at = List<List<Row>>()
   for start in 0..spans.photos.size { starting_at.push(valid_rows(spans, start)) }
   fallbacks_needed = spans.fallbacks_needed()
-  Rows { photos: spans.photos, screen: spans.screen, starting_at, fallbacks_needed }
+  sets_lone_rows_apart = borrowing.sets_lone_rows_apart(spans)
+  Rows {
+    photos: spans.photos,
+    screen: spans.screen,
+    starting_at,
+    fallbacks_needed,
+    sets_lone_rows_apart,
+  }
 }
 
 fn valid_rows(spans: Spans, start: Size) -> List<Row> {
@@ -52,4 +62,11 @@ fn valid_rows(spans: Spans, start: Size) -> List<Row> {
   claim lists_valid_rows(result, spans.photos, spans.screen, start)
 
   rows_from(spans.photos, spans.screen, start, spans.valid_ends(start))
+}
+
+// Whether this row is marked `(alone)`, and is left out of the spread.
+pub fn Rows.is_set_apart(self, row: Row) -> Bool {
+  claim result == validity.is_set_apart(@photos, @screen, row.start, row.end)
+
+  @sets_lone_rows_apart and row.is_lone(@photos)
 }

@@ -39,17 +39,13 @@ pub spec fn row_height(photos: [Photo], screen: Screen, start: Int, end: Int) ->
   }
 }
 
-// Whether this is the row of a photo that needs a row alone, on a screen that has limits for those:
-// its `alone` range, or else its fallback range.
-pub spec fn is_lone_row(photos: [Photo], screen: Screen, start: Int, end: Int) -> Bool {
-  (screen.alone is not none or screen.fallback is not none)
-    and 0 <= start < photos.size
-    and end == start + 1
-    and photos[start].is_alone
+// Whether this row has just one photo, which is marked alone.
+pub spec fn is_lone_row(photos: [Photo], start: Int, end: Int) -> Bool {
+  0 <= start < photos.size and end == start + 1 and photos[start].is_alone
 }
 
 pub spec fn limits_of(photos: [Photo], screen: Screen, start: Int, end: Int) -> Heights {
-  if is_lone_row(photos, screen, start, end) and screen.alone is some(heights) { return heights }
+  if is_lone_row(photos, start, end) and screen.alone is some(heights) { return heights }
   screen.fallback else screen.rows
 }
 
@@ -64,7 +60,7 @@ pub spec fn is_fallback_row(photos: [Photo], screen: Screen, start: Int, end: In
   opaque
 
   screen.fallback is not none
-    and not is_lone_row(photos, screen, start, end)
+    and not is_lone_row(photos, start, end)
     and is_outside_rows(photos, screen, start, end)
 }
 
@@ -134,10 +130,11 @@ pub spec fn is_valid_row(photos: [Photo], screen: Screen, start: Int, end: Int) 
   is_allowed_row(photos, screen, start, end) and not is_wasteful(photos, screen, start, end)
 }
 
-// Whether this row has a fault that no more photos could mend. A lone row's height isn't one, since
-// the longer rows may have other limits.
+// Whether this row has a fault that no more photos could mend. Being too short for the `alone`
+// range isn't one, since the longer rows have other limits.
 pub spec fn is_hopeless(photos: [Photo], screen: Screen, start: Int, end: Int) -> Bool {
-  (is_too_short(photos, screen, start, end) and not is_lone_row(photos, screen, start, end))
+  (is_too_short(photos, screen, start, end)
+      and (screen.alone is none or not is_lone_row(photos, start, end)))
     or (0 <= start
       and start + 1 < end <= photos.size
       and any at in start..end { photos[at].is_alone })
@@ -281,20 +278,40 @@ pub spec fn is_dead_end(photos: [Photo], screen: Screen, position: Int) -> Bool 
   every end in 0..=photos.size { not is_valid_row(photos, screen, position, end) }
 }
 
-// Whether any of these rows counts in the spread. A lone row doesn't.
+pub spec fn without_fallback(screen: Screen) -> Screen { Screen { ..screen, fallback: none } }
+
+// Whether the fallback range stands in for `alone`, which it only does on a screen that has no
+// layout without it. borrowing.stet says why.
+pub spec fn borrows(photos: [Photo], screen: Screen) -> Bool {
+  screen.alone is none
+    and screen.fallback is not none
+    and not has_layout(photos, without_fallback(screen))
+}
+
+pub spec fn sets_lone_rows_apart(photos: [Photo], screen: Screen) -> Bool {
+  opaque
+  screen.alone is not none or borrows(photos, screen)
+}
+
+// Whether this row is marked `(alone)`, and is left out of the spread.
+pub spec fn is_set_apart(photos: [Photo], screen: Screen, start: Int, end: Int) -> Bool {
+  sets_lone_rows_apart(photos, screen) and is_lone_row(photos, start, end)
+}
+
+// Whether any of these rows counts in the spread.
 pub spec fn has_counted_row(photos: [Photo], screen: Screen, cuts: [Int]) -> Bool {
   cuts.size >= 2
-    and (not is_lone_row(photos, screen, cuts[cuts.size - 2], cuts[cuts.size - 1])
+    and (not is_set_apart(photos, screen, cuts[cuts.size - 2], cuts[cuts.size - 1])
       or has_counted_row(photos, screen, cuts[..cuts.size - 1]))
 }
 
-// This and `shortest_height` leave out lone rows, and are 0 if there are no others.
+// This and `shortest_height` leave out rows that are set apart, and are 0 if there are no others.
 pub spec fn tallest_height(photos: [Photo], screen: Screen, cuts: [Int]) -> Ratio {
   if cuts.size < 2 { return Ratio { above: 0, below: 1 } }
   rest = cuts[..cuts.size - 1]
   last = row_height(photos, screen, cuts[cuts.size - 2], cuts[cuts.size - 1])
   others = tallest_height(photos, screen, rest)
-  if is_lone_row(photos, screen, cuts[cuts.size - 2], cuts[cuts.size - 1]) { return others }
+  if is_set_apart(photos, screen, cuts[cuts.size - 2], cuts[cuts.size - 1]) { return others }
   if not has_counted_row(photos, screen, rest) or others.is_less(last) { last } else { others }
 }
 
@@ -303,7 +320,7 @@ pub spec fn shortest_height(photos: [Photo], screen: Screen, cuts: [Int]) -> Rat
   rest = cuts[..cuts.size - 1]
   last = row_height(photos, screen, cuts[cuts.size - 2], cuts[cuts.size - 1])
   others = shortest_height(photos, screen, rest)
-  if is_lone_row(photos, screen, cuts[cuts.size - 2], cuts[cuts.size - 1]) { return others }
+  if is_set_apart(photos, screen, cuts[cuts.size - 2], cuts[cuts.size - 1]) { return others }
   if not has_counted_row(photos, screen, rest) or last.is_less(others) { last } else { others }
 }
 
@@ -367,11 +384,6 @@ pub proof fn lone_photo_has_no_fallback_row(photos: [Photo], screen: Screen, sta
   claim not is_fallback_row(photos, screen, start, end)
 }
 
-// Whether some lone photo has the fallback range as its limits.
-pub spec fn borrows(photos: [Photo], screen: Screen) -> Bool {
-  screen.alone is none and screen.fallback is not none and any photo in photos { photo.is_alone }
-}
-
 // How many of these rows are outside `rows`, lone or not.
 pub spec fn outside_count(photos: [Photo], screen: Screen, cuts: [Int]) -> Int {
   claim result >= 0
@@ -380,10 +392,10 @@ pub spec fn outside_count(photos: [Photo], screen: Screen, cuts: [Int]) -> Int {
   Int(is_outside_rows(photos, screen, cuts[0], cuts[1])) + outside_count(photos, screen, cuts[1..])
 }
 
-// The valid layouts are the same as if a borrowing row outside `rows` were a fallback row. So the
+// The valid layouts are the same as if a lone row outside `rows` were a fallback row. So the
 // count, the unavoidable breaks and whether there's a layout are the same too.
 pub proof fn borrowing_keeps_the_layouts(photos: [Photo], screen: Screen, cuts: [Int]) {
-  require borrows(photos, screen), photos.size < Size.max_items()
+  require screen.fallback is not none, photos.size < Size.max_items()
   claim is_layout(photos, screen, cuts)
     == (is_allowed_from(photos, screen, cuts, 0) and every other: List<Int> {
       if is_allowed_from(photos, screen, other, 0) {
@@ -405,12 +417,13 @@ pub proof fn borrowing_keeps_the_layouts(photos: [Photo], screen: Screen, cuts: 
 }
 
 // If a screen has a layout without its fallback range, that range changes neither the count, nor
-// the unavoidable breaks. Unless a lone photo borrows it, it doesn't change which layouts come
-// first either, or in what order. `Listing.new` claims that of what's listed, even if one does.
+// the unavoidable breaks, nor which layouts come first and in what order. Their spreads and marks
+// are the same too.
 pub proof fn unneeded_fallback_changes_nothing(
   photos: [Photo],
   screen: Screen,
   listed: [List<Int>],
+  cuts: List<Int>,
 ) {
   spec without = without_fallback(screen)
 
@@ -419,13 +432,15 @@ pub proof fn unneeded_fallback_changes_nothing(
   claim all_layouts(photos, screen).size == all_layouts(photos, without).size
   claim unavoidable_positions(photos, screen, photos.size)
     == unavoidable_positions(photos, without, photos.size)
-  claim if not borrows(photos, screen) {
-    are_the_first(photos, screen, listed) == are_the_first(photos, without, listed)
+  claim are_the_first(photos, screen, listed) == are_the_first(photos, without, listed)
+  claim spread_of(photos, screen, cuts) == spread_of(photos, without, cuts)
+  claim sets_lone_rows_apart(photos, screen) == sets_lone_rows_apart(photos, without)
+  claim if is_layout(photos, screen, cuts) { fallback_count(photos, screen, cuts) == 0 } by {
+    has_no_fallback_row(photos, screen, cuts)
   }
 
   same_count(photos, screen)
   same_breaks(photos, screen)
-  if not borrows(photos, screen) { same_order(photos, screen, listed) }
+  same_order(photos, screen, listed)
+  same_heights(photos, screen, cuts)
 }
-
-pub spec fn without_fallback(screen: Screen) -> Screen { Screen { ..screen, fallback: none } }

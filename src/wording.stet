@@ -50,10 +50,6 @@ spec fn break_line(photos: [Photo], position: Int) -> List<u8> {
   "    between ".bytes + name_at(photos, position - 1) + " and " + name_at(photos, position) + "\n"
 }
 
-spec fn true_listing(listing: Listing) -> List<u8> {
-  true_layouts(listing.rows.photos, listing.rows.screen, cuts_of_each(listing.layouts))
-}
-
 spec fn true_layouts(photos: [Photo], screen: Screen, listed: [List<Int>]) -> List<u8> {
   opaque
 
@@ -95,7 +91,7 @@ spec fn row_line(photos: [Photo], screen: Screen, start: Int, end: Int) -> List<
 spec fn true_mark(photos: [Photo], screen: Screen, start: Int, end: Int) -> List<u8> {
   opaque
 
-  if validity.is_lone_row(photos, screen, start, end) { return "  (alone)".bytes }
+  if validity.is_set_apart(photos, screen, start, end) { return "  (alone)".bytes }
   if validity.is_fallback_row(photos, screen, start, end) { return "  (fallback)".bytes }
   []
 }

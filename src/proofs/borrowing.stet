@@ -38,7 +38,7 @@ proof fn lone_rows_add_the_same(photos: [Photo], screen: Screen, cuts: [Int], st
 
   if cuts.size < 2 { return }
   lone_rows_add_the_same(photos, screen, cuts[1..], cuts[1])
-  if not is_lone_row(photos, screen, start, cuts[1]) {
+  if not is_lone_row(photos, start, cuts[1]) {
     other_photos_add_nothing(photos, screen, start, cuts[1])
   }
 }

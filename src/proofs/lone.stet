@@ -1,4 +1,4 @@
-// Why a gallery whose rows are all lone ones has at most one layout, with spread 0.
+// Why a gallery whose rows are all set apart has at most one layout, with spread 0.
 part of evenness
 
 proof fn lone_cuts_are_everywhere(rows: Rows, cuts: [Int]) {

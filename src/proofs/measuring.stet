@@ -38,7 +38,7 @@ pub proof fn stays_too_short(photos: [Photo], screen: Screen, start: Int, end: I
   require 0 <= start < end <= later <= photos.size
   decreases later - end
   claim if is_too_short(photos, screen, start, end)
-      and not is_lone_row(photos, screen, start, end) {
+      and (screen.alone is none or not is_lone_row(photos, start, end)) {
     is_too_short(photos, screen, start, later)
   }
 

@@ -7,10 +7,10 @@ spec fn height_at(rows: Rows, start: Int, index: Int) -> Ratio {
   row.height.exact()
 }
 
-spec fn is_lone_at(rows: Rows, start: Int, index: Int) -> Bool {
+spec fn is_set_apart_at(rows: Rows, start: Int, index: Int) -> Bool {
   list = rows.starting_at.get(start) else return false
   row = list.get(index) else return false
-  is_lone_row(rows.photos, rows.screen, start, row.end)
+  is_set_apart(rows.photos, rows.screen, start, row.end)
 }
 
 spec fn Entry.height(self, rows: Rows) -> Ratio { height_at(rows, @start, @index) }
@@ -18,7 +18,7 @@ spec fn Entry.height(self, rows: Rows) -> Ratio { height_at(rows, @start, @index
 spec fn Entry.is_of(self, rows: Rows) -> Bool {
   @start < rows.starting_at.size
     and @index < rows.starting_at[@start].size
-    and not is_lone_at(rows, @start, @index)
+    and not is_set_apart_at(rows, @start, @index)
     and @height(rows).has_floor(big.power(2, 64), @rough_height.value())
 }
 
@@ -54,24 +54,25 @@ spec fn has_true_rank(
     and heights[rank].exact().is_same(height_at(rows, start, index))
 }
 
-spec fn ranks_no_lone_row(ranked: [List<RankedRow>], rows: Rows) -> Bool {
+spec fn ranks_none_set_apart(ranked: [List<RankedRow>], rows: Rows) -> Bool {
   every start in 0..ranked.size {
     every index in 0..ranked[start].size {
-      if is_lone_at(rows, start, index) { ranked[start][index].rank is none }
+      if is_set_apart_at(rows, start, index) { ranked[start][index].rank is none }
     }
   }
 }
 
-// Whether this has each of the rows, with the rank of its height unless it's a lone one.
+// Whether this has each of the rows, with the rank of its height unless it's set apart.
 spec fn Ranking.ranks(self, rows: Rows) -> Bool {
   opaque
 
   has_same_rows(@starting_at, rows)
     and is_rising(@heights)
-    and ranks_no_lone_row(@starting_at, rows)
+    and ranks_none_set_apart(@starting_at, rows)
     and every start, list in rows.starting_at {
       every index in 0..list.size {
-        is_lone_at(rows, start, index) or has_true_rank(@heights, @starting_at, rows, start, index)
+        is_set_apart_at(rows, start, index)
+          or has_true_rank(@heights, @starting_at, rows, start, index)
       }
     }
 }
@@ -115,7 +116,7 @@ spec fn Ranking.has_height(self, rank: Int, height: Ratio) -> Bool {
 
 proof fn rank_is_true(ranking: Ranking, rows: Rows, start: Int, end: Int) {
   require ranking.ranks(rows), is_valid_row(rows.photos, rows.screen, start, end)
-  claim (ranking.rank_of(start, end) is none) == is_lone_row(rows.photos, rows.screen, start, end)
+  claim (ranking.rank_of(start, end) is none) == is_set_apart(rows.photos, rows.screen, start, end)
   claim if ranking.rank_of(start, end) is some(rank) {
     ranking.has_height(rank, row_height(rows.photos, rows.screen, start, end))
   }

@@ -52,14 +52,14 @@ spec fn Ranking.has_the_rest(self, rows: Rows, queue: [Bounded], listed: [List<I
 
 // Whether some photo's row counts in the spread, however the gallery is laid out.
 spec fn has_counted_photo(rows: Rows) -> Bool {
-  any photo in rows.photos { not rows.screen.has_lone_rows() or not photo.is_alone }
+  any photo in rows.photos { not rows.sets_lone_rows_apart or not photo.is_alone }
 }
 
 proof fn photo_is_counted(rows: Rows, cuts: [Int], end: Int, at: Int) {
   require validity.is_run(rows.photos, rows.screen, cuts, 0, end), 0 <= at < end <= rows.photos.size
   decreases cuts.size
   claim has_counted_row(rows.photos, rows.screen, cuts)
-    or (rows.screen.has_lone_rows() and rows.photos[at].is_alone)
+    or (rows.sets_lone_rows_apart and rows.photos[at].is_alone)
 
   start = cuts[cuts.size - 2]
   if at < start { photo_is_counted(rows, cuts[..cuts.size - 1], start, at) }
@@ -99,7 +99,7 @@ proof fn layout_is_ranked(ranking: Ranking, rows: Rows, cuts: List<Int>) {
   validity.all_layouts_is_exact(rows.photos, rows.screen, cuts)
   extremes_are_true(ranking, rows, cuts)
   prove every at in 0..rows.photos.size {
-    ranking.has_rank(cuts) or (rows.screen.has_lone_rows() and rows.photos[at].is_alone)
+    ranking.has_rank(cuts) or (rows.sets_lone_rows_apart and rows.photos[at].is_alone)
   } by {
     photo_is_counted(rows, cuts, rows.photos.size, at)
   }

@@ -1,7 +1,7 @@
 // Why a fallback range changes nothing for a screen that has a layout without it.
 part of validity
 
-pub spec fn needs_no_fallback(photos: [Photo], screen: Screen) -> Bool {
+spec fn needs_no_fallback(photos: [Photo], screen: Screen) -> Bool {
   has_layout(photos, without_fallback(screen))
 }
 
@@ -41,7 +41,7 @@ proof fn same_runs(photos: [Photo], screen: Screen, cuts: [Int], start: Int) {
   }
 }
 
-pub proof fn same_layouts(photos: [Photo], screen: Screen, cuts: List<Int>) {
+proof fn same_layouts(photos: [Photo], screen: Screen, cuts: List<Int>) {
   spec without = without_fallback(screen)
 
   require needs_no_fallback(photos, screen)
@@ -59,6 +59,22 @@ pub proof fn same_layouts(photos: [Photo], screen: Screen, cuts: List<Int>) {
   lone_rows_add_the_same(photos, screen, known, 0)
   if is_allowed_from(photos, screen, cuts, 0) { lone_rows_add_the_same(photos, screen, cuts, 0) }
   valid_just_with_fewest(photos, screen, cuts, 0)
+}
+
+proof fn has_no_fallback_row(photos: [Photo], screen: Screen, cuts: List<Int>) {
+  require needs_no_fallback(photos, screen), is_layout(photos, screen, cuts)
+  claim fallback_count(photos, screen, cuts) == 0
+
+  same_layouts(photos, screen, cuts)
+  same_runs(photos, screen, cuts, 0)
+  fallback_rows_are_outside(photos, screen, cuts)
+}
+
+proof fn fallback_rows_are_outside(photos: [Photo], screen: Screen, cuts: [Int]) {
+  decreases cuts.size
+  claim fallback_count(photos, screen, cuts) <= outside_count(photos, screen, cuts)
+
+  if cuts.size >= 2 { fallback_rows_are_outside(photos, screen, cuts[1..]) }
 }
 
 proof fn same_count(photos: [Photo], screen: Screen) {
@@ -106,7 +122,7 @@ proof fn same_breaks(photos: [Photo], screen: Screen) {
 proof fn same_heights(photos: [Photo], screen: Screen, cuts: [Int]) {
   spec without = without_fallback(screen)
 
-  require not borrows(photos, screen)
+  require needs_no_fallback(photos, screen)
   decreases cuts.size
 
   claim has_counted_row(photos, screen, cuts) == has_counted_row(photos, without, cuts)
@@ -119,7 +135,7 @@ proof fn same_heights(photos: [Photo], screen: Screen, cuts: [Int]) {
 proof fn same_order(photos: [Photo], screen: Screen, listed: [List<Int>]) {
   spec without = without_fallback(screen)
 
-  require needs_no_fallback(photos, screen), not borrows(photos, screen)
+  require needs_no_fallback(photos, screen)
   decreases listed.size
 
   claim are_the_first(photos, screen, listed) == are_the_first(photos, without, listed)
@@ -141,11 +157,12 @@ proof fn same_order(photos: [Photo], screen: Screen, listed: [List<Int>]) {
   }
 }
 
-// A range that's borrowed is needed just if there's a fallback row, or a lone row outside `rows`.
+// With no `alone`, the range is needed just if there's a fallback row, or a lone row outside
+// `rows`.
 pub proof fn range_is_for_fallback_and_lone_rows(photos: [Photo], screen: Screen) {
   spec without = without_fallback(screen)
 
-  require borrows(photos, screen)
+  require screen.alone is none, screen.fallback is not none
 
   claim has_layout(photos, without)
     == (fallbacks_needed(photos, screen) == 0 and every at in 0..photos.size {

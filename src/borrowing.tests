@@ -1,5 +1,7 @@
-import ./gallery { Heights, Photo }
+import ./evenness { most_even }
+import ./gallery { Heights, Photo, Screen }
 import ./model { Sample, photos_sized, samples, screen_600 }
+import ./rows { Rows }
 
 // A lone photo of this width and a height of 1, and then four squares.
 fn lone_and_squares(width: Int) -> List<Photo> {
@@ -9,34 +11,30 @@ fn lone_and_squares(width: Int) -> List<Photo> {
 }
 
 // Two squares are 300 high, and four are 150.
-fn borrowing() -> Screen {
+fn with_fallback() -> Screen {
   Screen { ..screen_600(100, 300), fallback: Heights { min: 50, max: 450 } }
 }
 
 // Each listed layout's spread, and the ends of its rows.
 fn listed(photos: [Photo], screen: Screen, top: Int = 3) -> Text {
-  Listing(Rows(photos, screen), top).layouts
+  most_even(Rows(photos, screen), top)
     .map(layout => "{layout.spread.decimal(:down)} {layout.rows.map(row => row.end)}")
     .join("; ")
 }
 
-test "a borrowing row is left out of the spread where the fallback range is needed" {
-  expect listed(lone_and_squares(12), borrowing()) == "0 [1, 3, 5]; 0 [1, 5]"
+test "a lone row is left out of the spread where the fallback range is needed" {
+  expect listed(lone_and_squares(12), with_fallback()) == "0 [1, 3, 5]; 0 [1, 5]"
 }
 
-test "it counts in the spread where the range isn't needed, even if the order would stay the same" {
-  expect listed(lone_and_squares(2), screen_600(100, 300)) == "0 [1, 3, 5]; 150 [1, 5]"
-  expect listed(lone_and_squares(2), borrowing()) == "0 [1, 3, 5]; 150 [1, 5]"
-}
-
-test "it counts in the spread where a range that isn't needed would change the order" {
-  expect listed(lone_and_squares(4), screen_600(100, 300)) == "0 [1, 5]; 150 [1, 3, 5]"
-  expect listed(lone_and_squares(4), borrowing()) == "0 [1, 5]; 150 [1, 3, 5]"
-  expect listed(lone_and_squares(4), borrowing(), top: 1) == "0 [1, 5]"
+test "a lone row counts in the spread where the fallback range isn't needed" {
+  screen = each(screen_600(100, 300), with_fallback())
+  expect listed(lone_and_squares(2), screen) == "0 [1, 3, 5]; 150 [1, 5]"
+  expect listed(lone_and_squares(4), screen) == "0 [1, 5]; 150 [1, 3, 5]"
+  expect listed(lone_and_squares(4), screen, top: 1) == "0 [1, 5]"
 }
 
 test "a screen's own alone limits always leave the row out" {
-  screen = Screen { ..borrowing(), alone: Heights { min: 50, max: 450 } }
+  screen = Screen { ..with_fallback(), alone: Heights { min: 50, max: 450 } }
   expect listed(lone_and_squares(4), screen) == "0 [1, 3, 5]; 0 [1, 5]"
 }
 
@@ -44,7 +42,7 @@ fn first_three(sample: Sample) -> List<List<Int>> {
   sample.layouts_by_evenness().first_items(3).map(layout => layout.cuts)
 }
 
-test "the samples often have a list that borrowing would change" {
+test "the samples often show whether lone photos borrow a range that isn't needed" {
   all = List.filled_by(30, seed => samples(u64(seed))).flat_map(list => list)
   expect all.count(sample => first_three(sample.as_listed()) != first_three(sample)) >= 10
 }
