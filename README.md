@@ -109,7 +109,7 @@ and screens are the ones that its lines give, in order. A screen has its line's 
 and each fallback range includes its `rows`. A photo has its size's shape, and nothing else of that size
 is kept. It's alone, or is paired with the next, exactly when some line says so.
 
-**The answers** (src/validity.stet).
+**The answers** (src/validity.stet has the definitions, and src/guarantees.stet proves whole rules).
 1. Each layout that's listed has every photo once, in order.
 2. A row is allowed exactly when its true height is within its limits or on one, it splits no pair,
    and it puts nothing beside a photo that needs a row alone. Its limits are `alone` where that

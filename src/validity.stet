@@ -1,9 +1,15 @@
-// What valid rows and layouts are, in the terms that the claims use. None of this runs, and it
-// calls no code.
+// The definitions that the claims about rows and layouts use. Each rests only on those above it.
+// None of this runs, and it calls no code. guarantees.stet proves whole rules from them.
+//
+// A row is given by the positions `start..end`, and a layout by its *cuts*, which are the positions
+// at which its rows start and end.
 import ./gallery { Heights, Photo, Screen }
 import ./ratio { Ratio }
 
+part guarantees
 part proofs/borrowing, proofs/fewest, proofs/order, proofs/unneeded_fallback, proofs/validity
+
+// 1. The height of a row
 
 // A height at which each of the photos `start..end` has a whole width: the product of their
 // heights.
@@ -39,6 +45,8 @@ pub spec fn row_height(photos: [Photo], screen: Screen, start: Int, end: Int) ->
   }
 }
 
+// 2. Allowed rows
+
 // Whether this row has just one photo, which is marked alone.
 pub spec fn is_lone_row(photos: [Photo], start: Int, end: Int) -> Bool {
   0 <= start < photos.size and end == start + 1 and photos[start].is_alone
@@ -47,21 +55,6 @@ pub spec fn is_lone_row(photos: [Photo], start: Int, end: Int) -> Bool {
 pub spec fn limits_of(photos: [Photo], screen: Screen, start: Int, end: Int) -> Heights {
   if is_lone_row(photos, start, end) and screen.alone is some(heights) { return heights }
   screen.fallback else screen.rows
-}
-
-pub spec fn is_outside_rows(photos: [Photo], screen: Screen, start: Int, end: Int) -> Bool {
-  above = height_numerator(photos, screen, start, end)
-  below = joint_width(photos, start, end)
-  not (screen.rows.min * below <= above <= screen.rows.max * below)
-}
-
-// Whether this row is outside `rows`, on a screen where it may be, and isn't a lone one.
-pub spec fn is_fallback_row(photos: [Photo], screen: Screen, start: Int, end: Int) -> Bool {
-  opaque
-
-  screen.fallback is not none
-    and not is_lone_row(photos, start, end)
-    and is_outside_rows(photos, screen, start, end)
 }
 
 pub spec fn is_too_short(photos: [Photo], screen: Screen, start: Int, end: Int) -> Bool {
@@ -91,11 +84,79 @@ pub spec fn is_allowed_row(photos: [Photo], screen: Screen, start: Int, end: Int
     and (end == start + 1 or every at in start..end { not photos[at].is_alone })
 }
 
+// Whether this row has a fault that no more photos could mend. Being too short for the `alone`
+// range isn't one, since the longer rows have other limits.
+pub spec fn is_hopeless(photos: [Photo], screen: Screen, start: Int, end: Int) -> Bool {
+  (is_too_short(photos, screen, start, end)
+      and (screen.alone is none or not is_lone_row(photos, start, end)))
+    or (0 <= start
+      and start + 1 < end <= photos.size
+      and any at in start..end { photos[at].is_alone })
+}
+
+// Whether `cuts` lays out the photos from `start` on, with any number of fallback rows.
+pub spec fn is_allowed_from(photos: [Photo], screen: Screen, cuts: [Int], start: Int) -> Bool {
+  cuts.size >= 1
+    and cuts[0] == start
+    and cuts[cuts.size - 1] == photos.size
+    and every i in 1..cuts.size { is_allowed_row(photos, screen, cuts[i - 1], cuts[i]) }
+}
+
+// 3. Fallback rows
+
+pub spec fn is_outside_rows(photos: [Photo], screen: Screen, start: Int, end: Int) -> Bool {
+  above = height_numerator(photos, screen, start, end)
+  below = joint_width(photos, start, end)
+  not (screen.rows.min * below <= above <= screen.rows.max * below)
+}
+
+// Whether this row is outside `rows`, on a screen where it may be, and isn't a lone one.
+pub spec fn is_fallback_row(photos: [Photo], screen: Screen, start: Int, end: Int) -> Bool {
+  opaque
+
+  screen.fallback is not none
+    and not is_lone_row(photos, start, end)
+    and is_outside_rows(photos, screen, start, end)
+}
+
+// How many of these rows are outside `rows`, lone or not.
+pub spec fn outside_count(photos: [Photo], screen: Screen, cuts: [Int]) -> Int {
+  claim result >= 0
+
+  if cuts.size < 2 { return 0 }
+  Int(is_outside_rows(photos, screen, cuts[0], cuts[1])) + outside_count(photos, screen, cuts[1..])
+}
+
+pub spec fn fallback_count(photos: [Photo], screen: Screen, cuts: [Int]) -> Int {
+  claim result >= 0
+
+  if cuts.size < 2 { return 0 }
+  Int(is_fallback_row(photos, screen, cuts[0], cuts[1])) + fallback_count(photos, screen, cuts[1..])
+}
+
+// The fewest fallback rows with which allowed rows can lay out the photos from `start` on, if the
+// first ends at `limit` or before it.
+pub spec fn fewest_fallbacks(photos: [Photo], screen: Screen, start: Int, limit: Int) -> Int? {
+  decreases (photos.size - start, limit - start)
+  claim if result is some(count) { count >= 0 }
+  claim if result is some(count) and screen.fallback is none { count == 0 }
+
+  if start == photos.size { return 0 }
+  if limit <= start or start > photos.size { return none }
+  earlier = fewest_fallbacks(photos, screen, start, limit - 1)
+  if not is_allowed_row(photos, screen, start, limit) { return earlier }
+  rest = fewest_fallbacks(photos, screen, limit, photos.size) else return earlier
+  total = rest + Int(is_fallback_row(photos, screen, start, limit))
+  min(total, earlier else total)
+}
+
 // The fewest fallback rows of any layout. It's none if the screen has no fallback range, or if no
 // number of them gives a layout.
 pub spec fn fallbacks_needed(photos: [Photo], screen: Screen) -> Int? {
   if screen.fallback is none { none } else { fewest_fallbacks(photos, screen, 0, photos.size) }
 }
+
+// 4. Valid rows
 
 // Whether the photos from `start` on can be laid out with their fewest fallback rows, if this row
 // comes first.
@@ -130,15 +191,7 @@ pub spec fn is_valid_row(photos: [Photo], screen: Screen, start: Int, end: Int) 
   is_allowed_row(photos, screen, start, end) and not is_wasteful(photos, screen, start, end)
 }
 
-// Whether this row has a fault that no more photos could mend. Being too short for the `alone`
-// range isn't one, since the longer rows have other limits.
-pub spec fn is_hopeless(photos: [Photo], screen: Screen, start: Int, end: Int) -> Bool {
-  (is_too_short(photos, screen, start, end)
-      and (screen.alone is none or not is_lone_row(photos, start, end)))
-    or (0 <= start
-      and start + 1 < end <= photos.size
-      and any at in start..end { photos[at].is_alone })
-}
+// 5. Valid layouts
 
 // Whether `cuts` goes from one position to the other, with a valid row between each cut and the
 // next.
@@ -153,77 +206,35 @@ pub spec fn is_layout(photos: [Photo], screen: Screen, cuts: [Int]) -> Bool {
   is_run(photos, screen, cuts, 0, photos.size)
 }
 
+spec fn prefixed(first: Int, lists: [List<Int>]) -> List<List<Int>> {
+  claim result.size == lists.size
+
+  last = lists.last() else return []
+  prefixed(first, lists[..lists.size - 1]) + [[first] + last]
+}
+
+// The ways to lay out the photos from `start` on, whose first row ends at `limit` or before it.
+pub spec fn layouts_from(
+  photos: [Photo],
+  screen: Screen,
+  start: Int,
+  limit: Int,
+) -> List<List<Int>> {
+  decreases (photos.size - start, limit - start)
+
+  if start == photos.size { return [[start]] }
+  if limit <= start or start > photos.size { return [] }
+  earlier = layouts_from(photos, screen, start, limit - 1)
+  if not is_valid_row(photos, screen, start, limit) { return earlier }
+  earlier + prefixed(start, layouts_from(photos, screen, limit, photos.size))
+}
+
 pub spec fn all_layouts(photos: [Photo], screen: Screen) -> List<List<Int>> {
   layouts_from(photos, screen, 0, photos.size)
 }
 
-// `all_layouts` has every valid layout and nothing else, and has none of them twice.
-pub proof fn all_layouts_is_exact(photos: [Photo], screen: Screen, cuts: List<Int>) {
-  claim all_layouts(photos, screen).count_of(cuts)
-    == if is_layout(photos, screen, cuts) { 1 } else { 0 }
-
-  listed_once(photos, screen, 0, photos.size, cuts)
-}
-
-// Whether `cuts` lays out the photos from `start` on, with any number of fallback rows.
-pub spec fn is_allowed_from(photos: [Photo], screen: Screen, cuts: [Int], start: Int) -> Bool {
-  cuts.size >= 1
-    and cuts[0] == start
-    and cuts[cuts.size - 1] == photos.size
-    and every i in 1..cuts.size { is_allowed_row(photos, screen, cuts[i - 1], cuts[i]) }
-}
-
-pub spec fn fallback_count(photos: [Photo], screen: Screen, cuts: [Int]) -> Int {
-  claim result >= 0
-
-  if cuts.size < 2 { return 0 }
-  Int(is_fallback_row(photos, screen, cuts[0], cuts[1])) + fallback_count(photos, screen, cuts[1..])
-}
-
-// The valid layouts are just the allowed ones than which no other has fewer fallback rows, and the
-// number that's said to be needed is theirs.
-pub proof fn layouts_have_fewest_fallbacks(photos: [Photo], screen: Screen, cuts: [Int]) {
-  require photos.size < Size.max_items()
-  claim is_layout(photos, screen, cuts)
-    == (is_allowed_from(photos, screen, cuts, 0) and every other: List<Int> {
-      if is_allowed_from(photos, screen, other, 0) {
-        fallback_count(photos, screen, cuts) <= fallback_count(photos, screen, other)
-      }
-    })
-
-  claim if is_layout(photos, screen, cuts) and screen.fallback is not none {
-    fallbacks_needed(photos, screen) == fallback_count(photos, screen, cuts)
-  }
-
-  valid_just_with_fewest(photos, screen, cuts, 0)
-  if not is_allowed_from(photos, screen, cuts, 0) { return }
-  fewest_is_reached(photos, screen, 0)
-  valid_just_with_fewest(photos, screen, route(photos, screen, 0, photos.size), 0)
-  prove every other: List<Int> {
-    if is_layout(photos, screen, cuts) and is_allowed_from(photos, screen, other, 0) {
-      fallback_count(photos, screen, cuts) <= fallback_count(photos, screen, other)
-    }
-  } by {
-    valid_just_with_fewest(photos, screen, other, 0)
-  }
-}
-
-// A screen only has no layout if no number of fallback rows gives one. Then every allowed row is
-// valid, so what's blamed doesn't depend on that number either.
-pub proof fn blame_allows_any_fallbacks(
-  photos: [Photo],
-  screen: Screen,
-  cuts: [Int],
-  start: Int,
-  end: Int,
-) {
-  require not has_layout(photos, screen)
-  claim not is_allowed_from(photos, screen, cuts, 0)
-  claim is_valid_row(photos, screen, start, end) == is_allowed_row(photos, screen, start, end)
-
-  layout_connects_the_ends(photos, screen)
-  valid_just_with_fewest(photos, screen, cuts, 0)
-  fewest_is_reached(photos, screen, 0)
+pub spec fn has_layout(photos: [Photo], screen: Screen) -> Bool {
+  all_layouts(photos, screen).size > 0
 }
 
 pub spec fn is_in_every_layout(photos: [Photo], screen: Screen, position: Int) -> Bool {
@@ -238,9 +249,29 @@ pub spec fn unavoidable_positions(photos: [Photo], screen: Screen, limit: Int) -
     .filter(position => position > 0 and is_in_every_layout(photos, screen, position))
 }
 
-pub spec fn has_layout(photos: [Photo], screen: Screen) -> Bool {
-  all_layouts(photos, screen).size > 0
+// Whether some run of valid rows goes from one position to the other.
+pub spec fn connects(photos: [Photo], screen: Screen, from: Int, to: Int) -> Bool {
+  decreases to - from
+  claim if result { from <= to }
+
+  from == to or any next in from + 1..=to {
+    is_valid_row(photos, screen, from, next) and connects(photos, screen, next, to)
+  }
 }
+
+// Whether no run of valid rows from `from` gets past `reach`.
+pub spec fn stops_by(photos: [Photo], screen: Screen, from: Int, reach: Int) -> Bool {
+  every to in reach + 1..=photos.size { not connects(photos, screen, from, to) }
+}
+
+// Whether some layout has this row.
+pub spec fn is_used(photos: [Photo], screen: Screen, start: Int, end: Int) -> Bool {
+  is_valid_row(photos, screen, start, end)
+    and connects(photos, screen, 0, start)
+    and connects(photos, screen, end, photos.size)
+}
+
+// 6. Blame
 
 // Whether no run of valid rows covers the photos `start..end`, with or without their neighbors.
 pub spec fn is_blocked(photos: [Photo], screen: Screen, start: Int, end: Int) -> Bool {
@@ -278,6 +309,8 @@ pub spec fn is_dead_end(photos: [Photo], screen: Screen, position: Int) -> Bool 
   every end in 0..=photos.size { not is_valid_row(photos, screen, position, end) }
 }
 
+// 7. Lone rows that are set apart
+
 pub spec fn without_fallback(screen: Screen) -> Screen { Screen { ..screen, fallback: none } }
 
 // Whether the fallback range stands in for `alone`, which it only does on a screen that has no
@@ -297,6 +330,8 @@ pub spec fn sets_lone_rows_apart(photos: [Photo], screen: Screen) -> Bool {
 pub spec fn is_set_apart(photos: [Photo], screen: Screen, start: Int, end: Int) -> Bool {
   sets_lone_rows_apart(photos, screen) and is_lone_row(photos, start, end)
 }
+
+// 8. The order of layouts
 
 // Whether any of these rows counts in the spread.
 pub spec fn has_counted_row(photos: [Photo], screen: Screen, cuts: [Int]) -> Bool {
@@ -376,71 +411,4 @@ pub spec fn skips_none_more_even(photos: [Photo], screen: Screen, listed: [List<
       }
     }
   }
-}
-
-// The row of a photo that needs a row alone is never a fallback row, on any screen.
-pub proof fn lone_photo_has_no_fallback_row(photos: [Photo], screen: Screen, start: Int, end: Int) {
-  require is_allowed_row(photos, screen, start, end), any at in start..end { photos[at].is_alone }
-  claim not is_fallback_row(photos, screen, start, end)
-}
-
-// How many of these rows are outside `rows`, lone or not.
-pub spec fn outside_count(photos: [Photo], screen: Screen, cuts: [Int]) -> Int {
-  claim result >= 0
-
-  if cuts.size < 2 { return 0 }
-  Int(is_outside_rows(photos, screen, cuts[0], cuts[1])) + outside_count(photos, screen, cuts[1..])
-}
-
-// The valid layouts are the same as if a lone row outside `rows` were a fallback row. So the
-// count, the unavoidable breaks and whether there's a layout are the same too.
-pub proof fn borrowing_keeps_the_layouts(photos: [Photo], screen: Screen, cuts: [Int]) {
-  require screen.fallback is not none, photos.size < Size.max_items()
-  claim is_layout(photos, screen, cuts)
-    == (is_allowed_from(photos, screen, cuts, 0) and every other: List<Int> {
-      if is_allowed_from(photos, screen, other, 0) {
-        outside_count(photos, screen, cuts) <= outside_count(photos, screen, other)
-      }
-    })
-
-  layouts_have_fewest_fallbacks(photos, screen, cuts)
-  if not is_allowed_from(photos, screen, cuts, 0) { return }
-  lone_rows_add_the_same(photos, screen, cuts, 0)
-
-  // Every layout has the same lone rows, so counting them adds the same to each.
-  prove every other: List<Int> {
-    if is_allowed_from(photos, screen, other, 0) {
-      outside_count(photos, screen, other)
-        == fallback_count(photos, screen, other) + lone_outside_count(photos, screen, 0)
-    }
-  }
-}
-
-// If a screen has a layout without its fallback range, that range changes neither the count, nor
-// the unavoidable breaks, nor which layouts come first and in what order. Their spreads and marks
-// are the same too.
-pub proof fn unneeded_fallback_changes_nothing(
-  photos: [Photo],
-  screen: Screen,
-  listed: [List<Int>],
-  cuts: List<Int>,
-) {
-  spec without = without_fallback(screen)
-
-  require has_layout(photos, without)
-
-  claim all_layouts(photos, screen).size == all_layouts(photos, without).size
-  claim unavoidable_positions(photos, screen, photos.size)
-    == unavoidable_positions(photos, without, photos.size)
-  claim are_the_first(photos, screen, listed) == are_the_first(photos, without, listed)
-  claim spread_of(photos, screen, cuts) == spread_of(photos, without, cuts)
-  claim sets_lone_rows_apart(photos, screen) == sets_lone_rows_apart(photos, without)
-  claim if is_layout(photos, screen, cuts) { fallback_count(photos, screen, cuts) == 0 } by {
-    has_no_fallback_row(photos, screen, cuts)
-  }
-
-  same_count(photos, screen)
-  same_breaks(photos, screen)
-  same_order(photos, screen, listed)
-  same_heights(photos, screen, cuts)
 }

@@ -1,22 +1,6 @@
 // Why the layouts of valid rows are just those with the fewest fallback rows.
 part of validity
 
-// The fewest fallback rows with which allowed rows can lay out the photos from `start` on, if the
-// first ends at `limit` or before it.
-pub spec fn fewest_fallbacks(photos: [Photo], screen: Screen, start: Int, limit: Int) -> Int? {
-  decreases (photos.size - start, limit - start)
-  claim if result is some(count) { count >= 0 }
-  claim if result is some(count) and screen.fallback is none { count == 0 }
-
-  if start == photos.size { return 0 }
-  if limit <= start or start > photos.size { return none }
-  earlier = fewest_fallbacks(photos, screen, start, limit - 1)
-  if not is_allowed_row(photos, screen, start, limit) { return earlier }
-  rest = fewest_fallbacks(photos, screen, limit, photos.size) else return earlier
-  total = rest + Int(is_fallback_row(photos, screen, start, limit))
-  min(total, earlier else total)
-}
-
 pub proof fn refused_rows_save_nothing(
   photos: [Photo],
   screen: Screen,

@@ -1,27 +1,5 @@
+// Lemmas about runs of valid rows: how they're counted, and which positions they connect.
 part of validity
-
-// The ways to lay out the photos from `start` on, whose first row ends at `limit` or before it.
-pub spec fn layouts_from(
-  photos: [Photo],
-  screen: Screen,
-  start: Int,
-  limit: Int,
-) -> List<List<Int>> {
-  decreases (photos.size - start, limit - start)
-
-  if start == photos.size { return [[start]] }
-  if limit <= start or start > photos.size { return [] }
-  earlier = layouts_from(photos, screen, start, limit - 1)
-  if not is_valid_row(photos, screen, start, limit) { return earlier }
-  earlier + prefixed(start, layouts_from(photos, screen, limit, photos.size))
-}
-
-spec fn prefixed(first: Int, lists: [List<Int>]) -> List<List<Int>> {
-  claim result.size == lists.size
-
-  last = lists.last() else return []
-  prefixed(first, lists[..lists.size - 1]) + [[first] + last]
-}
 
 proof fn count_in_prefixed(first: Int, lists: [List<Int>], cuts: List<Int>) {
   claim prefixed(first, lists).count_of(cuts)
@@ -64,16 +42,6 @@ pub proof fn invalid_rows_add_nothing(
 
   if low < high {
     invalid_rows_add_nothing(photos, screen, start, low, high - 1)
-  }
-}
-
-// Whether some run of valid rows goes from one position to the other.
-pub spec fn connects(photos: [Photo], screen: Screen, from: Int, to: Int) -> Bool {
-  decreases to - from
-  claim if result { from <= to }
-
-  from == to or any next in from + 1..=to {
-    is_valid_row(photos, screen, from, next) and connects(photos, screen, next, to)
   }
 }
 
@@ -126,13 +94,6 @@ pub proof fn run_connects(photos: [Photo], screen: Screen, cuts: [Int], i: Int, 
   claim connects(photos, screen, cuts[i], cuts[j])
 
   if i < j { run_connects(photos, screen, cuts, i + 1, j) }
-}
-
-// Whether some layout has this row.
-pub spec fn is_used(photos: [Photo], screen: Screen, start: Int, end: Int) -> Bool {
-  is_valid_row(photos, screen, start, end)
-    and connects(photos, screen, 0, start)
-    and connects(photos, screen, end, photos.size)
 }
 
 pub spec fn is_straddled(photos: [Photo], screen: Screen, position: Int) -> Bool {
@@ -194,11 +155,6 @@ pub proof fn layout_connects_the_ends(photos: [Photo], screen: Screen) {
     all_layouts_is_exact(photos, screen, cuts)
     run_connects(photos, screen, cuts, 0, cuts.size - 1)
   }
-}
-
-// Whether no run of valid rows from `from` gets past `reach`.
-pub spec fn stops_by(photos: [Photo], screen: Screen, from: Int, reach: Int) -> Bool {
-  every to in reach + 1..=photos.size { not connects(photos, screen, from, to) }
 }
 
 pub proof fn blocked_past_reach(photos: [Photo], screen: Screen, start: Int, reach: Int, end: Int) {
