@@ -1,11 +1,11 @@
 // Works out how few fallback rows a gallery can manage with, and which rows keep to that.
 //
-// A layout has the fewest just when each of its rows, with the fewest after it, adds up to the
-// fewest from its start. So once the other rows are left out, every way to join the rest is a valid
-// layout, and nothing that counts or compares layouts has to know about fallback rows.
+// Once the other rows are left out, every way to join the rest is a valid layout, so nothing that
+// counts or compares layouts has to know about fallback rows. validity.stet defines the terms,
+// under the same names.
 import ./allowed { Allowed }
 import ./gallery { Photo, Screen }
-import ./validity { fallbacks_needed, fewest_fallbacks, is_thrifty }
+import ./validity { fallbacks_needed, fewest_fallbacks }
 
 // Each list has an item for each position.
 pub type Budget {
@@ -13,9 +13,9 @@ pub type Budget {
   // can't be.
   fewest_from: List<Size?>,
 
-  // Whether a valid layout has a break there. From anywhere else, the fewest may take rows of
+  // Whether a valid layout has a cut there. From anywhere else, the fewest may take rows of
   // thousands of photos, which nobody needs to have measured.
-  is_reached: List<Bool>,
+  is_valid_cut: List<Bool>,
 }
 
 pub spec fn Budget.is_for(self, photos: [Photo], screen: Screen) -> Bool {
@@ -23,7 +23,7 @@ pub spec fn Budget.is_for(self, photos: [Photo], screen: Screen) -> Bool {
 
   fallbacks_needed(photos, screen) is not none
     and are_the_fewest(@fewest_from, photos, screen)
-    and are_reached(@is_reached, photos, screen)
+    and are_the_valid_cuts(@is_valid_cut, photos, screen)
 }
 
 spec fn are_the_fewest(list: [Size?], photos: [Photo], screen: Screen) -> Bool {
@@ -32,9 +32,9 @@ spec fn are_the_fewest(list: [Size?], photos: [Photo], screen: Screen) -> Bool {
   }
 }
 
-spec fn are_reached(list: [Bool], photos: [Photo], screen: Screen) -> Bool {
+spec fn are_the_valid_cuts(list: [Bool], photos: [Photo], screen: Screen) -> Bool {
   list.size == photos.size + 1
-    and every at in 0..=photos.size { list[at] == validity.is_reached(photos, screen, at) }
+    and every at in 0..=photos.size { list[at] == validity.is_valid_cut(photos, screen, at) }
 }
 
 // Returns none if the screen has no fallback range, or no layout even with it.
@@ -56,8 +56,8 @@ pub fn budget_for(photos: [Photo], screen: Screen, allowed: Allowed) -> Budget? 
   }
 
   if fewest_from[0] is none { return none }
-  is_reached = reached_positions(photos, screen, allowed, fewest_from)
-  Budget { fewest_from, is_reached }
+  is_valid_cut = valid_cuts(photos, screen, allowed, fewest_from)
+  Budget { fewest_from, is_valid_cut }
 }
 
 // The fewest fallback rows from `start` on, given those from each later position.
@@ -91,32 +91,33 @@ fn fewest_at(
   fewest
 }
 
-fn reached_positions(
+fn valid_cuts(
   photos: [Photo],
   screen: Screen,
   allowed: Allowed,
   fewest_from: [Size?],
 ) -> List<Bool> {
   proved require allowed.is_for(photos, screen), are_the_fewest(fewest_from, photos, screen)
-  claim are_reached(result, photos, screen)
+  claim are_the_valid_cuts(result, photos, screen)
 
-  var is_reached = List.filled(photos.size + 1, false)
-  is_reached[0] = true
+  var is_valid_cut = List.filled(photos.size + 1, false)
+  is_valid_cut[0] = true
   for start in 0..photos.size {
     invariant every end in 0..=photos.size {
-      is_reached[end]
+      is_valid_cut[end]
         == (end == 0 or any last in 0..start {
-          validity.is_reached(photos, screen, last) and is_thrifty(photos, screen, last, end)
+          validity.is_valid_cut(photos, screen, last)
+            and validity.keeps_to_fewest(photos, screen, last, end)
         })
     }
 
-    if not is_reached[start] { continue }
+    if not is_valid_cut[start] { continue }
     for end in start + 1..allowed.last_end(start) + 1 {
-      if keeps_to_fewest(photos, allowed, fewest_from, start, end) { is_reached[end] = true }
+      if keeps_to_fewest(photos, allowed, fewest_from, start, end) { is_valid_cut[end] = true }
     }
   }
 
-  is_reached
+  is_valid_cut
 }
 
 // Whether the row is allowed, and the photos from its start can be laid out with their fewest
@@ -138,6 +139,12 @@ pub fn Budget.fallbacks_needed(self) -> Size {
 }
 
 // Whether some layout with the fewest fallback rows has this row.
-pub fn Budget.affords(self, photos: [Photo], allowed: Allowed, start: Size, end: Size) -> Bool {
-  @is_reached[start] and keeps_to_fewest(photos, allowed, @fewest_from, start, end)
+pub fn Budget.is_valid_row(
+  self,
+  photos: [Photo],
+  allowed: Allowed,
+  start: Size,
+  end: Size,
+) -> Bool {
+  @is_valid_cut[start] and keeps_to_fewest(photos, allowed, @fewest_from, start, end)
 }

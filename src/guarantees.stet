@@ -27,7 +27,7 @@ pub proof fn layouts_have_fewest_fallbacks(photos: [Photo], screen: Screen, cuts
 
   valid_just_with_fewest(photos, screen, cuts, 0)
   if not is_allowed_from(photos, screen, cuts, 0) { return }
-  fewest_is_reached(photos, screen, 0)
+  fewest_give_a_run(photos, screen, 0)
   valid_just_with_fewest(photos, screen, route(photos, screen, 0, photos.size), 0)
   prove every other: List<Int> {
     if is_layout(photos, screen, cuts) and is_allowed_from(photos, screen, other, 0) {
@@ -35,6 +35,35 @@ pub proof fn layouts_have_fewest_fallbacks(photos: [Photo], screen: Screen, cuts
     }
   } by {
     valid_just_with_fewest(photos, screen, other, 0)
+  }
+}
+
+// On a screen that has `fallback` and a layout, a row is valid just if some valid layout has it. On
+// any other, it's valid just if it's allowed.
+pub proof fn valid_rows_are_those_of_valid_layouts(
+  photos: [Photo],
+  screen: Screen,
+  start: Int,
+  end: Int,
+) {
+  require photos.size < Size.max_items()
+  claim is_valid_row(photos, screen, start, end)
+    == if screen.fallback is not none and has_layout(photos, screen) {
+      any cuts in all_layouts(photos, screen) { has_row(cuts, start, end) }
+    } else {
+      is_allowed_row(photos, screen, start, end)
+    }
+
+  fallbacks_are_counted_just_with_a_layout(photos, screen)
+  if fallbacks_needed(photos, screen) is none { return }
+  if is_valid_row(photos, screen, start, end) {
+    valid_cut_is_connected(photos, screen, start)
+    fewest_give_a_run(photos, screen, end)
+    used_row_is_in_a_layout(photos, screen, start, end)
+  } else {
+    prove every cuts in all_layouts(photos, screen) { not has_row(cuts, start, end) } by {
+      all_layouts_is_exact(photos, screen, cuts)
+    }
   }
 }
 
@@ -83,7 +112,7 @@ pub proof fn blame_allows_any_fallbacks(
 
   layout_connects_the_ends(photos, screen)
   valid_just_with_fewest(photos, screen, cuts, 0)
-  fewest_is_reached(photos, screen, 0)
+  fewest_give_a_run(photos, screen, 0)
 }
 
 // If a screen has a layout without its fallback range, that range changes neither the count, nor

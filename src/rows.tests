@@ -76,12 +76,16 @@ test "a long chain of pairs keeps the work small" {
 test "the rows and their heights are the model's" (seed: u64) {
   for sample in samples(seed) {
     layouts = sample.layouts()
-    is_budgeted = sample.screen.fallback is not none and not layouts.is_empty()
+    has_fallback_and_layout = sample.screen.fallback is not none and not layouts.is_empty()
     used = layouts.flat_map(cuts => List.filled_by(cuts.size - 1, i => (cuts[i], cuts[i + 1])))
     for start, list in Rows(sample.photos, sample.screen).starting_at {
       for end in start + 1..=sample.photos.size {
         expect list.any(row => row.end == end)
-          == if is_budgeted { used.has((start, end)) } else { sample.accepts(start, end) }
+          == if has_fallback_and_layout {
+            used.has((start, end))
+          } else {
+            sample.accepts(start, end)
+          }
       }
 
       for row in list {

@@ -1,4 +1,6 @@
-// Says where each valid row starts and ends, and nothing of its height.
+// Says where each valid row starts and ends, and nothing of its height. On a screen that has
+// `fallback` and a layout, the valid rows are those of the valid layouts. On any other, they're all
+// the allowed rows.
 //
 // Heights are what cost time and memory, and only the rows of a layout need them. So whether
 // there's a layout, and what's to blame if there isn't, are worked out from this alone.
@@ -50,7 +52,7 @@ pub fn Spans.valid_ends(self, start: Size) -> List<Size> {
     invariant every each in ends { each < end and is_valid_row(@photos, @screen, start, each) }
 
     is_valid = match @budget {
-      some(known) => known.affords(@photos, @allowed, start, end)
+      some(known) => known.is_valid_row(@photos, @allowed, start, end)
       none => @allowed.has(@photos, start, end)
     }
 

@@ -52,6 +52,8 @@ pub spec fn is_lone_row(photos: [Photo], start: Int, end: Int) -> Bool {
   0 <= start < photos.size and end == start + 1 and photos[start].is_alone
 }
 
+// Without `alone`, a lone row has the limits of any other. Whether it borrows them only matters to
+// its mark and to the spread, in section 7.
 pub spec fn limits_of(photos: [Photo], screen: Screen, start: Int, end: Int) -> Heights {
   if is_lone_row(photos, start, end) and screen.alone is some(heights) { return heights }
   screen.fallback else screen.rows
@@ -127,6 +129,7 @@ pub spec fn outside_count(photos: [Photo], screen: Screen, cuts: [Int]) -> Int {
   Int(is_outside_rows(photos, screen, cuts[0], cuts[1])) + outside_count(photos, screen, cuts[1..])
 }
 
+// How many of these rows are fallback rows.
 pub spec fn fallback_count(photos: [Photo], screen: Screen, cuts: [Int]) -> Int {
   claim result >= 0
 
@@ -157,30 +160,33 @@ pub spec fn fallbacks_needed(photos: [Photo], screen: Screen) -> Int? {
 }
 
 // 4. Valid rows
+//
+// A layout is valid if its rows are all allowed, and no other such layout has fewer fallback rows.
+// Rows are called valid so that every way to join them from end to end is a valid layout:
+// - On a screen that has `fallback` and a layout, a row is valid if some valid layout has it.
+// - On any other screen, every allowed row is valid.
+//
+// A layout has the fewest fallback rows just when each of its rows keeps to the fewest from its own
+// start, so the definitions can go row by row. `valid_rows_are_those_of_valid_layouts` proves that
+// they mean the above.
 
-// Whether the photos from `start` on can be laid out with their fewest fallback rows, if this row
-// comes first.
-pub spec fn is_thrifty(photos: [Photo], screen: Screen, start: Int, end: Int) -> Bool {
+// Whether this row is allowed, and the photos from `start` on can be laid out with their fewest
+// fallback rows if it comes first.
+pub spec fn keeps_to_fewest(photos: [Photo], screen: Screen, start: Int, end: Int) -> Bool {
   rest = fewest_fallbacks(photos, screen, end, photos.size) else return false
   is_allowed_row(photos, screen, start, end)
     and fewest_fallbacks(photos, screen, start, photos.size)
       == rest + Int(is_fallback_row(photos, screen, start, end))
 }
 
-// Whether thrifty rows lead from the gallery's start to this position.
-pub spec fn is_reached(photos: [Photo], screen: Screen, position: Int) -> Bool {
+// Whether rows that keep to the fewest lead from the gallery's start to this position. If there's a
+// layout, these are the positions at which a valid one can have a cut.
+pub spec fn is_valid_cut(photos: [Photo], screen: Screen, position: Int) -> Bool {
   decreases position
 
   position == 0 or any start in 0..position {
-    is_reached(photos, screen, start) and is_thrifty(photos, screen, start, position)
+    is_valid_cut(photos, screen, start) and keeps_to_fewest(photos, screen, start, position)
   }
-}
-
-// Whether no layout with the fewest fallback rows has this row. No row is wasteful on a screen that
-// has no fallback range, or no layout.
-pub spec fn is_wasteful(photos: [Photo], screen: Screen, start: Int, end: Int) -> Bool {
-  fallbacks_needed(photos, screen) is not none
-    and not (is_reached(photos, screen, start) and is_thrifty(photos, screen, start, end))
 }
 
 pub spec fn is_valid_row(photos: [Photo], screen: Screen, start: Int, end: Int) -> Bool {
@@ -188,7 +194,8 @@ pub spec fn is_valid_row(photos: [Photo], screen: Screen, start: Int, end: Int) 
 
   claim if result { 0 <= start < end <= photos.size }
 
-  is_allowed_row(photos, screen, start, end) and not is_wasteful(photos, screen, start, end)
+  if fallbacks_needed(photos, screen) is none { return is_allowed_row(photos, screen, start, end) }
+  is_valid_cut(photos, screen, start) and keeps_to_fewest(photos, screen, start, end)
 }
 
 // 5. Valid layouts
@@ -206,6 +213,11 @@ pub spec fn is_layout(photos: [Photo], screen: Screen, cuts: [Int]) -> Bool {
   is_run(photos, screen, cuts, 0, photos.size)
 }
 
+pub spec fn has_row(cuts: [Int], start: Int, end: Int) -> Bool {
+  any i in 1..cuts.size { cuts[i - 1] == start and cuts[i] == end }
+}
+
+// The lists, each with `first` put before it.
 spec fn prefixed(first: Int, lists: [List<Int>]) -> List<List<Int>> {
   claim result.size == lists.size
 

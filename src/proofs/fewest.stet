@@ -52,16 +52,29 @@ spec fn best_end(photos: [Photo], screen: Screen, start: Int, limit: Int) -> Int
   best_end(photos, screen, start, limit - 1)
 }
 
-proof fn fewest_is_reached(photos: [Photo], screen: Screen, start: Int) {
+proof fn fewest_give_a_run(photos: [Photo], screen: Screen, start: Int) {
   decreases photos.size - start
-  require is_reached(photos, screen, start)
+  require is_valid_cut(photos, screen, start)
   claim if fewest_fallbacks(photos, screen, start, photos.size) is not none {
     connects(photos, screen, start, photos.size)
   }
 
   if start < photos.size and fewest_fallbacks(photos, screen, start, photos.size) is not none {
     end = best_end(photos, screen, start, photos.size)
-    fewest_is_reached(photos, screen, end)
+    fewest_give_a_run(photos, screen, end)
+  }
+}
+
+proof fn valid_cut_is_connected(photos: [Photo], screen: Screen, position: Int) {
+  require is_valid_cut(photos, screen, position)
+  decreases position
+  claim connects(photos, screen, 0, position)
+
+  connects_by_last_row(photos, screen, 0, position)
+  prove every last in 0..position {
+    if is_valid_cut(photos, screen, last) { connects(photos, screen, 0, last) }
+  } by {
+    valid_cut_is_connected(photos, screen, last)
   }
 }
 
@@ -79,7 +92,7 @@ proof fn valid_just_with_fewest(photos: [Photo], screen: Screen, cuts: [Int], st
   }
 
   claim if is_allowed_from(photos, screen, cuts, start)
-      and is_reached(photos, screen, start)
+      and is_valid_cut(photos, screen, start)
       and fewest_fallbacks(photos, screen, 0, photos.size) is not none {
     is_run(photos, screen, cuts, start, photos.size)
       == (fewest == fallback_count(photos, screen, cuts))
@@ -93,4 +106,13 @@ proof fn valid_just_with_fewest(photos: [Photo], screen: Screen, cuts: [Int], st
       == (is_valid_row(photos, screen, start, cuts[1])
         and is_run(photos, screen, cuts[1..], cuts[1], photos.size))
   }
+}
+
+proof fn fallbacks_are_counted_just_with_a_layout(photos: [Photo], screen: Screen) {
+  claim (fallbacks_needed(photos, screen) is not none)
+    == (screen.fallback is not none and has_layout(photos, screen))
+
+  layout_connects_the_ends(photos, screen)
+  fewest_give_a_run(photos, screen, 0)
+  valid_just_with_fewest(photos, screen, route(photos, screen, 0, photos.size), 0)
 }

@@ -178,7 +178,7 @@ pub proof fn range_is_for_fallback_and_lone_rows(photos: [Photo], screen: Screen
     lone_rows_add_the_same(photos, screen, known, 0)
   } else if fallbacks_needed(photos, screen) == 0 {
     cuts = route(photos, screen, 0, photos.size)
-    fewest_is_reached(photos, screen, 0)
+    fewest_give_a_run(photos, screen, 0)
     valid_just_with_fewest(photos, screen, cuts, 0)
     lone_rows_add_the_same(photos, screen, cuts, 0)
     same_runs(photos, screen, cuts, 0)

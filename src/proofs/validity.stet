@@ -147,6 +147,18 @@ proof fn straddling_skips(photos: [Photo], screen: Screen, start: Int, end: Int,
   prove is_layout(photos, screen, cuts)
 }
 
+proof fn used_row_is_in_a_layout(photos: [Photo], screen: Screen, start: Int, end: Int) {
+  require is_used(photos, screen, start, end), photos.size < Size.max_items()
+  claim any cuts in all_layouts(photos, screen) { has_row(cuts, start, end) }
+
+  before = route(photos, screen, 0, start)
+  joined = before + route(photos, screen, end, photos.size)
+  prove is_layout(photos, screen, joined)
+  prove joined[before.size - 1] == start and joined[before.size] == end
+  prove has_row(joined, start, end)
+  all_layouts_is_exact(photos, screen, joined)
+}
+
 pub proof fn layout_connects_the_ends(photos: [Photo], screen: Screen) {
   claim has_layout(photos, screen) == connects(photos, screen, 0, photos.size)
 
