@@ -1,11 +1,7 @@
 // Says why a row isn't allowed.
-import ./fraction { Fraction }
 import ./gallery { Photo, Screen, may_break }
-import ./measuring { Row, measured, stays_too_short }
-import ./validity {
-  common_height, is_allowed_row, is_hopeless, is_inside_pair, is_too_short, is_too_tall,
-  joint_width,
-}
+import ./measuring { Row, stays_too_short }
+import ./validity { is_allowed_row, is_hopeless, is_inside_pair, is_too_short, is_too_tall }
 
 // Why a row isn't allowed. Each number is a photo's index.
 pub type Fault = splits_pair(first: Size) | crowds(loner: Size) | too_tall | too_short
@@ -52,47 +48,4 @@ pub fn fault(photos: [Photo], screen: Screen, row: Row) -> Fault? {
   if not may_break(photos, row.end) { return :splits_pair(row.end - 1) }
   if row.is_tall(photos, screen) { return :too_tall }
   none
-}
-
-// Returns the rows of one photo, two photos and so on from `start`, up to and including the first
-// that's hopeless: it crowds a lone photo, or it's too short for the limits of the longer rows.
-pub fn candidates(photos: [Photo], screen: Screen, start: Size) -> List<Row> {
-  require start < photos.size
-  claim not result.is_empty() and start + result.size <= photos.size
-  claim every i, row in result {
-    row.start == start and row.end == start + i + 1 and row.has_true_height(photos, screen)
-  }
-
-  claim start + result.size == photos.size
-    or is_hopeless(photos, screen, start, start + result.size)
-  claim every end in start + result.size + 1..=photos.size {
-    is_hopeless(photos, screen, start, end)
-  }
-
-  // No time is spent past a row that's hopeless.
-  claim every end in start + 1..start + result.size { not is_hopeless(photos, screen, start, end) }
-
-  var found = List<Row>(), aspect_ratio = Fraction.zero()
-  for last in start..photos.size {
-    invariant aspect_ratio.equals(
-      joint_width(photos, start, last),
-      common_height(photos, start, last),
-    )
-
-    aspect_ratio = aspect_ratio.plus_ratio(photos[last].width, photos[last].height)
-    row = measured(photos, screen, start, last + 1, aspect_ratio)
-    is_crowded = last > start and (photos[start].is_alone or photos[last].is_alone)
-    has_alone_limits = screen.alone is not none and row.is_lone(photos)
-    is_last = is_crowded or (row.is_short(photos, screen) and not has_alone_limits)
-    found.push(row)
-    if is_last {
-      prove every end in last + 1..=photos.size { is_hopeless(photos, screen, start, end) } by {
-        stays_too_short(photos, screen, start, last + 1, end)
-      }
-
-      break
-    }
-  }
-
-  found
 }

@@ -1,12 +1,13 @@
 // Puts what's found about a screen into words.
 import ./blocked { Stretch }
 import ./evenness { Layout, cuts_of, cuts_of_each, lays_out, most_even }
-import ./faults { Fault, candidates, fault }
+import ./faults { Fault }
 import ./gallery { Heights, Photo, Screen }
 import ./layouts
-import ./measuring { Row, height_has_true_sign, height_is_written_truly, stays_too_short }
+import ./measuring { Row, height_has_true_sign, height_is_written_truly }
 import ./quoting
 import ./ratio
+import ./refusals { Refusal, refusals_at }
 import ./rows { Rows }
 import ./spans { Spans }
 import ./validity { all_layouts, row_height, spread_of }
@@ -37,14 +38,14 @@ pub fn for_screen(photos: [Photo], screen: Screen, top: Int) -> Report {
   claim if not result.has_layout {
     result.text
       == true_heading(photos, screen)
-        + blame_section(Spans(photos, screen), blocked.stretches(Spans(photos, screen)))
+        + blame_section(photos, screen, blocked.stretches(Spans(photos, screen)))
   }
 
   // With no layout, a wide range may allow far more rows than there's time or memory to measure.
   spans = Spans(photos, screen)
   blamed = blocked.stretches(spans)
   if not blamed.is_empty() {
-    text = heading(screen, "no layout") + blame_section(spans, blamed)
+    text = heading(screen, "no layout") + blame_section(photos, screen, blamed)
     return Report { text, has_layout: false }
   }
 
@@ -163,29 +164,29 @@ fn mark(rows: Rows, row: Row) -> Str {
   if row.is_fallback(rows.photos, rows.screen) { "  (fallback)" } else { "" }
 }
 
-fn blame_section(spans: Spans, blamed: [Stretch]) -> Text {
-  claim result == blamed.flat_map(stretch => stretch_section(spans, stretch).bytes)
+fn blame_section(photos: [Photo], screen: Screen, blamed: [Stretch]) -> Text {
+  claim result == blamed.flat_map(stretch => stretch_section(photos, screen, stretch).bytes)
 
   var text = ""
-  for stretch in blamed { text.add(stretch_section(spans, stretch)) }
+  for stretch in blamed { text.add(stretch_section(photos, screen, stretch)) }
   text
 }
 
-fn stretch_section(spans: Spans, stretch: Stretch) -> Text {
+fn stretch_section(photos: [Photo], screen: Screen, stretch: Stretch) -> Text {
   claim result
-    == stretch_line(spans.photos, stretch.start, stretch.end)
-      + rules_line(spans.photos, stretch)
+    == stretch_line(photos, stretch.start, stretch.end)
+      + rules_line(photos, stretch)
       + true_dead_end(
-        spans.photos,
-        spans.screen,
+        photos,
+        screen,
         stretch.dead_end,
-        refusals(spans, stretch.dead_end),
+        refusals_at(photos, screen, stretch.dead_end),
       )
 
   Stretch { start, dead_end, end } = stretch
   numbers = if end == start + 1 { "photo {end}" } else { "photos {start + 1}-{end}" }
-  line = "  No valid rows can cover {span(spans.photos, start, end)} ({numbers})\n"
-  line + rules_line(spans.photos, stretch) + dead_end_lines(spans, dead_end)
+  line = "  No valid rows can cover {span(photos, start, end)} ({numbers})\n"
+  line + rules_line(photos, stretch) + dead_end_lines(photos, screen, dead_end)
 }
 
 fn rules_line(photos: [Photo], stretch: Stretch) -> Text {
@@ -204,87 +205,29 @@ fn rules_near(photos: [Photo], stretch: Stretch) -> List<Text> {
   rules
 }
 
-fn dead_end_lines(spans: Spans, dead_end: Size) -> Text {
-  claim result == true_dead_end(spans.photos, spans.screen, dead_end, refusals(spans, dead_end))
+fn dead_end_lines(photos: [Photo], screen: Screen, dead_end: Size) -> Text {
+  claim result == true_dead_end(photos, screen, dead_end, refusals_at(photos, screen, dead_end))
 
-  shown = refusals(spans, dead_end)
-  var text = "    No row can start at {name(spans.photos[dead_end])}:\n"
+  shown = refusals_at(photos, screen, dead_end)
+  var text = "    No row can start at {name(photos[dead_end])}:\n"
   for refusal in shown {
     Refusal { row, reason } = refusal
-    line = "      {span(spans.photos, row.start, row.end)} {explain(spans, row, reason)}\n"
-    prove line == refusal_line(spans.photos, spans.screen, dead_end, row.end, reason)
+    line = "      {span(photos, row.start, row.end)} {explain(photos, screen, row, reason)}\n"
+    prove line == refusal_line(photos, screen, dead_end, row.end, reason)
     text.add(line)
   }
 
   text
 }
 
-type Refusal { row: Row, reason: Fault }
-
-spec fn Refusal.is_true(self, spans: Spans, start: Int) -> Bool {
-  @row.start == start
-    and @row.start < @row.end <= spans.photos.size
-    and @row.has_true_height(spans.photos, spans.screen)
-    and @reason.is_true_of(spans.photos, spans.screen, start, @row.end)
-}
-
-// Returns what's wrong with the rows that start at a dead end. Of a run with the same fault, it has
-// only the one that comes closest to being valid.
-fn refusals(spans: Spans, dead_end: Size) -> List<Refusal> {
-  claim not result.is_empty()
-  claim every refusal in result { refusal.is_true(spans, dead_end) }
-
-  // No row is left unexplained: however long it is, it has one of the faults that are shown.
-  claim every end in dead_end + 1..=spans.photos.size {
-    any refusal in result {
-      refusal.reason.is_true_of(spans.photos, spans.screen, dead_end, end)
-    }
-  }
-
-  var found = List<Refusal>()
-  for at, row in candidates(spans.photos, spans.screen, dead_end) {
-    invariant every end in dead_end + 1..=spans.photos.size {
-      if end <= dead_end + at
-          or (at > 0
-            and validity.is_hopeless(spans.photos, spans.screen, dead_end, dead_end + at)) {
-        any refusal in found {
-          refusal.reason.is_true_of(spans.photos, spans.screen, dead_end, end)
-        }
-      }
-    }
-
-    // Only a lone row is followed by another when it's too short. That may explain the rest too.
-    if found.last()?.reason == :too_short and row.is_short(spans.photos, spans.screen) {
-      prove every end in row.end..=spans.photos.size {
-        validity.is_too_short(spans.photos, spans.screen, dead_end, end)
-      } by {
-        stays_too_short(spans.photos, spans.screen, dead_end, row.end, end)
-      }
-
-      break
-    }
-
-    reason =
-      fault(spans.photos, spans.screen, row) else panic("an allowed row starts at a dead end")
-    if found.last()?.reason != reason {
-      found.push(Refusal { row, reason })
-    } else if reason is :too_tall {
-      found[found.size - 1].row = row
-    }
-  }
-
-  found
-}
-
 // Heights are rounded away from the limit, so that a near miss never looks like a fit.
-fn explain(spans: Spans, row: Row, reason: Fault) -> Text {
-  proved require row.has_true_height(spans.photos, spans.screen)
-  claim result == true_reason(spans.photos, spans.screen, row.start, row.end, reason)
+fn explain(photos: [Photo], screen: Screen, row: Row, reason: Fault) -> Text {
+  proved require row.has_true_height(photos, screen)
+  claim result == true_reason(photos, screen, row.start, row.end, reason)
 
-  photos = spans.photos
-  proof height_is_written_truly(row, photos, spans.screen, :up)
-  proof height_is_written_truly(row, photos, spans.screen, :down)
-  proof height_has_true_sign(row, photos, spans.screen)
+  proof height_is_written_truly(row, photos, screen, :up)
+  proof height_is_written_truly(row, photos, screen, :down)
+  proof height_has_true_sign(row, photos, screen)
   match reason {
     :splits_pair(first) => "would split the {pair(photos, first)}"
     :crowds(loner) => "wouldn't leave {name(photos[loner])} alone"

@@ -28,7 +28,7 @@ test "explains a pair that doesn't fit" {
 test "a pair isn't the only reason given for a photo that's too wide by itself" {
   var photos = photos_sized([(6, 1), (3, 2)])
   photos[0].is_paired_with_next = true
-  expect dead_end_lines(Spans(photos, screen_600(200, 400)), 0)
+  expect dead_end_lines(photos, screen_600(200, 400), 0)
     == "    No row can start at p0:\n      p0 would be too short, at 100 px\n"
 }
 
@@ -58,8 +58,8 @@ test "a lone row that's too short explains the longer rows only if they're too s
   photos[0].is_alone = true
   alone = Heights { min: 700, max: 900 }
   first = "    No row can start at p0:\n      p0 would be too short, at 600 px\n"
-  expect dead_end_lines(Spans(photos, Screen { ..screen_600(301, 600), alone }), 0) == first
-  expect dead_end_lines(Spans(photos, Screen { ..screen_600(300, 600), alone }), 0)
+  expect dead_end_lines(photos, Screen { ..screen_600(301, 600), alone }, 0) == first
+  expect dead_end_lines(photos, Screen { ..screen_600(300, 600), alone }, 0)
     == first + "      p0 to p1 wouldn't leave p0 alone\n"
 }
 
