@@ -68,29 +68,6 @@ spec fn Goal.is_trail(self, earlier: [Choice], choice: Choice, path: [Int]) -> B
     and @is_trail(earlier[..earlier.size - 1], previous, path[..earlier.size])
 }
 
-pub proof fn rows_make_a_run(chosen: [Row], rows: Rows, end: Int) {
-  require lays_out(chosen, rows, end)
-  decreases chosen.size
-  claim validity.is_run(rows.photos, rows.screen, cuts_of(chosen), 0, end)
-
-  if chosen.last() is some(last) { rows_make_a_run(chosen[..chosen.size - 1], rows, last.start) }
-}
-
-pub proof fn row_follows_its_cuts(chosen: [Row], rows: Rows, end: Int, at: Int) {
-  require lays_out(chosen, rows, end), 0 <= at < chosen.size
-  decreases chosen.size
-  claim chosen[at].has_true_height(rows.photos, rows.screen)
-  claim cuts_of(chosen[..at])[at] == chosen[at].start
-  claim cuts_of(chosen[..at + 1]) == cuts_of(chosen[..at]) + [Int(chosen[at].end)]
-
-  last = chosen.size - 1
-  if at < last {
-    row_follows_its_cuts(chosen[..last], rows, chosen[last].start, at)
-  } else {
-    rows_make_a_run(chosen[..last], rows, chosen[last].start)
-  }
-}
-
 proof fn walk_starts(goal: Goal, choice: Choice) {
   require choice.position == 0 and choice.needs == needs_both
   claim goal.is_trail([], choice, [0]) and goal.is_walked_to([], [0], 0) and goal.begins_with([])
