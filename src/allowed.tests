@@ -1,4 +1,6 @@
-import ./model { Sample, crops, photos_sized, samples, screen_600, squares }
+import ./testing/fixtures { crops, photos_sized, screen_600, squares }
+import ./testing/model { Sample }
+import ./testing/samples { samples }
 
 fn expect_the_models_rows(sample: Sample) {
   allowed = Allowed(sample.photos, sample.screen)

@@ -1,4 +1,5 @@
-import ./model { samples, screen_600, squares }
+import ./testing/fixtures { screen_600, squares }
+import ./testing/samples { samples }
 
 test "each photo that's too wide for any row is blamed by itself" {
   var photos = squares(7)

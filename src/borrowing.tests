@@ -1,7 +1,7 @@
 import ./evenness { most_even }
 import ./gallery { Heights, Photo, Screen }
-import ./model { Sample, photos_sized, samples, screen_600 }
 import ./rows { Rows }
+import ./testing/fixtures { photos_sized, screen_600 }
 
 // A lone photo of this width and a height of 1, and then four squares.
 fn lone_and_squares(width: Int) -> List<Photo> {
@@ -36,13 +36,4 @@ test "a lone row counts in the spread where the fallback range isn't needed" {
 test "a screen's own alone limits always leave the row out" {
   screen = Screen { ..with_fallback(), alone: Heights { min: 50, max: 450 } }
   expect listed(lone_and_squares(4), screen) == "0 [1, 3, 5]; 0 [1, 5]"
-}
-
-fn first_three(sample: Sample) -> List<List<Int>> {
-  sample.layouts_by_evenness().first_items(3).map(layout => layout.cuts)
-}
-
-test "the samples often show whether lone photos borrow a range that isn't needed" {
-  all = List.filled_by(30, seed => samples(u64(seed))).flat_map(list => list)
-  expect all.count(sample => first_three(sample.as_listed()) != first_three(sample)) >= 10
 }

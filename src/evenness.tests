@@ -1,6 +1,6 @@
-import random
 import ./gallery { Heights, Screen }
-import ./model { photos_sized, samples, screen_600, squares, varied_sample }
+import ./testing/fixtures { photos_sized, screen_600, squares }
+import ./testing/samples { samples }
 
 fn Layout.cuts(self) -> List<Int> { [0] + @rows.map(row => Int(row.end)) }
 
@@ -70,11 +70,4 @@ test "the layouts, their order and their spreads are the model's" (seed: u64, fe
       }
     }
   }
-}
-
-test "the varied samples are often long, with a choice of layouts or with none" {
-  var rng = random.new(1)
-  long = List.filled_by(100, _ => varied_sample(edit rng)).filter(each => each.photos.size > 12)
-  expect long.count(sample => sample.layouts().size >= 20) >= 10
-  expect long.count(sample => sample.layouts().is_empty()) >= 10
 }

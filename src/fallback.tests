@@ -1,7 +1,9 @@
 import tasks
 import ./gallery { Heights }
-import ./model { Sample, crops, samples, screen_600, squares }
 import ./report
+import ./testing/fixtures { crops, screen_600, squares }
+import ./testing/model { Sample }
+import ./testing/samples { samples }
 
 // Rows of three are ordinary, and rows of one or two are fallback rows.
 fn threes() -> Screen {
@@ -114,15 +116,4 @@ test "a fallback range changes nothing for a screen that has a layout without it
     found = answers(sample.photos, sample.screen, 50).replace("  Fallback rows needed: 0\n", "")
     expect found == answers(sample.photos, without, 50)
   }
-}
-
-test "the samples often need no fallback rows, one, or several, and often have no layout even so" {
-  all = List.filled_by(30, seed => samples(u64(seed))).flat_map(list => list)
-  totals = all
-    .filter(sample => sample.screen.fallback is not none)
-    .map(sample => sample.layouts().first().map(cuts => sample.fallback_count(cuts)))
-  expect totals.count(total => total == 0) >= 20
-  expect totals.count(total => total == 1) >= 20
-  expect totals.count(total => (total else 0) > 1) >= 20
-  expect totals.count(total => total is none) >= 20
 }

@@ -1,6 +1,6 @@
 import ./gallery { Heights }
 import ./measuring { rows_from }
-import ./model { screen_600, squares }
+import ./testing/fixtures { screen_600, squares }
 
 test "a row right on either fallback limit is allowed, and one right on a row limit isn't a fallback" {
   photos = squares(5)

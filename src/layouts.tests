@@ -1,5 +1,6 @@
 import tasks
-import ./model { samples, screen_600, squares }
+import ./testing/fixtures { screen_600, squares }
+import ./testing/samples { samples }
 
 test "rows of one or two photos give a Fibonacci number" {
   expect count(Rows(squares(10), screen_600(300, 600))).decimal() == "89"
@@ -20,17 +21,6 @@ test "the count is the model's" (seed: u64) {
   for sample in samples(seed) {
     expect count(Rows(sample.photos, sample.screen)).decimal() == "{sample.layouts().size}"
   }
-}
-
-test "the samples often have no layout, one, and many" {
-  var counts = List<Int>()
-  for seed in 0..20 {
-    counts.append(samples(u64(seed)).map(sample => sample.layouts().size))
-  }
-
-  expect counts.count(n => n == 0) >= 20
-  expect counts.count(n => n == 1) >= 20
-  expect counts.count(n => n >= 10) >= 20
 }
 
 test "both sides of a photo that's alone are unavoidable" {

@@ -1,8 +1,8 @@
 // These tests run the real main on a simulated machine.
 import server/scenarios { CommandResult, run_command, start_command, write_file }
-import ./drawn_files { drawn_files }
-import ./model { Sample }
-import ./model_report { expected_report }
+import ./testing/drawn_files { drawn_files }
+import ./testing/model { Sample }
+import ./testing/model_report { expected_report }
 
 const squares = "photo a 1x1\nphoto b 1x1\nphoto c 1x1\nphoto d 1x1\n"
 

@@ -1,5 +1,5 @@
 import random
-import ./drawn_files { drawn_files }
+import ./testing/drawn_files { drawn_files }
 
 const three_photos = "screen 600 rows 100-300\nphoto a 3x2\nphoto b 2x3\nphoto c 1x1\n"
 
@@ -70,22 +70,6 @@ test "whichever of Unicode's line breaks ends a line, nothing is silently lost" 
       }
     }
   }
-}
-
-test "the drawn files often have chained pairs, a photo with both rules, and several screens" {
-  galleries = List
-    .filled_by(50, seed => drawn_files(u64(seed)))
-    .flat_map(files => files.map(file => file.gallery))
-  expect galleries.count(each => {
-    any at in 1..each.photos.size {
-      each.photos[at - 1].is_paired_with_next and each.photos[at].is_paired_with_next
-    }
-  }) >= 10
-
-  expect galleries.count(
-    each => each.photos.any(photo => photo.is_alone and photo.is_paired_with_next)
-  ) >= 5
-  expect galleries.count(each => each.screens.size >= 3) >= 50
 }
 
 fn mistake_in(line: Str) -> Text {

@@ -1,9 +1,10 @@
 import random
 import tasks
 import ./gallery { Heights }
-import ./model { photos_sized, samples, screen_600, squares }
-import ./model_report { expected_report }
 import ./parser
+import ./testing/fixtures { photos_sized, screen_600, squares }
+import ./testing/model_report { expected_report }
+import ./testing/samples { samples }
 
 test "names the photos on each side of an unavoidable break" {
   expect breaks_section(Rows(squares(6), screen_600(300, 300)))

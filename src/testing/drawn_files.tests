@@ -1,7 +1,7 @@
 // Draws a gallery, and writes it as a file in any of the ways that README.md and NOTES.md allow.
 import random { Rng }
-import ./gallery { Gallery, Photo, Screen }
-import ./model { varied_photos, varied_screen, with_options }
+import ../gallery { Gallery, Photo, Screen }
+import ./samples { varied_photos, varied_screen, with_options }
 
 pub data DrawnFile { text: Text, gallery: Gallery, printed_names: List<Text> }
 
@@ -114,4 +114,20 @@ fn interleaved(first: [Text], second: [Text], edit rng: Rng) -> List<Text> {
   }
 
   mixed
+}
+
+test "the drawn files often have chained pairs, a photo with both rules, and several screens" {
+  galleries = List
+    .filled_by(50, seed => drawn_files(u64(seed)))
+    .flat_map(files => files.map(file => file.gallery))
+  expect galleries.count(each => {
+    any at in 1..each.photos.size {
+      each.photos[at - 1].is_paired_with_next and each.photos[at].is_paired_with_next
+    }
+  }) >= 10
+
+  expect galleries.count(
+    each => each.photos.any(photo => photo.is_alone and photo.is_paired_with_next)
+  ) >= 5
+  expect galleries.count(each => each.screens.size >= 3) >= 50
 }

@@ -1,8 +1,7 @@
 // A slow model of the spec, which tries every way of cutting a gallery into rows. It shares nothing
 // with the program but the types of its input.
 import big { Integer }
-import random { Rng }
-import ./gallery { Heights, Photo, Screen }
+import ../gallery { Heights, Photo, Screen }
 
 pub type Sample {
   pub readonly photos: List<Photo>,
@@ -11,161 +10,6 @@ pub type Sample {
 }
 
 pub data Ratio { above: Integer, below: Integer }
-
-pub fn samples(seed: u64) -> List<Sample> {
-  var rng = random.new(seed), found = List<Sample>()
-  for _ in 0..12 { found.push(round_sample(edit rng)) }
-  for _ in 0..4 { found.push(varied_sample(edit rng)) }
-  for _ in 0..12 {
-    found.push(with_drawn_options(round_sample(edit rng), edit rng))
-  }
-
-  for _ in 0..4 {
-    found.push(with_drawn_options(varied_sample(edit rng), edit rng))
-  }
-
-  for _ in 0..6 { found.push(borrowing_sample(edit rng)) }
-  found
-}
-
-// A small gallery with a lone photo, on a screen that has `fallback` and no `alone`.
-fn borrowing_sample(edit rng: Rng) -> Sample {
-  sample = round_sample(edit rng)
-  var photos = copy sample.photos
-  photos[rng.below(photos.size)].is_alone = true
-  rows = sample.screen.rows
-  fallback = Heights { min: rows.min / rng.between(1, 3), max: rows.max * rng.between(1, 6) }
-  Sample(photos, Screen { ..sample.screen, fallback })
-}
-
-// The same gallery with more lone photos, on a screen that may have `alone` and `fallback`.
-fn with_drawn_options(sample: Sample, edit rng: Rng) -> Sample {
-  var photos = copy sample.photos
-  odds = [1, 3, 6, 12, 30][rng.below(5)]
-  for edit photo in photos {
-    if rng.below(odds) == 0 { photo.is_alone = true }
-  }
-
-  screen = with_options(sample.screen, edit rng)
-  Sample(photos.first_items(Sample(photos, screen).affordable_size()), screen)
-}
-
-// Its new limits are simple parts of the screen's width and its rows, so that rows often fall right
-// on one.
-pub fn with_options(screen: Screen, edit rng: Rng) -> Screen {
-  var changed = screen
-  if rng.chance(0.7) {
-    low = screen.width / [1, 2, 3, 6, 12][rng.below(5)]
-    high = [screen.width, screen.width.saturating_mul(2), Int.max_value(), low][rng.below(4)]
-    changed.alone = Heights { min: low, max: high }
-  }
-
-  if rng.chance(0.7) {
-    low = if rng.chance(0.2) { 1 } else { max(screen.rows.min / rng.between(1, 3), 1) }
-    changed.fallback = Heights { min: low, max: screen.rows.max.saturating_mul(rng.between(1, 6)) }
-  }
-
-  changed
-}
-
-// A small gallery with round numbers, so that rows often tie or fall right on a limit.
-fn round_sample(edit rng: Rng) -> Sample {
-  variety = 1 + rng.below(4)
-  rule_odds = 4 + rng.below(30)
-  var photos = List<Photo>()
-  for index in 0..1 + rng.below(10) {
-    photos.push(Photo {
-      name: "p{index}",
-      width: 2 + rng.below(variety),
-      height: 2 + rng.below(variety),
-      is_alone: rng.below(2 * rule_odds) == 0,
-      is_paired_with_next: rng.below(rule_odds) == 0,
-    })
-  }
-
-  min_height = 50 * (1 + rng.below(5))
-  max_height = min_height + 50 * rng.below(14)
-  gap = [0, 0, 10, 200][rng.below(4)]
-  Sample(photos, Screen { width: 600, rows: Heights { min: min_height, max: max_height }, gap })
-}
-
-// Up to 30 photos of any size, on a screen of any width.
-pub fn varied_sample(edit rng: Rng) -> Sample {
-  photos = varied_photos(edit rng, 30)
-  screen = varied_screen(edit rng)
-  Sample(photos.first_items(Sample(photos, screen).affordable_size()), screen)
-}
-
-// How many of the photos can be kept before there are too many runs of rows to try them all.
-fn Sample.affordable_size(self) -> Int {
-  var runs_ending_at: List<Int> = [0]
-  for end in 1..=@photos.size {
-    runs = List.filled_by(end, start => Int(@accepts(start, end)) * (1 + runs_ending_at[start]))
-    runs_ending_at.push(runs.sum())
-    if runs_ending_at.sum() > 2000 { return end - 1 }
-  }
-
-  @photos.size
-}
-
-// Rows of `near_squares` have heights that differ only after 64 binary places.
-type Shapes = small | cameras | crops | near_squares
-
-const camera_sizes = [(6000, 4000), (4000, 6000), (4032, 3024), (3000, 3000), (9000, 3000), (3, 2)]
-
-pub fn varied_photos(edit rng: Rng, max_count: Int) -> List<Photo> {
-  shapes = Shapes.all[rng.below(Shapes.all.size)]
-  rule_odds = rng.between(2, 30)
-  var photos = List<Photo>()
-  for index in 0..rng.between(1, max_count) {
-    (width, height) = match shapes {
-      :small => (rng.between(1, 4), rng.between(1, 4))
-      :cameras => camera_sizes[rng.below(camera_sizes.size)]
-      :crops => (rng.between(2000, 7000), rng.between(2000, 7000))
-      :near_squares => {
-        side = Int.max_value() - rng.below(4)
-        (side, side - rng.below(2))
-      }
-    }
-
-    photos.push(Photo {
-      name: "p{index}",
-      width,
-      height,
-      is_alone: rng.below(3 * rule_odds) == 0,
-      is_paired_with_next: rng.below(rule_odds) == 0,
-    })
-  }
-
-  photos
-}
-
-// Its limits are the heights of rows of a few squares, so that there's often a layout.
-pub fn varied_screen(edit rng: Rng) -> Screen {
-  widths = [390, 1200, 3840, rng.between(12, 5000), Int.max_value()]
-  width = widths[rng.below(widths.size)]
-  gaps = [0, 0, 0, 1, 8, rng.below(40), width / 3]
-  fewest = [1, 1, 2, 3, 5][rng.below(5)]
-  most = fewest + rng.between(1, 5)
-  gap = gaps[rng.below(gaps.size)]
-  Screen { width, rows: Heights { min: width / most, max: width / fewest }, gap }
-}
-
-pub fn photos_sized(sizes: [(Int, Int)]) -> List<Photo> {
-  List.filled_by(sizes.size, at => Photo { name: "p{at}", width: sizes[at].0, height: sizes[at].1 })
-}
-
-pub fn squares(count: Size) -> List<Photo> { photos_sized(List.filled(count, (1, 1))) }
-
-// Photos of ordinary shapes that nearly all differ, so that the fractions get large.
-pub fn crops(count: Size) -> List<Photo> {
-  photos_sized(List.filled_by(count, at => (3000 + 7919 * at % 3001, 3200 + 613 * at % 997)))
-}
-
-// A screen on which one square is 600 high, two are 300 and three are 200.
-pub fn screen_600(min_height: Int, max_height: Int) -> Screen {
-  Screen { width: 600, rows: Heights { min: min_height, max: max_height } }
-}
 
 pub fn Sample.new(photos: [Photo], screen: Screen) -> Sample {
   var sample = Sample { photos, screen, accepted: Map() }
