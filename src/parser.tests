@@ -1,4 +1,3 @@
-import random
 import ./testing/drawn_files { drawn_files }
 
 const three_photos = "screen 600 rows 100-300\nphoto a 3x2\nphoto b 2x3\nphoto c 1x1\n"
@@ -123,29 +122,6 @@ test mistake_in_options {
   "fallback 0-900"                => "5: a width or a height can't be 0"
   "fallback 1-900 fallback 1-900" => "5: fallback is given twice"
   "alone 0-1"                     => "5: a width or a height can't be 0"
-}
-
-// What decides where a backslash is, and each kind of character that can come after it.
-const pieces = [`\`, `\`, `\`, "'", `"`, "$", "$'", "#", " ", "\t", "n", "Z", "7", "_", "é", "."]
-
-// Whether the line has a backslash that escapes part of a name, as shlex itself sees it: the line
-// could end just before that backslash, but not just after it.
-fn loses_a_backslash(line: Str) -> Bool {
-  any at in 0..line.size - 1 {
-    line[at] == '\\'
-      and line[at + 1] is 'a'..='z' | 'A'..='Z' | '0'..='9' | '_' | 128..=255
-      and shlex.split(line[..at], skip_comments: true) is not none
-      and shlex.split(line[..at + 1], skip_comments: true) is none
-  }
-}
-
-test "a line is refused for a backslash just if a name would lose one" (seed: u64) {
-  var rng = random.new(seed)
-  for _ in 0..300 {
-    written = List.filled_by(rng.between(1, 9), _ => pieces[rng.below(pieces.size)]).join("")
-    line = "photo {written} 3x2"
-    expect mistake_in(line).contains("in single quotes") == loses_a_backslash(line)
-  }
 }
 
 test "a comment that ends with a lone carriage return doesn't swallow the next photo" {

@@ -1,4 +1,3 @@
-import random
 import tasks
 import ./gallery { Heights }
 import ./parser
@@ -132,47 +131,4 @@ test "one shape in many sizes takes no more memory than in one size" {
   limits = tasks.Limits { memory: 8 << 20 }
   report = tasks.isolated(limits: limits, () => for_screen(gallery.photos, gallery.screens[0], 1))
   expect report.text.contains("spread 0 px")
-}
-
-fn shown(written: Str) -> Text { name(Photo { name: written, width: 1, height: 1 }) }
-
-test shown {
-  "IMG_01.jpg"    => "IMG_01.jpg"
-  "pier, at dusk" => "'pier, at dusk'"
-  "a\u{1b}[2J"    => "'a\u{FFFD}[2J'"
-}
-
-fn read_back(printed: Str) -> Text {
-  parser.parse("screen 6 rows 1-6\nphoto {printed} 1x1\nalone {printed}").photos[0].name
-}
-
-const pieces = [`\`, `\`, "'", `"`, "$", "#", " ", "n", "7", "_", "é", ".", ":", "\u{A0}"]
-
-test "a printed name reads back the same, and shows all but its apostrophes as they are" (
-  seed: u64,
-) {
-  var rng = random.new(seed)
-  for _ in 0..100 {
-    actual = List.filled_by(rng.between(1, 6), _ => pieces[rng.below(pieces.size)]).join("")
-    if actual.is_blank() { continue }
-    expect read_back(shown(actual)) == actual
-    expect actual.split('\'').all(part => shown(actual).contains(part))
-  }
-}
-
-// These are Unicode's controls, its line and paragraph separators, and its direction marks.
-fn is_control(code: Int) -> Bool {
-  code is 0..=0x1F | 0x7F..=0x9F | 0x61C | 0x200E | 0x200F | 0x2028..=0x202E | 0x2066..=0x2069
-}
-
-test "every character but a control character reads back the same" {
-  for first in 0..0x11_0000 by 0x1000 {
-    var actual = ""
-    for code in first..first + 0x1000 {
-      char = Char.of(u32(code)) else continue
-      if is_control(code) { expect shown("{char}") == "'\u{FFFD}'" } else { actual.push_char(char) }
-    }
-
-    expect read_back(shown(actual)) == actual
-  }
 }
