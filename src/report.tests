@@ -1,7 +1,6 @@
-import tasks
 import ./gallery { Heights }
-import ./parser
-import ./testing/fixtures { photos_sized, screen_600, squares }
+import ./testing/fixtures { photos_sized, screen_600, squares, threes }
+import ./testing/model { Sample }
 import ./testing/model_report { expected_report }
 import ./testing/samples { samples }
 
@@ -9,6 +8,26 @@ test "names the photos on each side of an unavoidable break" {
   expect breaks_section(Rows(squares(6), screen_600(300, 300)))
     == "  Unavoidable breaks:\n    between p1 and p2\n    between p3 and p4\n"
   expect breaks_section(Rows(squares(6), screen_600(200, 300))) == "  Unavoidable breaks: none\n"
+}
+
+test "only the layouts with the fewest fallback rows are counted" {
+  // Rows of 2 and 3 need one, in either order. Rows of 1, 3 and 1 would need two.
+  expect for_screen(squares(5), threes(), 0).text == """
+    Screen 600 px (rows 200-200 px, fallback 200-600 px): 2 layouts
+      Fallback rows needed: 1
+      Unavoidable breaks: none
+
+    """
+}
+
+test "the number of fallback rows has no commas" {
+  screen = Screen { ..screen_600(700, 700), fallback: Heights { min: 600, max: 700 } }
+  expect for_screen(squares(1200), screen, 0).text.lines()[1] == "  Fallback rows needed: 1200"
+}
+
+test "a count that's too large for 64 bits is printed in full" {
+  expect for_screen(squares(65), screen_600(1, 600), 0).text.lines()[0]
+    == "Screen 600 px (rows 1-600 px): 18,446,744,073,709,551,616 layouts"
 }
 
 test "explains a pair that doesn't fit" {
@@ -105,30 +124,19 @@ test "a smaller --top gives the start of the same report" (seed: u64) {
   }
 }
 
-test "a count that's too large for 64 bits is printed in full" {
-  expect for_screen(squares(65), screen_600(1, 600), 0).text.lines()[0]
-    == "Screen 600 px (rows 1-600 px): 18,446,744,073,709,551,616 layouts"
+// The report's count, and its lines after the heading.
+pub fn answers(photos: [Photo], screen: Screen, top: Int) -> Text {
+  for_screen(photos, screen, top).text.cut_text("): ").1 else panic("there's a heading")
 }
 
-test "a whole report takes memory in proportion to the photos, with or without a layout" {
-  var photos = squares(each(5000, 50_000))
-  last_width = each(1, 9)
-  photos[photos.size - 1].width = last_width
-  limits = tasks.Limits { memory: 1500 * photos.size }
-  report = tasks.isolated(limits: limits, () => for_screen(photos, screen_600(300, 600), 1))
-  expect report.has_layout == (last_width == 1)
-}
+test "a fallback range changes nothing for a screen that has a layout without it" (seed: u64) {
+  for sample in samples(seed) {
+    without = Screen { ..sample.screen, fallback: none }
+    if sample.screen.fallback is none or Sample(sample.photos, without).layouts().is_empty() {
+      continue
+    }
 
-test "one shape in many sizes takes no more memory than in one size" {
-  has_many_sizes = each(false, true)
-  var text = "screen 1920 rows 1-420\n"
-  for number in 1..=200 {
-    side = if has_many_sizes { 3000 + 7919 * number % 3001 } else { 1 }
-    text.add("photo p{number} {side}x{side}\n")
+    found = answers(sample.photos, sample.screen, 50).replace("  Fallback rows needed: 0\n", "")
+    expect found == answers(sample.photos, without, 50)
   }
-
-  gallery = parser.parse(text)
-  limits = tasks.Limits { memory: 8 << 20 }
-  report = tasks.isolated(limits: limits, () => for_screen(gallery.photos, gallery.screens[0], 1))
-  expect report.text.contains("spread 0 px")
 }

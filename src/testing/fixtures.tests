@@ -16,3 +16,8 @@ pub fn crops(count: Size) -> List<Photo> {
 pub fn screen_600(min_height: Int, max_height: Int) -> Screen {
   Screen { width: 600, rows: Heights { min: min_height, max: max_height } }
 }
+
+// Rows of three squares are ordinary, and rows of one or two are fallback rows.
+pub fn threes() -> Screen {
+  Screen { ..screen_600(200, 200), fallback: Heights { min: 200, max: 600 } }
+}
