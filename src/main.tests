@@ -35,6 +35,37 @@ test "reads a file, or standard input" with scenarios {
   })
 }
 
+test "reads a file from Windows, whose rules are chained, repeated and first" with scenarios {
+  gallery = """
+    # The coast
+    pair gull dunes
+    pair gull "old pier"  # a chain
+    pair dunes gull
+
+    photo dunes 6000x4000
+    photo gull 4000x6000
+    photo 'old pier' 6000x4000
+    screen 1200 rows 200-450 gap 8
+    photo shell 3000x3000
+    photo dusk 6000x3375
+    photo boats 4032x3024
+
+    """
+  stdout = """
+    Screen 1200 px (rows 200-450 px, gap 8 px): 2 layouts
+      Unavoidable breaks: none
+      Most even layouts:
+        1. 2 rows, spread 34.91 px
+           322.91 px  dunes gull 'old pier'
+              288 px  shell dusk boats
+
+    """
+  with_tool(() => {
+    write_file("coast.txt", "\u{FEFF}" + gallery.replace("\n", "\r\n"))
+    expect run_command("-n 1 coast.txt") == CommandResult { stdout }
+  })
+}
+
 test "--top says how many layouts to list" with scenarios {
   with_tool(() => {
     summary = "Screen 600 px (rows 200-600 px): 7 layouts\n  Unavoidable breaks: none\n"
@@ -80,6 +111,17 @@ test "input that can't be used makes the exit code 2" with scenarios {
     write_file("a.jpg", [0xFF, 0xD8, 0xFF])
     expect run_command("a.jpg") == refusal("the gallery isn't UTF-8 text")
     expect run_command("").exit_code == 2
+  })
+}
+
+test "a mistake is reported at its own line, wherever it's found" with scenarios {
+  with_tool(() => {
+    apart = "screen 1200 rows 200-900\npair a c\nphoto a 3x2\nphoto b 3x2\nphoto c 3x2\n"
+    expect run_command("-", input: apart)
+      == refusal(`line 2: "a" and "c" aren't next to each other`)
+    old_mac = "screen 1200 rows 200-900\nphoto a 3x2\n# an old Mac's line end\rphoto b 3x2\n"
+    expect run_command("-", input: old_mac)
+      == refusal("line 3: there's a line break here (U+000D) that isn't LF or CR LF")
   })
 }
 

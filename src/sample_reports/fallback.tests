@@ -195,3 +195,22 @@ test "a row that's just 1 px high is found, and one that's shorter is blamed" wi
     """
   expect_output("-", gallery, 1, output)
 }
+
+test "a fallback row that's just over the limit is rounded to the nearest, and marked"
+    with scenarios {
+  gallery = """
+    screen 1440 rows 240-420 fallback 180-1000
+    photo a 6000x4000
+    photo b 5020x2603
+    """
+  output = """
+    Screen 1440 px (rows 240-420 px, fallback 180-1000 px): 1 layout
+      Fallback rows needed: 1
+      Unavoidable breaks: none
+      Most even layouts:
+        1. 1 row, spread 0 px
+           420.00 px  a b  (fallback)
+
+    """
+  expect_output("-", gallery, 0, output)
+}

@@ -49,3 +49,96 @@ test "squares of different sizes are all just squares" with scenarios {
     """
   expect_output("-", gallery, 0, output)
 }
+
+test "a count that's too large for 64 bits is exact" with scenarios {
+  gallery = "screen 600 rows 1-600\n" + List.filled_by(66, at => "photo p{at} 1x1\n").join("")
+  output = """
+    Screen 600 px (rows 1-600 px): 36,893,488,147,419,103,232 layouts
+      Unavoidable breaks: none
+
+    """
+  expect_output("--top 0 -", gallery, 0, output)
+}
+
+test "a near miss is rounded away from its limit, and gaps may leave no room" with scenarios {
+  gallery = """
+    screen 600 rows 600-600
+    screen 600 rows 1-300 gap 600
+    photo a 999999x1000000
+    photo sliver 2x1000000
+    """
+  output = """
+    Screen 600 px (rows 600-600 px): no layout
+      No valid rows can cover a (photo 1)
+        No row can start at a:
+          a would be too tall, at 600.01 px
+          a to sliver would be too short, at 599.99 px
+      No valid rows can cover sliver (photo 2)
+        No row can start at sliver:
+          sliver would be too tall, at 300000000 px, and no photos are left to add
+
+    Screen 600 px (rows 1-300 px, gap 600 px): no layout
+      No valid rows can cover a (photo 1)
+        No row can start at a:
+          a would be too tall, at 600.01 px
+          a to sliver would have no room beside the gaps
+      No valid rows can cover sliver (photo 2)
+        No row can start at sliver:
+          sliver would be too tall, at 300000000 px, and no photos are left to add
+
+    """
+  expect_output("-", gallery, 1, output)
+}
+
+test "an odd number of photos between two pairs is blamed, with both pairs" with scenarios {
+  gallery = """
+    screen 600 rows 300-300
+    photo a 1x1
+    photo b 1x1
+    photo c 1x1
+    photo d 1x1
+    photo e 1x1
+    photo f 1x1
+    photo g 1x1
+    photo h 1x1
+    photo i 1x1
+    photo j 1x1
+    photo k 1x1
+    pair c d
+    pair h i
+    """
+  output = """
+    Screen 600 px (rows 300-300 px): no layout
+      No valid rows can cover e to g (photos 5-7)
+        Rules in or beside it: pair c d; pair h i
+        No row can start at g:
+          g would be too tall, at 600 px
+          g to h would split the pair h i
+          g to i would be too short, at 200 px
+
+    """
+  expect_output("-", gallery, 1, output)
+}
+
+test "a photo that's both alone and in a pair is blamed, and a tab in its name is replaced"
+    with scenarios {
+  gallery = """
+    screen 1200 rows 200-900
+    photo a 3x2
+    photo 'b\tc' 3x2
+    photo d 3x2
+    photo e 3x2
+    pair 'b\tc' d
+    alone 'b\tc'
+    """
+  output = """
+    Screen 1200 px (rows 200-900 px): no layout
+      No valid rows can cover 'b\u{FFFD}c' to d (photos 2-3)
+        Rules in or beside it: alone 'b\u{FFFD}c'; pair 'b\u{FFFD}c' d
+        No row can start at 'b\u{FFFD}c':
+          'b\u{FFFD}c' would split the pair 'b\u{FFFD}c' d
+          'b\u{FFFD}c' to d wouldn't leave 'b\u{FFFD}c' alone
+
+    """
+  expect_output("-", gallery, 1, output)
+}
