@@ -157,11 +157,12 @@ fn row_lines(rows: Rows, layout: Layout) -> Text {
 }
 
 fn mark(rows: Rows, row: Row) -> Str {
+  proved require validity.is_valid_row(rows.photos, rows.screen, row.start, row.end)
   proved require row.has_true_height(rows.photos, rows.screen)
   claim result == true_mark(rows.photos, rows.screen, row.start, row.end)
 
   if rows.is_set_apart(row) { return "  (alone)" }
-  if row.is_fallback(rows.photos, rows.screen) { "  (fallback)" } else { "" }
+  if rows.is_fallback(row) { "  (fallback)" } else { "" }
 }
 
 fn blame_section(photos: [Photo], screen: Screen, blamed: [Stretch]) -> Text {

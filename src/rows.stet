@@ -70,3 +70,14 @@ pub fn Rows.is_set_apart(self, row: Row) -> Bool {
 
   @sets_lone_rows_apart and row.is_lone(@photos)
 }
+
+// Comparing heights is slow enough to show in a long list of layouts, so it's skipped where no
+// fallback row is needed.
+pub fn Rows.is_fallback(self, row: Row) -> Bool {
+  proved require is_valid_row(@photos, @screen, row.start, row.end)
+  proved require row.has_true_height(@photos, @screen)
+  claim result == validity.is_fallback_row(@photos, @screen, row.start, row.end)
+
+  proof validity.no_fallback_row_unless_needed(@photos, @screen, row.start, row.end)
+  @fallbacks_needed != 0 and row.is_fallback(@photos, @screen)
+}

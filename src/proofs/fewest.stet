@@ -116,3 +116,24 @@ proof fn fallbacks_are_counted_just_with_a_layout(photos: [Photo], screen: Scree
   fewest_give_a_run(photos, screen, 0)
   valid_just_with_fewest(photos, screen, route(photos, screen, 0, photos.size), 0)
 }
+
+proof fn fewest_stays_at_0(photos: [Photo], screen: Screen, position: Int) {
+  require is_valid_cut(photos, screen, position), fallbacks_needed(photos, screen) == 0
+  decreases position
+  claim fewest_fallbacks(photos, screen, position, photos.size) == 0
+
+  prove every last in 0..position {
+    if is_valid_cut(photos, screen, last) {
+      fewest_fallbacks(photos, screen, last, photos.size) == 0
+    }
+  } by {
+    fewest_stays_at_0(photos, screen, last)
+  }
+}
+
+pub proof fn no_fallback_row_unless_needed(photos: [Photo], screen: Screen, start: Int, end: Int) {
+  require is_valid_row(photos, screen, start, end)
+  claim if fallbacks_needed(photos, screen) == 0 { not is_fallback_row(photos, screen, start, end) }
+
+  if fallbacks_needed(photos, screen) == 0 { fewest_stays_at_0(photos, screen, start) }
+}

@@ -22,6 +22,7 @@ proof fn rows_make_a_run(chosen: [Row], rows: Rows, end: Int) {
 pub proof fn row_follows_its_cuts(chosen: [Row], rows: Rows, end: Int, at: Int) {
   require lays_out(chosen, rows, end), 0 <= at < chosen.size
   decreases chosen.size
+  claim is_valid_row(rows.photos, rows.screen, chosen[at].start, chosen[at].end)
   claim chosen[at].has_true_height(rows.photos, rows.screen)
   claim cuts_of(chosen[..at])[at] == chosen[at].start
   claim cuts_of(chosen[..at + 1]) == cuts_of(chosen[..at]) + [Int(chosen[at].end)]
