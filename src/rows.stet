@@ -35,6 +35,7 @@ pub spec fn lists_valid_rows(list: [Row], photos: [Photo], screen: Screen, start
     }
 }
 
+// This is for claims and tests. A report looks at the spans first, in case there's no layout.
 pub fn Rows.new(photos: [Photo], screen: Screen) -> Rows {
   claim result.photos == photos and result.screen == screen
 
