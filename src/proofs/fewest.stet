@@ -102,6 +102,7 @@ proof fn valid_just_with_fewest(photos: [Photo], screen: Screen, cuts: [Int], st
     valid_just_with_fewest(photos, screen, cuts[1..], cuts[1])
     no_row_saves_more(photos, screen, start, cuts[1], photos.size)
 
+    // A run is a valid first row, and then a run from its end.
     prove is_run(photos, screen, cuts, start, photos.size)
       == (is_valid_row(photos, screen, start, cuts[1])
         and is_run(photos, screen, cuts[1..], cuts[1], photos.size))

@@ -30,7 +30,5 @@ pub proof fn row_follows_its_cuts(chosen: [Row], rows: Rows, end: Int, at: Int) 
   last = chosen.size - 1
   if at < last {
     row_follows_its_cuts(chosen[..last], rows, chosen[last].start, at)
-  } else {
-    rows_make_a_run(chosen[..last], rows, chosen[last].start)
   }
 }

@@ -38,5 +38,4 @@ pub proof fn first_are_a_prefix(
   last = few.size - 1
   first_are_a_prefix(photos, screen, few[..last], many[..last])
   one_comes_before(photos, screen, few[last], many[last])
-  one_comes_before(photos, screen, few[last], few[last])
 }

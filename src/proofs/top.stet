@@ -11,15 +11,4 @@ proof fn listings_start_alike(
   claim true_layouts(photos, screen, few).is_prefix_of(true_layouts(photos, screen, many))
 
   validity.first_are_a_prefix(photos, screen, few, many)
-  layouts_start_alike(photos, screen, few, many)
-}
-
-proof fn layouts_start_alike(photos: [Photo], screen: Screen, few: [List<Int>], many: [List<Int>]) {
-  require few.is_prefix_of(many)
-  decreases many.size
-  claim true_layouts(photos, screen, few).is_prefix_of(true_layouts(photos, screen, many))
-
-  if few.size < many.size {
-    layouts_start_alike(photos, screen, few, many[..many.size - 1])
-  }
 }

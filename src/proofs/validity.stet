@@ -153,9 +153,6 @@ proof fn used_row_is_in_a_layout(photos: [Photo], screen: Screen, start: Int, en
 
   before = route(photos, screen, 0, start)
   joined = before + route(photos, screen, end, photos.size)
-  prove is_layout(photos, screen, joined)
-  prove joined[before.size - 1] == start and joined[before.size] == end
-  prove has_row(joined, start, end)
   all_layouts_is_exact(photos, screen, joined)
 }
 
